@@ -1,0 +1,88 @@
+// The belugas, and how one of them judges a swim.
+import ./hole { Hole }
+import ./units { Drift, meters_a_second, second }
+
+// Nobody plans a swim that would use the last second and a half of a breath.
+pub const spare_breath = 3 * second / 2
+
+// `pace` is in meters a second, and `lungs` is a full breath in ticks.
+pub table Beluga | title: Str | about: Str                                   | pace: Int | lungs: Int {
+  dart           | "Dart"     | "a young male, quick and soon out of breath" | 12        | 275
+  willow         | "Willow"   | "his sister, who's never far behind"         | 10        | 300
+  luma           | "Luma"     | "a mother, and a steady swimmer"             | 9         | 375
+  bruno          | "Bruno"    | "an old bull with deep lungs"                | 8         | 475
+  nan            | "Nan"      | "the grandmother, who takes her time"        | 7         | 375
+  pip            | "Pip"      | "Luma's calf, the slowest of all"            | 6         | 375
+}
+
+pub fn Beluga.speed(self) -> Int { @pace * meters_a_second }
+
+// The widest gap that it will cross toward the sea, to a hole with this drift.
+pub fn Beluga.reach(self, drift: Drift = 0) -> Int { (@speed() - drift) * (@lungs - spare_breath) }
+
+// A swim between two holes, which `from` and `to` give by their numbers.
+pub data Swim { from: Int, to: Int, from_x: Int, to_x: Int, left_at: Int, arrives_at: Int }
+
+pub fn Swim.ticks(self) -> Int { @arrives_at - @left_at }
+
+// The swim ends where the hole will have drifted to, before it freezes, and needs no more speed
+// than the beluga has.
+pub spec fn ends_in_air(swim: Swim, beluga: Beluga, holes: [Hole]) -> Bool {
+  0 <= swim.to < holes.size
+    and swim.to_x == holes[swim.to].origin + holes[swim.to].drift * swim.arrives_at
+    and swim.arrives_at < holes[swim.to].closes_at
+    and -beluga.speed() * (swim.arrives_at - swim.left_at) <= swim.to_x - swim.from_x
+    and swim.to_x - swim.from_x <= beluga.speed() * (swim.arrives_at - swim.left_at)
+}
+
+// The swim that it would make on a full breath, or none if it doesn't expect to get there safely.
+pub fn Beluga.plan(self, holes: [Hole], from: Int, to: Int, now: Int) -> Swim? {
+  require 0 <= from < holes.size and 0 <= to < holes.size
+  claim if result is some(swim) {
+    (swim.from, swim.to, swim.left_at, swim.from_x) == (from, to, now, holes[from].x_at(now))
+      and 0 < swim.arrives_at - now <= @lungs - spare_breath
+      and ends_in_air(swim, self, holes)
+  }
+
+  (from_x, target) = (holes[from].x_at(now), holes[to])
+  arrives_at = now + @ticks_to_meet(target.x_at(now) - from_x, target.drift)
+  if arrives_at - now > @lungs - spare_breath or not target.is_open_at(arrives_at) { return none }
+  Swim { from, to, from_x, to_x: target.x_at(arrives_at), left_at: now, arrives_at }
+}
+
+// A hole that drifts away takes longer to reach, and one that drifts nearer is met sooner.
+fn Beluga.ticks_to_meet(self, gap: Int, drift: Drift) -> Int {
+  claim result > 0 and -@speed() * result <= gap + drift * result <= @speed() * result
+
+  closing_speed = if gap >= 0 { @speed() - drift } else { @speed() + drift }
+  max(gap.abs().ceil_div(closing_speed), 1)
+}
+
+// A beluga doesn't refuse a hole that's within its reach and will stay open for a whole breath.
+pub proof fn takes_what_it_can_reach(beluga: Beluga, holes: [Hole], from: Int, to: Int, now: Int) {
+  require 0 <= from < holes.size and 0 <= to < holes.size
+  require 0 <= holes[to].x_at(now) - holes[from].x_at(now) <= beluga.reach(holes[to].drift)
+  require holes[to].closes_at > now + beluga.lungs
+  claim beluga.plan(holes, from, to, now) is not none
+}
+
+pub type Way = onward | back
+
+// The safe swim that goes farthest in one direction.
+pub fn Beluga.longest_swim(self, way: Way, holes: [Hole], from: Int, now: Int) -> Swim? {
+  require 0 <= from < holes.size
+  claim if result is some(swim) {
+    0 <= swim.to < holes.size and @plan(holes, from, swim.to, now) == swim
+  }
+
+  var best: Swim? = none, best_gain = 0
+  for to, target in holes {
+    ahead = target.x_at(now) - holes[from].x_at(now)
+    gain = if way == :onward { ahead } else { -ahead }
+    if gain > best_gain and @plan(holes, from, to, now) is some(swim) {
+      (best, best_gain) = (swim, gain)
+    }
+  }
+
+  best
+}

@@ -1,0 +1,131 @@
+// One beluga on its way: when it sets out, when it waits, and when it turns back.
+import ./beluga { Beluga, Swim, ends_in_air, spare_breath }
+import ./hole { Hole, bay, sea }
+import ./units { second }
+
+// How long a follower waits with no hole in reach before it thinks of home.
+pub const full_patience = 15 * second
+
+// Breath comes back this many times faster than it's used.
+const recovery = 3
+
+pub type Place = traveling(Swim) | waiting(hole: Int) | returned | through
+
+pub table Status | label: Str {
+  traveling      | "Traveling"
+  waiting        | "Waiting"
+  returned       | "Returned"
+  through        | "Through"
+}
+
+// `breath` is how many more ticks it could stay under, and `route` has each swim that it has
+// finished.
+pub data Follower {
+  beluga: Beluga,
+  breath: Int,
+  place: Place = :waiting(bay),
+  patience: Int = full_patience,
+  route: List<Swim> = [],
+}
+
+pub fn Follower.new(beluga: Beluga) -> Follower { Follower { beluga, breath: beluga.lungs } }
+
+pub fn Follower.status(self) -> Status {
+  match @place {
+    :traveling(_) => :traveling
+    :waiting(_) => :waiting
+    :returned => :returned
+    :through => :through
+  }
+}
+
+pub fn Follower.has_finished(self) -> Bool { @place is :returned | :through }
+
+// The hole that it's at, or is swimming to.
+pub fn Follower.hole(self) -> Int {
+  match @place {
+    :traveling(swim) => swim.to
+    :waiting(hole) => hole
+    :returned => bay
+    :through => sea
+  }
+}
+
+// A follower is safe if it's at an open hole, or will get to one with breath to spare.
+pub spec fn is_safe(follower: Follower, holes: [Hole], now: Int) -> Bool {
+  follower.breath >= spare_breath and match follower.place {
+    :traveling(swim) => ends_in_air(swim, follower.beluga, holes)
+      and now < swim.arrives_at
+      and follower.breath - (swim.arrives_at - now) >= spare_breath
+    :waiting(hole) => 0 <= hole < holes.size and now < holes[hole].closes_at
+    :returned | :through => true
+  }
+}
+
+// Lives through the tick that ends at `now`. Nobody sets out after dark.
+pub fn Follower.advance(edit self, holes: [Hole], now: Int, is_light: Bool) {
+  proved require is_safe(self, holes, now - 1)
+  proved require if @place is :waiting(hole) { now < holes[hole].closes_at }
+  claim is_safe(self, holes, now)
+  claim @beluga == old @beluga
+  claim if (old self).has_finished() { @place == old @place }
+
+  // A swim uses a tick of breath each tick, and only a swim to its end leads to the bay or the sea.
+  claim if old @place is :traveling(swim) {
+    @breath == old @breath - 1
+      and @hole() == swim.to
+      and (@place == old @place) == (now < swim.arrives_at)
+  }
+
+  claim if old @place is :waiting(_) { not @has_finished() }
+
+  match @place {
+    :traveling(swim) => {
+      @breath -= 1
+      if now == swim.arrives_at { @arrive(swim) }
+    }
+    :waiting(hole) => {
+      @breath = min(@breath + recovery, @beluga.lungs)
+      if @breath == @beluga.lungs and is_light { @decide(holes, hole, now) }
+    }
+    :returned | :through => {}
+  }
+}
+
+fn Follower.arrive(edit self, swim: Swim) {
+  @route.push(swim)
+  @place = if swim.to == sea {
+    :through
+  } else if swim.to == bay {
+    :returned
+  } else {
+    :waiting(swim.to)
+  }
+}
+
+fn Follower.decide(edit self, holes: [Hole], from: Int, now: Int) {
+  if @patience == 0 and first_swim_home(@beluga, holes, from, now) is some(swim) {
+    @place = :traveling(swim)
+  } else if @beluga.longest_swim(:onward, holes, from, now) is some(swim) {
+    @place = :traveling(swim)
+    @patience = full_patience
+  } else {
+    @patience = max(@patience - 1, 0)
+  }
+}
+
+// A follower only turns back if it can get all the way to the bay, with a rest at each hole.
+fn first_swim_home(beluga: Beluga, holes: [Hole], from: Int, now: Int) -> Swim? {
+  require 0 <= from < holes.size
+  claim if result is some(swim) { beluga.longest_swim(:back, holes, from, now) == swim }
+
+  first = try beluga.longest_swim(:back, holes, from, now)
+  var last = first
+  for _ in holes {
+    if last.to == bay { return first }
+    rested_at = last.arrives_at + last.ticks().ceil_div(recovery)
+    last = try beluga.longest_swim(:back, holes, last.to, rested_at)
+  }
+
+  none
+}

@@ -1,0 +1,89 @@
+// The followers and the holes that they depend on, which have to change together.
+import ./beluga { Beluga, spare_breath }
+import ./follower { Follower, Status, full_patience, is_safe }
+import ./hole { Hole, bay, sea }
+import ./units { Drift, meter, second }
+
+// Water that a beluga has stirred takes this long to freeze, so a hole never closes on one.
+pub const stirred_life = 8 * second
+
+// A follower takes heart when it hears a hole being made this near.
+const earshot = 70 * meter
+
+pub type Party {
+  pub readonly holes: List<Hole>,
+  pub readonly followers: List<Follower>,
+  pub readonly now: Int = 0,
+}
+  claim @holes.size >= 2
+  claim every follower in @followers { is_safe(follower, @holes, @now) }
+
+pub fn Party.new(belugas: [Beluga], bay_edge: Hole, sea_edge: Hole) -> Party {
+  require bay_edge.is_open_at(0)
+  claim result.followers.map(follower => follower.beluga) == belugas
+
+  Party { holes: [bay_edge, sea_edge], followers: belugas.map(beluga => Follower(beluga)) }
+}
+
+pub fn Party.advance(edit self, is_light: Bool) {
+  claim @now == old @now + 1
+
+  // Nobody joins or leaves, and whoever is through or has returned stays so.
+  claim @followers.size == old @followers.size
+  claim every i, before in old @followers {
+    @followers[i].beluga == before.beluga
+      and (if before.has_finished() { @followers[i].place == before.place })
+  }
+
+  for follower in @followers {
+    if follower.place is :waiting(hole) { @holes[hole].keep_open_until(@now + stirred_life) }
+  }
+
+  @now += 1
+  for edit follower in @followers { follower.advance(@holes, @now, is_light) }
+}
+
+// The hole, open or frozen, that a blow at `x` would land on.
+pub fn Party.hole_over(self, x: Int) -> Int? { @holes.find_where(hole => hole.covers(x, @now)) }
+
+// Opens a hole at `x` for at least `life` ticks. If one was made there before, that's the one.
+pub fn Party.open_hole(edit self, x: Int, drift: Drift, life: Int) {
+  claim any hole in @holes { hole.covers(x, @now) and hole.closes_at >= @now + life }
+  claim @now == old @now and @followers.size == old @followers.size
+  claim every i, before in old @followers {
+    (@followers[i].beluga, @followers[i].place) == (before.beluga, before.place)
+  }
+
+  closes_at = @now + life
+  if @hole_over(x) is some(known) {
+    @holes[known].keep_open_until(closes_at)
+  } else {
+    @holes.push(Hole { origin: x - drift * @now, drift, opened_at: @now, closes_at })
+  }
+
+  for edit follower in @followers {
+    if (@holes[follower.hole()].x_at(@now) - x).abs() <= earshot {
+      follower.patience = full_patience
+    }
+  }
+}
+
+pub fn Party.count(self, status: Status) -> Int {
+  @followers.count(follower => follower.status() == status)
+}
+
+pub proof fn everyone_is_counted_once(party: Party) {
+  claim party.count(:traveling)
+      + party.count(:waiting)
+      + party.count(:returned)
+      + party.count(:through)
+    == party.followers.size
+}
+
+// These are the harms that must never happen, however the whale is played.
+pub proof fn nobody_drowns(party: Party) {
+  claim every follower in party.followers { follower.breath > 0 }
+  claim every follower in party.followers {
+    if follower.place is :waiting(hole) { party.holes[hole].is_open_at(party.now) }
+  }
+}

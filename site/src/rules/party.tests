@@ -1,0 +1,118 @@
+fn party_of(belugas: [Beluga], sea_meters: Int) -> Party {
+  Party(belugas, Hole { origin: 0, drift: 0 }, Hole { origin: sea_meters * meter, drift: 0 })
+}
+
+fn Party.pass(edit self, seconds: Int, is_light: Bool = true) {
+  for _ in 0..seconds * second { @advance(is_light) }
+}
+
+fn Party.open_at(edit self, meters: Int, seconds: Int) {
+  @open_hole(meters * meter, 0, seconds * second)
+}
+
+fn Party.statuses(self) -> List<Status> { @followers.map(follower => follower.status()) }
+
+test "followers wait in the bay until there's a hole that each can reach" {
+  var party = party_of([:luma, :pip], 100)
+  party.pass(60)
+  expect party.statuses() == [:waiting, :waiting]
+  party.open_at(50, 60)
+  party.pass(1)
+  expect party.statuses() == [:traveling, :waiting]
+  party.pass(20)
+  expect party.statuses() == [:through, :waiting]
+}
+
+test "a follower rests for a third as long as it swam" {
+  var party = party_of([:pip], 72)
+  party.open_at(36, 60)
+  party.pass(20)
+  expect party.followers[0].route.map(swim => (swim.left_at, swim.arrives_at))
+    == [(1, 301), (401, 701)]
+}
+
+test "a hole that's open for the quick can freeze before the slow get there" {
+  var party = party_of([:dart, :pip], 70)
+  party.open_at(35, 4)
+  party.pass(1)
+  expect party.statuses() == [:traveling, :waiting]
+}
+
+test "a follower who runs out of patience goes home, and stays there" {
+  var party = party_of([:pip], 200)
+  party.open_at(30, 60)
+  party.open_at(60, 60)
+  party.pass(28)
+  expect party.followers[0].place == :waiting(3)
+  party.pass(14)
+  expect party.followers[0].route.map(swim => swim.to) == [2, 3, 2, bay]
+  party.open_at(20, 60)
+  party.pass(5)
+  expect party.statuses() == [:returned]
+}
+
+test "a follower who has turned back comes on again when the ice breaks nearby" {
+  var party = party_of([:pip], 120)
+  party.open_at(30, 60)
+  party.open_at(60, 60)
+  party.pass(30)
+  expect party.followers[0].hole() == 2
+  party.open_at(90, 60)
+  party.pass(30)
+  expect party.followers[0].route.map(swim => swim.to) == [2, 3, 2, 3, 4, sea]
+}
+
+test "a follower with no way home stays, and keeps its hole open" {
+  var party = party_of([:pip], 200)
+  party.open_at(30, 10)
+  party.open_at(60, 20)
+  party.open_at(90, 60)
+  party.open_at(120, 30)
+  party.pass(120)
+  expect party.followers[0].route.map(swim => swim.to) == [2, 3, 4, 5]
+  expect party.holes.map(hole => hole.is_open_at(party.now))
+    == [true, true, false, false, false, true]
+}
+
+test "after dark a swim is finished, but no other is begun" {
+  var party = party_of([:pip], 60)
+  party.open_at(30, 60)
+  party.pass(1)
+  party.pass(30, is_light: false)
+  expect party.followers[0].place == :waiting(2)
+}
+
+test "a second blow on a hole keeps it open, and never shortens its life" {
+  var party = party_of([], 100)
+  party.open_at(30, 20)
+  party.open_at(34, 40)
+  party.open_at(26, 10)
+  expect party.holes[2..] == [Hole { origin: 30 * meter, drift: 0, closes_at: 40 * second }]
+}
+
+data Opening {
+  meters: Int where 5 <= it <= 145,
+  drift: Drift,
+  life: Int where 1 <= it <= 40,
+  pause: Int where 0 <= it <= 9,
+}
+
+test "each route is an unbroken chain from the bay, whatever holes are made" (
+  openings: List<Opening>,
+) {
+  var party = party_of([:dart, :bruno, :pip], 150)
+  for opening in openings[..min(openings.size, 12)] {
+    party.open_hole(opening.meters * meter, opening.drift, opening.life * second)
+    party.pass(opening.pause)
+  }
+
+  for follower in party.followers {
+    var at = bay
+    for swim in follower.route {
+      expect swim.from == at and swim.left_at >= party.holes[swim.to].opened_at
+      at = swim.to
+    }
+
+    expect (follower.status() == :through) == (at == sea)
+  }
+}

@@ -1,0 +1,81 @@
+import ./units { meters_a_second, second }
+
+// The ice is 60 cm thick for its first 30 meters, and 160 cm for its last 20.
+fn sample(wind: Int = 0) -> Crossing {
+  Crossing(Level {
+    title: "Sample",
+    chart: "3333888",
+    weather: Weather { wind, hole_life: 10 * second },
+    belugas: [:bruno, :pip],
+    daylight: 100 * second,
+    par: 1,
+  })
+}
+
+fn Crossing.pass(edit self, seconds: Int, is_held: Bool = false) {
+  for _ in 0..seconds * second { @advance(is_held) }
+}
+
+test "ice breaks under a blow as great as its thickness, and under no less" {
+  var crossing = sample()
+  crossing.strike(20 * meter, 59)
+  expect crossing.party.holes.size == 2
+  crossing.strike(20 * meter, 60)
+  expect crossing.party.holes[2..].map(hole => hole.closes_at) == [10 * second]
+  expect crossing.strikes.map(strike => strike.has_broken()) == [false, true]
+}
+
+test "a hole freezes over, and its young ice breaks more easily than the old" {
+  var crossing = sample()
+  crossing.strike(50 * meter, 160)
+  expect crossing.thickness_over(50 * meter) == 0
+  crossing.pass(15)
+  expect crossing.thickness_over(50 * meter) == 15
+  crossing.strike(51 * meter, 15)
+  expect crossing.party.holes.size == 3 and crossing.thickness_over(50 * meter) == 0
+}
+
+test "a hole drifts with its ice" {
+  var crossing = sample(wind: meters_a_second)
+  crossing.pass(5)
+  crossing.strike(55 * meter, 200)
+  crossing.pass(6)
+  expect crossing.thickness_over(61 * meter) == 0 and crossing.thickness_over(55 * meter) == 160
+  expect crossing.strikes[0].origin == 50 * meter
+}
+
+test "coming up in open water, or at its very edge, isn't a blow" {
+  var crossing = sample()
+  for meters in [-10, 3, 57, 70] { crossing.strike(meters * meter, 150) }
+  expect crossing.strikes.is_empty() and crossing.party.holes.size == 2
+}
+
+test "one blow in the middle brings everyone through, for three stars" {
+  var crossing = sample()
+  expect crossing.stars() == 0
+  crossing.pass(4)
+  crossing.pass(5, is_held: true)
+  expect crossing.stars() == 1 and not crossing.is_over()
+  crossing.pass(12)
+  expect crossing.stars() == 3 and crossing.is_over()
+  crossing.strike(50 * meter, 5)
+  expect crossing.stars() == 2
+}
+
+test "the day isn't over until those under the ice have come up" {
+  var crossing = sample()
+  crossing.pass(1)
+  crossing.end_day()
+  expect not crossing.is_over()
+  crossing.pass(7, is_held: true)
+  expect crossing.is_over() and crossing.strikes.is_empty()
+  expect crossing.party.followers.map(follower => follower.status()) == [:through, :waiting]
+}
+
+test "the whale doesn't stray far from the ice" {
+  var crossing = sample()
+  for _ in 0..90 {
+    crossing.pass(1)
+    expect -50 * meter < crossing.whale.x < 110 * meter
+  }
+}

@@ -1,0 +1,54 @@
+// Where things are on the screen in one frame. Places are in meters, and the screen is in CSS
+// pixels.
+import ../rules/hole { Hole }
+import ../rules/ice { Slab }
+import ../rules/units { in_meters, second }
+import ./color { Color, rgb }
+
+// The ice is drawn this thick everywhere, so that only its light gives it away.
+pub const drawn_thickness = 3.0
+
+// `time` is in ticks, and has a fraction. `dusk` runs from 0 at dawn to 1 at nightfall.
+pub data Scene { width: F64, height: F64, center: F64, time: F64, dusk: F64 }
+
+// Pixels to a meter.
+pub fn Scene.scale(self) -> F64 { min(@width / 76.0, @height / 70.0) }
+
+pub fn Scene.horizon(self) -> F64 { @height * 0.225 }
+pub fn Scene.surface(self) -> F64 { @height * 0.3 }
+pub fn Scene.ceiling(self) -> F64 { @surface() + drawn_thickness * @scale() }
+
+pub fn Scene.x(self, meters: F64) -> F64 { @width / 2.0 + (meters - @center) * @scale() }
+
+// Depths are stretched to fill the water, which matters on a tall phone.
+pub fn Scene.y(self, depth: F64) -> F64 {
+  if depth < 0.0 { return @ceiling() + depth * @scale() }
+  @ceiling() + depth * (@height * 0.76 - @ceiling()) / 30.0
+}
+
+pub fn Scene.seconds(self) -> F64 { @time / F64(second) }
+
+pub fn Scene.place_of_slab(self, slab: Slab) -> F64 {
+  in_meters(slab.origin) + in_meters(slab.drift) * @time
+}
+
+pub fn Scene.place_of_hole(self, hole: Hole) -> F64 {
+  in_meters(hole.origin) + in_meters(hole.drift) * @time
+}
+
+pub fn Scene.shows(self, meters: F64, margin: F64 = 12.0) -> Bool {
+  (meters - @center).abs() < @width / @scale() / 2.0 + margin
+}
+
+// A color as it looks at this time of day.
+pub fn Scene.lit(self, code: Int) -> Color { rgb(code).mix(rgb(0x141c3f), 0.6 * @dusk.powi(3)) }
+
+// A number from 0 to 1 that looks random, and is always the same for the same seed.
+pub fn scatter(seed: Int, salt: Int = 0) -> F64 {
+  ((F64(seed) * 12.9898 + F64(salt) * 78.233).sin() * 43758.5453).floor_mod(1.0)
+}
+
+// A rolling line between -1 and 1, which doesn't visibly repeat.
+pub fn swell(x: F64) -> F64 {
+  0.5 * x.sin() + 0.3 * (x * 2.3 + 1.7).sin() + 0.2 * (x * 5.1 + 0.4).sin()
+}

@@ -1,27 +1,28 @@
 import browser
-import ./draw/pen { fit }
-import ./draw/picture
-import ./draw/scene { Scene }
-import ./rules/crossing { Crossing }
-import ./rules/levels { levels }
-
-fn paint(canvas: HTMLCanvasElement) {
-  pen = canvas.get_context("2d") else return
-  (width, height) = fit(pen)
-  picture.draw(
-    pen,
-    Scene { width, height, center: 35.0, time: 0.0, dusk: 0.0 },
-    Crossing(levels[2]),
-  )
-}
+import ./game
 
 view Page() {
-  <main>
+  <main on.keydown={press(event)} on.keyup={game.release(:key(event.code))}>
     <canvas
       id="sea"
       role="img"
       aria-label="The sea under the ice"
-      on.mount={paint(element)}
+      on.mount={if element.get_context("2d") is some(pen) { await game.run(pen) }}
+      on.pointerdown={game.hold(:pointer(event.id))}
+      on.pointermove={}
+      on.pointerup={game.release(:pointer(event.id))}
+      on.pointercancel={game.release(:pointer(event.id))}
     ></canvas>
   </main>
+}
+
+fn press(event: KeyEvent) {
+  match event.code {
+    "Space" | "ArrowUp" => game.hold(:key(event.code))
+    "ArrowLeft" => game.face(:bayward)
+    "ArrowRight" => game.face(:seaward)
+    else => return
+  }
+
+  event.prevent_default()
 }

@@ -1,15 +1,23 @@
 // Paints a whole frame, from the back to the front.
 import browser
 import ../rules/crossing { Crossing }
+import ./animals
+import ./cast { Cast }
 import ./pack
 import ./pen { Pen }
 import ./scene { Scene }
 import ./sky
 import ./water
 
-pub fn draw(pen: Pen, scene: Scene, crossing: Crossing) {
+pub fn draw(pen: Pen, scene: Scene, crossing: Crossing, cast: Cast) {
   sky.draw(pen, scene)
   water.draw(pen, scene, crossing)
   pack.draw_top(pen, scene, crossing)
+  animals.draw_bowhead(pen, scene, cast.whale)
+  for seat, follower in crossing.party.followers {
+    pose = cast.followers[seat]
+    if scene.shows(pose.x) { animals.draw_beluga(pen, scene, pose, follower.beluga) }
+  }
+
   pack.draw_underside(pen, scene, crossing)
 }

@@ -45,7 +45,7 @@ pub fn run(pen: Pen) {
     last_frame = now
     pass(seconds)
     scene = @cast.stage(@crossing, @ahead, seconds, fit(pen))
-    picture.draw(pen, scene, @crossing, @cast)
+    picture.draw(pen, scene, @crossing, @cast, true)
   }
 }
 

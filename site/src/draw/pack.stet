@@ -2,7 +2,7 @@
 import browser
 import ../rules/crossing { Crossing }
 import ../rules/hole { Hole, radius }
-import ../rules/ice { Slab }
+import ../rules/ice { Slab, light_through }
 import ../rules/units { in_meters, in_seconds, meter }
 import ./color { ice_shade }
 import ./pen { Pen, Point, fade, fill_oval, fill_shape, trace_lines }
@@ -188,7 +188,7 @@ fn clip_around(pen: Pen, scene: Scene, hole: Hole) {
 
 fn draw_young_ice(pen: Pen, scene: Scene, hole: Hole) {
   skin = hole.skin_at(scene.time.to_int_clamped())
-  light = Slab { origin: 0, drift: 0, thickness: max(skin, 10), snow: 0 }.light()
+  light = light_through(max(skin, 10))
   half = in_meters(radius) * scene.scale()
   pen.fill_style = ice_shade(light).css()
   pen.fill_rect(

@@ -71,3 +71,21 @@ pub fn fit(pen: Pen) -> (F64, F64) {
   pen.set_transform(density, 0, 0, density, 0, 0)
   (width, height)
 }
+
+pub fn set_font(pen: Pen, size: F64, weight: Int = 600) {
+  pen.font = "{weight} {size}px system-ui, sans-serif"
+  pen.text_align = :center
+  pen.text_baseline = :middle
+}
+
+// Words on a rounded tag, whose middle is at this point.
+pub fn draw_tag(pen: Pen, text: Str, x: F64, y: F64, paper: Str, ink: Str) {
+  set_font(pen, 12.0)
+  width = pen.measure_text(text).width + 14.0
+  pen.fill_style = paper
+  pen.begin_path()
+  pen.round_rect(x - width / 2.0, y - 10.0, width, 20, 10)
+  pen.fill()
+  pen.fill_style = ink
+  pen.fill_text(text, x, y + 0.5)
+}

@@ -3,13 +3,14 @@ import browser
 import ../rules/crossing { Crossing }
 import ./animals
 import ./cast { Cast }
+import ./guides
 import ./pack
 import ./pen { Pen }
 import ./scene { Scene }
 import ./sky
 import ./water
 
-pub fn draw(pen: Pen, scene: Scene, crossing: Crossing, cast: Cast) {
+pub fn draw(pen: Pen, scene: Scene, crossing: Crossing, cast: Cast, has_guides: Bool) {
   sky.draw(pen, scene)
   water.draw(pen, scene, crossing)
   pack.draw_top(pen, scene, crossing)
@@ -20,4 +21,5 @@ pub fn draw(pen: Pen, scene: Scene, crossing: Crossing, cast: Cast) {
   }
 
   pack.draw_underside(pen, scene, crossing)
+  if has_guides { guides.draw(pen, scene, crossing, cast) }
 }

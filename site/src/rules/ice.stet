@@ -18,9 +18,11 @@ pub data Slab { origin: Int, drift: Drift, thickness: Centimeters, snow: Centime
 
 pub fn Slab.x_at(self, time: Int) -> Int { @origin + @drift * time }
 
-// How much daylight gets through, from 0 to 1. Snow dims it, but adds nothing to the ice's
-// strength.
-pub fn Slab.light(self) -> F64 { (1.0 - F64(@thickness + @snow) / 175.0).clamp(0.0, 1.0) }
+// How much daylight gets through this much ice or snow, from 0 to 1.
+pub fn light_through(cover: Centimeters) -> F64 { max(1.0 - F64(cover) / 175.0, 0.0) }
+
+// Snow dims the light, but adds nothing to the ice's strength.
+pub fn Slab.light(self) -> F64 { light_through(@thickness + @snow) }
 
 pub type Ice { pub readonly slabs: List<Slab> }
   claim @slabs.size > 0

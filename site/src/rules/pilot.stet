@@ -1,6 +1,6 @@
 // A whale that plays by itself, behind the menu. The tests use it to show that a level can be won.
 import ./crossing { Crossing }
-import ./hole { sea }
+import ./outlook { limits }
 import ./units { meter }
 import ./whale { Facing, Whale, blow_from, deepest }
 
@@ -11,9 +11,6 @@ const caution = 2 * meter
 const gain_a_meter = 3
 
 pub data Controls { is_held: Bool = false, facing: Facing }
-
-// The stretch in which the next hole has to be made.
-data Gap { from: Int, to: Int }
 
 pub fn steer(edit crossing: Crossing) {
   chosen = controls(crossing)
@@ -27,20 +24,32 @@ pub fn controls(crossing: Crossing) -> Controls {
     return Controls { is_held: whale.stroke != :surfaced, facing: whale.facing }
   }
 
-  gap = first_gap(crossing) else return Controls { facing: :seaward }
+  limit = limits(crossing).first() else return Controls { facing: :seaward }
   aim = whale.path_up().last()?.x else whale.x
-  if aim > gap.to { return Controls { facing: :bayward } }
-  if aim < gap.from { return Controls { facing: :seaward } }
-  Controls { is_held: is_time_to_rise(crossing, aim, gap), facing: whale.facing }
+  if aim > limit.to - caution { return Controls { facing: :bayward } }
+  if aim < limit.from + 3 * caution { return Controls { facing: :seaward } }
+  if would_freeze_first(crossing, aim) { return Controls { facing: whale.facing } }
+  Controls { is_held: is_time_to_rise(crossing, aim, limit.to - caution), facing: whale.facing }
+}
+
+// The pilot circles, rather than make a hole that would be wasted on a straggler.
+fn would_freeze_first(crossing: Crossing, aim: Int) -> Bool {
+  crossing.party.followers.any(follower => {
+    behind = aim - crossing.party.holes[follower.hole()].x_at(crossing.now())
+
+    // About a third of a follower's time goes on rests and on the swim that it's in.
+    covered = follower.beluga.speed() * crossing.level.weather.hole_life * 2 / 3
+    not follower.has_finished() and behind > covered
+  })
 }
 
 // On the way out it waits for its last chance, and on the way back it takes the first.
-fn is_time_to_rise(crossing: Crossing, aim: Int, gap: Gap) -> Bool {
+fn is_time_to_rise(crossing: Crossing, aim: Int, farthest: Int) -> Bool {
   blow = crossing.whale.blow()
   if not would_break(crossing, aim, blow) { return false }
   if crossing.whale.facing == :bayward { return true }
 
-  for meters in 1..=(gap.to - aim) / meter {
+  for meters in 1..=(farthest - aim) / meter {
     later_blow = min(blow + meters * gain_a_meter, blow_from(deepest))
     if would_break(crossing, aim + meters * meter, later_blow) { return false }
   }
@@ -53,17 +62,4 @@ fn would_break(crossing: Crossing, x: Int, blow: Int) -> Bool {
   [x - 3 * meter / 2, x + 3 * meter / 2].all(
     near => (crossing.thickness_over(near) else return false) <= blow
   )
-}
-
-// Follows the chain of open holes from the rearmost follower to where it gives out, if it does.
-fn first_gap(crossing: Crossing) -> Gap? {
-  (holes, now) = (crossing.party.holes, crossing.now())
-  remaining = crossing.party.followers.filter(follower => not follower.has_finished())
-  slowest = try remaining.map(follower => follower.beluga).min_by(beluga => beluga.reach())
-  var last = try remaining.map(follower => follower.hole()).min_by(hole => holes[hole].x_at(now))
-  while slowest.longest_swim(:onward, holes, last, now) is some(swim) { last = swim.to }
-  if last == sea { return none }
-
-  x = holes[last].x_at(now)
-  Gap { from: x + 3 * caution, to: x + slowest.reach(holes[last].drift) - caution }
 }

@@ -37,3 +37,78 @@ test "Pip's flag stands 36 meters from the edge of the ice" {
   // The wind adds 60 cm, and the pole is three pixels wide.
   expect 363 <= flag - edge <= 366
 }
+
+fn tally(tab: BrowserTab) -> Text { tab.texts(css(".tally li")).join(", ") }
+
+fn blows(tab: BrowserTab) -> List<Text> { tab.texts(css("#blows")) }
+
+test "the party waits in the bay until the first hole is made, and then sets out" {
+  tab = open_game()
+  wait(4s)
+  expect tally(tab) == "0 traveling, 2 waiting, 0 returned, 0 through"
+  expect blows(tab) == ["0 blows, par 7"] and tab.texts(css("#daylight")) == ["1:56 of light"]
+
+  // The hole is at 27 meters, which takes Luma 3 seconds and Pip 4.5.
+  tab.key_down("space")
+  wait(2s)
+  expect tally(tab) == "2 traveling, 0 waiting, 0 returned, 0 through"
+  wait(3.5s)
+  expect tally(tab) == "1 traveling, 1 waiting, 0 returned, 0 through"
+  expect tab.texts(css(".followers b")) == ["Luma", "Pip"]
+  expect tab.texts(css(".followers small")) == ["Waiting", "Traveling"]
+  expect blows(tab) == ["1 blow, par 7"]
+
+  // The ice is 210 meters long, and Pip has swum 23 of them on half a breath.
+  expect share(tab, ".strip .hole", ".track").is_near(27.0 / 210.0, 0.005)
+  expect share(tab, ".strip .follower:last-child", ".track").is_near(23.0 / 210.0, 0.005)
+  breath = tab.bounding_box(css("li:last-child .breath div")).width
+  expect (breath / tab.bounding_box(css("li:last-child .breath")).width).is_near(0.49, 0.02)
+}
+
+// How far along `whole` the middle of `part` is.
+fn share(tab: BrowserTab, part: Str, whole: Str) -> F64 {
+  (inner, outer) = (tab.bounding_box(css(part)), tab.bounding_box(css(whole)))
+  (inner.x + inner.width / 2.0 - outer.x) / outer.width
+}
+
+test "a press on the sea or on the button makes the whale rise, wherever it's let go" {
+  tab = open_game()
+  wait(4s)
+  tab.hover(each(css("#sea"), "Hold to rise"))
+  tab.pointer_down()
+  wait(2s)
+  tab.hover("Turn")
+  tab.pointer_up()
+  expect blows(tab) == ["1 blow, par 7"] and tab.count(css(".held")) == 0
+}
+
+test "the whale rises until the last of two keys is let go" {
+  tab = open_game()
+  wait(4s)
+  tab.key_down("space")
+  tab.key_down("up")
+  tab.key_up("space")
+  expect tab.count(css(".held")) == 1
+  wait(2s)
+  expect blows(tab) == ["1 blow, par 7"]
+}
+
+test "a touch that's interrupted doesn't strike" {
+  tab = open_game()
+  wait(4s)
+  tab.finger_down(css("#sea"), 600.0, 400.0)
+  wait(500ms)
+  expect tab.count(css(".held")) == 1
+  tab.cancel_touch()
+  wait(3s)
+  expect blows(tab) == ["0 blows, par 7"]
+}
+
+test "the whale turns back by the button or the arrow key" {
+  tab = open_game()
+  wait(8s)
+  far = share(tab, ".strip .whale", ".track")
+  if each(true, false) { tab.click("Turn") } else { tab.press("left") }
+  wait(4s)
+  expect share(tab, ".strip .whale", ".track") < far - 0.08
+}

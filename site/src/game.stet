@@ -25,9 +25,18 @@ pub live is_held = @grips.size > 0
 
 pub fn hold(grip: Grip) { @grips.add(grip) }
 
+// Only the main button counts, since a menu can swallow the release of another.
+pub fn hold_with(event: PointerEvent) {
+  if event.button == 0 { hold(:pointer(event.id)) }
+}
+
 pub fn release(grip: Grip) { @grips.swap_remove(grip) }
 
 pub fn face(facing: Facing) { @crossing.face(facing) }
+
+pub fn turn() {
+  face(if @crossing.whale.facing == :seaward { :bayward } else { :seaward })
+}
 
 // A key that's let go in another window is never reported.
 task release_on_blur {

@@ -88,7 +88,7 @@ pub fn Follower.advance(edit self, holes: [Hole], now: Int, is_light: Bool) {
       @breath = min(@breath + recovery, @beluga.lungs)
       if @breath == @beluga.lungs and is_light { @decide(holes, hole, now) }
     }
-    :returned | :through => {}
+    :returned | :through => @breath = min(@breath + recovery, @beluga.lungs)
   }
 }
 

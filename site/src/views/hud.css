@@ -1,0 +1,103 @@
+/* A press anywhere but on a button goes through to the sea. */
+.hud {
+  position: absolute;
+  inset: 0;
+  display: flex;
+  flex-direction: column;
+  gap: 0.5rem;
+  padding: 1rem 1.25rem;
+  color: #fff;
+  pointer-events: none;
+  user-select: none;
+  background: linear-gradient(rgb(8 28 64 / 0.5), transparent min(7rem, 20%));
+}
+
+button { pointer-events: auto; }
+
+header {
+  display: grid;
+  grid-template-columns: 1fr minmax(0, 2fr) 1fr;
+  align-items: start;
+  gap: 0.4rem 1.5rem;
+}
+
+h1 { margin: 0; font-size: 1.35rem; line-height: 1.2; }
+.overview { padding-top: 0.5rem; }
+
+.day p {
+  display: flex;
+  gap: 0.9rem;
+  margin: 0.15rem 0 0;
+  font-size: 0.85rem;
+  font-variant-numeric: tabular-nums;
+  white-space: nowrap;
+}
+
+.day span { display: flex; align-items: center; gap: 0.3rem; }
+
+footer {
+  display: grid;
+  grid-template: "turn party rise" / auto minmax(0, 1fr) auto;
+  align-items: end;
+  gap: 0.7rem 1rem;
+  margin-top: auto;
+}
+
+.party { grid-area: party; display: grid; gap: 0.45rem; }
+
+.followers {
+  display: flex;
+  justify-content: center;
+  gap: 0.35rem;
+  margin: 0;
+  padding: 0;
+  list-style: none;
+}
+
+.followers li {
+  display: grid;
+  flex: 0 1 5.6rem;
+  min-width: 0;
+  margin: 0;
+  padding: 0.35rem 0.55rem 0.5rem;
+  border-radius: 10px;
+  background: rgb(18 52 86 / 0.75);
+  font-size: 0.85rem;
+  line-height: 1.25;
+}
+
+.followers small { color: #d5e8f5; font-size: 0.85em; }
+.breath { height: 4px; margin-top: 0.3rem; border-radius: 2px; background: rgb(255 255 255 / 0.15); }
+.breath div { height: 100%; border-radius: inherit; background: currentColor; }
+
+.pad {
+  height: 3.6rem;
+  padding-inline: 1.5rem;
+  border: 1px solid rgb(190 235 255 / 0.35);
+  border-radius: 99px;
+  background: rgb(18 52 86 / 0.75);
+  color: #fff;
+  font-size: 1rem;
+  touch-action: none;
+}
+
+.turn { grid-area: turn; }
+.rise { grid-area: rise; background: #a8f3ee; color: #08203a; }
+.rise.held { background: #fff; box-shadow: 0 0 28px #7becff; }
+
+@media (max-width: 820px) and (orientation: portrait) {
+  .hud { padding: 0.7rem; }
+  header { grid-template-columns: 1fr auto; }
+  .overview { grid-area: 2 / 1 / 3 / 3; padding-top: 0; }
+  h1 { font-size: 1.1rem; }
+  footer { grid-template: "party party" "turn rise" / 2fr 3fr; }
+  .followers { gap: 0.2rem; }
+  .followers li { padding-inline: 0.3rem; font-size: 0.75rem; }
+}
+
+@media (max-height: 520px) {
+  .hud { gap: 0; padding: 0.4rem 0.8rem; }
+  h1 { font-size: 1rem; }
+  .followers { display: none; }
+  .pad { height: 3rem; }
+}

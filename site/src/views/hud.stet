@@ -1,0 +1,68 @@
+// What's laid over the sea during a crossing.
+import icons { Icon }
+import ../draw/color { tag_color }
+import ../game
+import ../rules/follower { Follower }
+import ./strip { Strip }
+import ./tally { Tally }
+import ./words { clock }
+
+pub view Hud() {
+  <div class="hud">
+    <header>
+      <div class="day">
+        <h1>{game.crossing.level.title}</h1>
+        <p>
+          <span id="daylight">
+            <Icon name={icons.sunset}/>
+            "{clock(game.crossing.nightfall - game.crossing.now())} of light"
+          </span>
+          <span id="blows">
+            "{game.crossing.strikes.size.with_noun("blow", "blows")}, par {game.crossing.level.par}"
+          </span>
+        </p>
+      </div>
+      <div class="overview"><Strip/></div>
+    </header>
+    <footer>
+      <button class="pad turn" on.click={game.turn()}>
+        <Icon name={icons.arrow_left_right}/>"Turn"
+      </button>
+      <div class="party">
+        <ul class="followers" aria-label="The party">
+          for seat, follower in game.crossing.party.followers key seat {
+            <Card follower={follower}/>
+          }
+        </ul>
+        <Tally party={game.crossing.party}/>
+      </div>
+      <RiseButton/>
+    </footer>
+  </div>
+}
+
+view Card(follower: Follower) {
+  <li style.color={tag_color(follower.beluga)}>
+    <b>{follower.beluga.title}</b>
+    <small>{follower.status().label}</small>
+    <div class="breath" title="Breath">
+      <div style.width="{100 * follower.breath / follower.beluga.lungs}%"></div>
+    </div>
+  </li>
+}
+
+view RiseButton() {
+  <button
+    class="pad rise"
+    class.held={game.is_held}
+    on.pointerdown={game.hold_with(event)}
+    on.pointermove={}
+    on.pointerup={game.release(:pointer(event.id))}
+    on.pointercancel={game.release(:pointer(event.id))}
+    on.contextmenu.prevent={}
+    on.keydown.enter={game.hold(:key(event.code))}
+  >
+    <Icon name={icons.arrow_up_to_line}/>
+    "Hold to rise"
+  </button>
+}

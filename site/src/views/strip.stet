@@ -1,0 +1,42 @@
+// The whole crossing in miniature, which shows the stragglers who are off the screen.
+import ../draw/color { tag_color }
+import ../game
+import ../rules/follower { Follower }
+import ../rules/hole { bay, sea }
+
+pub view Strip() {
+  <div class="strip" role="img" aria-label="The party's progress from the bay to the open sea">
+    <span>"Bay"</span>
+    <div class="track">
+      for i, hole in game.crossing.party.holes[2..] key i {
+        <i
+          class="hole"
+          class.frozen={not hole.is_open_at(game.crossing.now())}
+          style.left="{percent(hole.x_at(game.crossing.now()))}%"
+        ></i>
+      }
+      <i class="whale" style.left="{percent(game.crossing.whale.x)}%"></i>
+      for seat, follower in game.crossing.party.followers key seat {
+        <i
+          class="follower"
+          style.left="{percent(place_of(follower))}%"
+          style.top="{13 + 3 * seat}px"
+          style.background-color={tag_color(follower.beluga)}
+        ></i>
+      }
+    </div>
+    <span>"Sea"</span>
+  </div>
+}
+
+fn place_of(follower: Follower) -> Int {
+  now = game.crossing.now()
+  :traveling(swim) = follower.place else return game.crossing.party.holes[follower.hole()].x_at(now)
+  swim.from_x + (swim.to_x - swim.from_x) * (now - swim.left_at) / swim.ticks()
+}
+
+fn percent(x: Int) -> F64 {
+  (holes, now) = (game.crossing.party.holes, game.crossing.now())
+  (from, to) = (holes[bay].x_at(now), holes[sea].x_at(now))
+  (100.0 * F64(x - from) / F64(to - from)).clamp(0.0, 100.0).round_to(1)
+}

@@ -107,6 +107,8 @@ test "a touch that's interrupted doesn't strike" {
 test "the whale turns back by the button or the arrow key" {
   tab = open_game()
   wait(8s)
+  expect tab.texts(css(".advice .urgent"))
+    == ["Pip can't get this far. Turn back and close the gap."]
   far = share(tab, ".strip .whale", ".track")
   if each(true, false) { tab.click("Turn") } else { tab.press("left") }
   wait(4s)

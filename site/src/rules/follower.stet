@@ -41,6 +41,12 @@ pub fn Follower.status(self) -> Status {
 
 pub fn Follower.has_finished(self) -> Bool { @place is :returned | :through }
 
+// This is true through the rests on its way back too, until it takes heart.
+pub fn Follower.is_heading_home(self) -> Bool {
+  latest = if @place is :traveling(swim) { some(swim) } else { @route.last() }
+  @patience == 0 and not @has_finished() and latest is some(last) and last.to_x < last.from_x
+}
+
 // The hole that it's at, or is swimming to.
 pub fn Follower.hole(self) -> Int {
   match @place {

@@ -9,7 +9,7 @@
   color: #fff;
   pointer-events: none;
   user-select: none;
-  background: linear-gradient(rgb(8 28 64 / 0.5), transparent min(7rem, 20%));
+  background: linear-gradient(rgb(8 28 64 / 0.5), transparent min(5.5rem, 12%));
 }
 
 button { pointer-events: auto; }
@@ -34,6 +34,18 @@ h1 { margin: 0; font-size: 1.35rem; line-height: 1.2; }
 }
 
 .day span { display: flex; align-items: center; gap: 0.3rem; }
+
+.advice p {
+  width: fit-content;
+  margin: 0.6rem auto 0;
+  padding: 0.45rem 1.1rem;
+  border-radius: 1.2rem;
+  background: rgb(8 32 58 / 0.8);
+  line-height: 1.3;
+  text-align: center;
+}
+
+.advice .urgent { background: #ffd9a8; color: #4a2104; }
 
 footer {
   display: grid;
@@ -90,6 +102,7 @@ footer {
   header { grid-template-columns: 1fr auto; }
   .overview { grid-area: 2 / 1 / 3 / 3; padding-top: 0; }
   h1 { font-size: 1.1rem; }
+  .advice p { margin-top: 0; font-size: 0.9rem; }
   footer { grid-template: "party party" "turn rise" / 2fr 3fr; }
   .followers { gap: 0.2rem; }
   .followers li { padding-inline: 0.3rem; font-size: 0.75rem; }
@@ -98,6 +111,7 @@ footer {
 @media (max-height: 520px) {
   .hud { gap: 0; padding: 0.4rem 0.8rem; }
   h1 { font-size: 1rem; }
+  .advice p { margin-top: 0; padding-block: 0.15rem; font-size: 0.8rem; }
   .followers { display: none; }
   .pad { height: 3rem; }
 }

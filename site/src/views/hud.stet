@@ -2,12 +2,15 @@
 import icons { Icon }
 import ../draw/color { tag_color }
 import ../game
+import ../rules/advice { advice_for }
 import ../rules/follower { Follower }
 import ./strip { Strip }
 import ./tally { Tally }
 import ./words { clock }
 
 pub view Hud() {
+  live advice = advice_for(game.crossing)
+
   <div class="hud">
     <header>
       <div class="day">
@@ -24,6 +27,9 @@ pub view Hud() {
       </div>
       <div class="overview"><Strip/></div>
     </header>
+    <div class="advice" role="status">
+      if @advice is some(advice) { <p class.urgent={advice.is_warning}>{advice.text}</p> }
+    </div>
     <footer>
       <button class="pad turn" on.click={game.turn()}>
         <Icon name={icons.arrow_left_right}/>"Turn"

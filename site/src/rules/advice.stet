@@ -1,0 +1,51 @@
+// The one sentence that the player most needs just now.
+import ./crossing { Crossing }
+import ./outlook { limits }
+import ./units { meter, second }
+
+// How long the result of a blow is talked about.
+const lingering = 3 * second
+
+// How far the whale can stray past a limit before it's told.
+const overshoot = 2 * meter
+
+pub data Advice { text: Text, is_warning: Bool = false }
+
+pub fn advice_for(crossing: Crossing) -> Advice? {
+  if not crossing.is_light() {
+    return Advice { text: "The day is over. Those under the ice are finishing their swims." }
+  }
+
+  if warning_for(crossing) is some(text) { return Advice { text, is_warning: true } }
+  Advice { text: try hint_for(crossing) }
+}
+
+fn warning_for(crossing: Crossing) -> Text? {
+  if crossing.party.followers.first_where(follower => follower.is_heading_home()) is some(leaver) {
+    return "{leaver.beluga.title} is turning back. A new hole nearby would change that."
+  }
+
+  if crossing.strikes.last() is some(strike)
+      and not strike.has_broken()
+      and crossing.now() - strike.time < lingering {
+    return "The ice held. Dive deeper, or aim for brighter ice."
+  }
+
+  limit = try limits(crossing).first()
+  if crossing.whale.x <= limit.to + overshoot { return none }
+  if crossing.whale.facing == :bayward {
+    return "Make a hole on {limit.beluga.title}'s dashed line."
+  }
+
+  "{limit.beluga.title} can't get this far. Turn back and close the gap."
+}
+
+fn hint_for(crossing: Crossing) -> Text? {
+  limit = limits(crossing).first() else return "The way is open. Stay near, in case a hole freezes."
+  if crossing.whale.stroke == :surfaced { return "Let go to dive again." }
+  match crossing.strikes.size {
+    0 => "Hold to rise before the ring passes {limit.beluga.title}'s limit."
+    1 => "Deeper starts hit harder. Ice that's brighter than the ring will break."
+    else => none
+  }
+}

@@ -1,0 +1,32 @@
+import ./crossing { Level }
+
+// The ice is thin, but for a ridge from 50 to 70 meters.
+fn sample(chart: Str = "2222299922222222") -> Crossing {
+  Crossing(Level { title: "Sample", chart, belugas: [:pip], daylight: 100 * second, par: 1 })
+}
+
+fn Crossing.pass(edit self, seconds: Int, is_held: Bool = false) -> Text? {
+  for _ in 0..seconds * second { @advance(is_held) }
+  advice_for(self)?.text
+}
+
+test "the advice follows a first attempt, from its first hole to a follower who gives up" {
+  var crossing = sample()
+  expect crossing.pass(4) == "Hold to rise before the ring passes Pip's limit."
+  expect crossing.pass(2, is_held: true) == "Let go to dive again."
+  expect crossing.pass(2)
+    == "Deeper starts hit harder. Ice that's brighter than the ring will break."
+  expect crossing.pass(2, is_held: true) == "The ice held. Dive deeper, or aim for brighter ice."
+  expect crossing.pass(3) == "Pip can't get this far. Turn back and close the gap."
+  crossing.face(:bayward)
+  expect crossing.pass(1) == "Make a hole on Pip's dashed line."
+  expect crossing.pass(5) is none
+  expect crossing.pass(9) == "Pip is turning back. A new hole nearby would change that."
+  crossing.end_day()
+  expect crossing.pass(0) == "The day is over. Those under the ice are finishing their swims."
+}
+
+test "a way to the sea is announced" {
+  var crossing = sample("2222")
+  expect crossing.pass(1) == "The way is open. Stay near, in case a hole freezes."
+}

@@ -7,7 +7,7 @@ import ./scene { Scene }
 // `lead` is how far ahead of the whale the camera looks.
 pub data Cast { whale: Pose, followers: List<Pose> = [], lead: F64 = 0.0 }
 
-pub fn Cast.new(crossing: Crossing) -> Cast { Cast { whale: pose.of_whale(crossing.whale, 0.0) } }
+pub fn Cast.new(crossing: Crossing) -> Cast { Cast { whale: pose.of_whale(crossing, 0.0) } }
 
 // Brings the poses up to date, and returns the scene to draw them in.
 pub fn Cast.stage(
@@ -17,7 +17,7 @@ pub fn Cast.stage(
   seconds: F64,
   size: (F64, F64),
 ) -> Scene {
-  @whale.follow(pose.of_whale(crossing.whale, ahead), seconds)
+  @whale.follow(pose.of_whale(crossing, ahead), seconds)
   @lead = lerp(@lead, 2.0 * @whale.heading, easing(1.5, seconds))
   scene = Scene {
     width: size.0,

@@ -26,7 +26,7 @@ pub fn draw(pen: Pen, scene: Scene, crossing: Crossing, cast: Cast) {
 
   for seat, follower in crossing.party.followers {
     pose = cast.followers[seat]
-    if follower.place is :traveling(_) and pose.depth > 4.0 {
+    if follower.place is :traveling(_) and pose.pitch.abs() < 0.3 {
       set_font(pen, 11.0)
       pen.fill_style = tag_color(follower.beluga)
       pen.fill_text(

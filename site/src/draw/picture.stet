@@ -3,6 +3,7 @@ import browser
 import ../rules/crossing { Crossing }
 import ./animals
 import ./cast { Cast }
+import ./effects
 import ./guides
 import ./pack
 import ./pen { Pen }
@@ -13,6 +14,12 @@ import ./water
 pub fn draw(pen: Pen, scene: Scene, crossing: Crossing, cast: Cast, has_guides: Bool) {
   sky.draw(pen, scene)
   water.draw(pen, scene, crossing)
+
+  pen.save()
+  if not window.match_media("(prefers-reduced-motion: reduce)").matches {
+    pen.translate(effects.jolt(scene, crossing), 0)
+  }
+
   pack.draw_top(pen, scene, crossing)
   animals.draw_bowhead(pen, scene, cast.whale)
   for seat, follower in crossing.party.followers {
@@ -21,5 +28,11 @@ pub fn draw(pen: Pen, scene: Scene, crossing: Crossing, cast: Cast, has_guides: 
   }
 
   pack.draw_underside(pen, scene, crossing)
-  if has_guides { guides.draw(pen, scene, crossing, cast) }
+  effects.draw(pen, scene, crossing, cast)
+  pen.restore()
+
+  if has_guides {
+    guides.draw(pen, scene, crossing, cast)
+    effects.draw_verdict(pen, scene, crossing)
+  }
 }

@@ -1,12 +1,15 @@
 // How the animals hold themselves. The rules say where they are, and this smooths out the rest.
+import math { pi }
 import ../rules/beluga { Swim }
 import ../rules/crossing { Crossing }
 import ../rules/follower { Follower }
 import ../rules/hole { bay, sea }
 import ../rules/units { in_meters }
-import ../rules/whale { Whale, cruise_speed }
+import ../rules/whale { cruise_speed }
 import ./color { lerp }
 import ./scene { Scene }
+
+const lunge_ticks = 35
 
 // `pitch` is in radians, nose up. `heading` goes from 1, facing the sea, to -1, facing the bay.
 // `beat` is how far the tail has got through its strokes, and `effort` is how fast it beats.
@@ -31,17 +34,27 @@ pub fn Pose.follow(edit self, goal: Pose, seconds: F64) {
 }
 
 // `ahead` is the fraction of a tick that has passed since the rules last moved the whale.
-pub fn of_whale(whale: Whale, ahead: F64) -> Pose {
+pub fn of_whale(crossing: Crossing, ahead: F64) -> Pose {
+  whale = crossing.whale
+  lunge = lunge_of(crossing, ahead)
   depth = max(in_meters(whale.depth) - in_meters(whale.climb) * ahead, 0.0)
   slope = (F64(whale.climb) / F64(cruise_speed) * 0.55).atan()
   Pose {
     x: in_meters(whale.x) + in_meters(whale.speed) * ahead,
-    depth,
+    depth: depth - 3.2 * lunge,
     // Near the ice the whale dives flatter, which keeps its tail under.
-    pitch: slope.clamp(-min(0.36, depth / 18.0), 0.8),
+    pitch: slope.clamp(-min(0.36, depth / 18.0), 0.8) + 0.8 * lunge,
     heading: if whale.facing == :seaward { 1.0 } else { -1.0 },
     effort: if whale.stroke is :rising(_) { 2.4 } else { 0.9 },
   }
+}
+
+// A whale that breaks the ice is carried up into the hole for a moment. This goes from 0 to 1 and
+// back.
+fn lunge_of(crossing: Crossing, ahead: F64) -> F64 {
+  strike = crossing.strikes.last() else return 0.0
+  progress = (F64(crossing.now() - strike.time) + ahead) / F64(lunge_ticks)
+  if strike.has_broken() and progress < 1.0 { (pi * progress.sqrt()).sin() } else { 0.0 }
 }
 
 // Each follower has its own place at a hole and its own depth on a swim, which `seat` picks.

@@ -17,6 +17,11 @@ main {
   position: fixed;
   inset: 0;
   overflow: hidden;
+  --background: #0c2947;
+  --muted: #16406a;
+  --muted-foreground: #b9d6ea;
+  --border: #2f567c;
+  --input: #6f97bb;
 }
 
 #sea {
@@ -25,4 +30,21 @@ main {
   width: 100%;
   height: 100%;
   touch-action: none;
+}
+
+main dialog {
+  width: min(36rem, 100vw - 1.5rem);
+  max-width: none;
+  border: 1px solid rgb(190 235 255 / 0.2);
+  background: #0c2947;
+}
+
+main dialog::backdrop {
+  background: rgb(5 22 44 / 0.35);
+  backdrop-filter: none;
+}
+
+main button.primary {
+  background: #a8f3ee;
+  color: #08203a;
 }

@@ -1,13 +1,19 @@
+// Breathing Holes: a bowhead whale breaks the ice for a party of belugas.
 import browser
+import widgets/tooltips { Tooltips }
 import ./game
+import ./keys
+import ./views/briefing { Briefing, Paused }
 import ./views/hud { Hud }
+import ./views/menu { Menu }
+import ./views/results { Results }
 
 view Page() {
-  <main class="dark" on.keydown={press(event)} on.keyup={game.release(:key(event.code))}>
+  <main class="dark" on.keydown={keys.press(event)} on.keyup={keys.lift(event)}>
     <canvas
       id="sea"
       role="img"
-      aria-label="The sea under the ice"
+      aria-label="A bowhead whale and a party of belugas under the sea ice"
       on.mount={if element.get_context("2d") is some(pen) { await game.run(pen) }}
       on.pointerdown={game.hold_with(event)}
       on.pointermove={}
@@ -15,17 +21,14 @@ view Page() {
       on.pointercancel={game.release(:pointer(event.id))}
       on.contextmenu.prevent={}
     ></canvas>
-    <Hud/>
+    if game.phase is :playing | :paused | :ending { <Hud/> }
+    match game.phase {
+      :menu => <Menu/>
+      :briefing => <Briefing/>
+      :paused => <Paused/>
+      :finished => <Results/>
+      :playing | :ending => {}
+    }
+    <Tooltips/>
   </main>
-}
-
-fn press(event: KeyEvent) {
-  match event.code {
-    "Space" | "ArrowUp" => game.hold(:key(event.code))
-    "ArrowLeft" => game.face(:bayward)
-    "ArrowRight" => game.face(:seaward)
-    else => return
-  }
-
-  event.prevent_default()
 }

@@ -1,15 +1,7 @@
-import test_tabs { BrowserTab, TestColor, css, open_blank_tab, wait }
+import test_tabs { BrowserTab, TestColor, css, wait }
+import ./helpers { blows, daylight, open_game, open_menu, share, tally }
 
 with test_tabs
-
-// At this size a meter is ten pixels, and the ice runs from 210 to 240 pixels down.
-fn open_game() -> BrowserTab {
-  tab = open_blank_tab()
-  tab.resize(1280, 700)
-  tab.set_frame_rate(10)
-  tab.visit("/")
-  tab
-}
 
 fn pixel(tab: BrowserTab, x: Int, y: Int) -> TestColor { tab.color_at(css("#sea"), F64(x), F64(y)) }
 
@@ -38,15 +30,11 @@ test "Pip's flag stands 36 meters from the edge of the ice" {
   expect 363 <= flag - edge <= 366
 }
 
-fn tally(tab: BrowserTab) -> Text { tab.texts(css(".tally li")).join(", ") }
-
-fn blows(tab: BrowserTab) -> List<Text> { tab.texts(css("#blows")) }
-
 test "the party waits in the bay until the first hole is made, and then sets out" {
   tab = open_game()
   wait(4s)
   expect tally(tab) == "0 traveling, 2 waiting, 0 returned, 0 through"
-  expect blows(tab) == ["0 blows, par 7"] and tab.texts(css("#daylight")) == ["1:56 of light"]
+  expect blows(tab) == ["0 blows, par 7"] and daylight(tab) == ["1:56 of light"]
 
   // The hole is at 27 meters, which takes Luma 3 seconds and Pip 4.5.
   tab.key_down("space")
@@ -63,12 +51,6 @@ test "the party waits in the bay until the first hole is made, and then sets out
   expect share(tab, ".strip .follower:last-child", ".track").is_near(23.0 / 210.0, 0.005)
   breath = tab.bounding_box(css("li:last-child .breath div")).width
   expect (breath / tab.bounding_box(css("li:last-child .breath")).width).is_near(0.49, 0.02)
-}
-
-// How far along `whole` the middle of `part` is.
-fn share(tab: BrowserTab, part: Str, whole: Str) -> F64 {
-  (inner, outer) = (tab.bounding_box(css(part)), tab.bounding_box(css(whole)))
-  (inner.x + inner.width / 2.0 - outer.x) / outer.width
 }
 
 test "a press on the sea or on the button makes the whale rise, wherever it's let go" {
@@ -113,4 +95,55 @@ test "the whale turns back by the button or the arrow key" {
   if each(true, false) { tab.click("Turn") } else { tab.press("left") }
   wait(4s)
   expect share(tab, ".strip .whale", ".track") < far - 0.08
+}
+
+test "the briefing introduces the party, and the day waits for it" {
+  tab = open_menu()
+  tab.click("Skylights")
+  expect tab.texts(css(".roll b")) == ["Dart", "Luma", "Pip"]
+  expect tab.texts(css(".roll small")) == ["48 m a breath", "54 m a breath", "36 m a breath"]
+  wait(2s)
+  tab.press("enter")
+  expect daylight(tab) == ["2:10 of light"]
+}
+
+test "a pause stops the day, and lets go of a key that was held" {
+  tab = open_game()
+  wait(2.5s)
+  tab.key_down("space")
+  match each("key", "escape", "button", "hidden") {
+    "key" => tab.press("p")
+    "escape" => tab.press("escape")
+    "button" => tab.click("Pause")
+    else => {
+      tab.hide()
+      tab.show()
+    }
+  }
+
+  wait(1s)
+  tab.click("Go on")
+  expect daylight(tab) == ["1:58 of light"] and tab.count(css(".held")) == 0
+}
+
+test "Space doesn't press the button that was last clicked" {
+  tab = open_game()
+  tab.click("Pause")
+  tab.click("Go on")
+  tab.key_down("space")
+  tab.key_repeat("space")
+  expect tab.count(css(".held")) == 1
+  tab.key_up("space")
+  expect not tab.is_visible("Paused") and tab.count(css(".held")) == 0
+}
+
+test "starting again brings back the dawn and the whole ice" {
+  tab = open_game()
+  wait(2s)
+  tab.key_down("space")
+  wait(2s)
+  expect blows(tab) == ["1 blow, par 7"]
+  tab.press("r")
+  expect blows(tab) == ["0 blows, par 7"] and daylight(tab) == ["2:00 of light"]
+  expect tally(tab) == "0 traveling, 2 waiting, 0 returned, 0 through"
 }

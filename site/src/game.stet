@@ -3,18 +3,23 @@ import browser
 import ./draw/cast { Cast }
 import ./draw/pen { Pen, fit }
 import ./draw/picture
-import ./rules/crossing { Crossing }
+import ./rules/crossing { Crossing, Level }
 import ./rules/levels { levels }
+import ./rules/pilot
 import ./rules/units { second }
 import ./rules/whale { Facing }
 
 // A hidden tab gets no frames, so a longer gap than this counts as this much.
 const longest_frame_seconds = 0.25
 
+// Behind the menu, the pilot plays. `ending` is a moment to watch the last arrival.
+pub type Phase = menu | briefing | playing | paused | ending | finished
+
 // Something that can hold the button down. It's let go when the last of them is.
 pub type Grip = key(Text) | pointer(Int)
 
-pub var crossing = Crossing(levels[0])
+pub var phase = Phase.menu
+pub var crossing = demonstration()
 var cast = Cast(@crossing)
 var grips = Set<Grip>()
 
@@ -23,7 +28,46 @@ var ahead = 0.0
 
 pub live is_held = @grips.size > 0
 
-pub fn hold(grip: Grip) { @grips.add(grip) }
+// It's already under way, so that the first screen has the party in it.
+fn demonstration() -> Crossing {
+  var shown = Crossing(levels[2])
+  for _ in 0..13 * second { pilot.steer(edit shown) }
+  shown
+}
+
+fn load(take next: Crossing, next_phase: Phase) {
+  @cast = Cast(next)
+  @crossing = next
+  @ahead = 0.0
+  enter(next_phase)
+}
+
+// A dialog takes the release of a key for itself, so nothing stays held from one phase to the next.
+fn enter(next_phase: Phase) {
+  @phase = next_phase
+  @grips = Set<Grip>()
+}
+
+pub fn show_menu() { load(demonstration(), :menu) }
+
+pub fn brief(level: Level) { load(Crossing(level), :briefing) }
+
+pub fn restart() { load(Crossing(@crossing.level), :playing) }
+
+pub fn play() { enter(:playing) }
+
+pub fn pause() {
+  if @phase == :playing { enter(:paused) }
+}
+
+pub fn end_day() {
+  @crossing.end_day()
+  play()
+}
+
+pub fn hold(grip: Grip) {
+  if @phase == :playing { @grips.add(grip) }
+}
 
 // Only the main button counts, since a menu can swallow the release of another.
 pub fn hold_with(event: PointerEvent) {
@@ -38,12 +82,18 @@ pub fn turn() {
   face(if @crossing.whale.facing == :seaward { :bayward } else { :seaward })
 }
 
-// A key that's let go in another window is never reported.
-task release_on_blur {
+task pause_when_left {
   loop {
-    await Window.wait_for(["blur"])
-    @grips = Set<Grip>()
+    await Window.wait_for(["blur", "visibilitychange"])
+    pause()
   }
+}
+
+task linger {
+  run while @phase == :ending
+
+  await sleep(1.5s)
+  enter(:finished)
 }
 
 pub fn run(pen: Pen) {
@@ -52,9 +102,10 @@ pub fn run(pen: Pen) {
     now = await Window.next_frame()
     seconds = min((now - last_frame) / 1000.0, longest_frame_seconds)
     last_frame = now
-    pass(seconds)
-    scene = @cast.stage(@crossing, @ahead, seconds, fit(pen))
-    picture.draw(pen, scene, @crossing, @cast, true)
+    moved = if @phase is :briefing | :paused | :finished { 0.0 } else { seconds }
+    pass(moved)
+    scene = @cast.stage(@crossing, @ahead, moved, fit(pen))
+    picture.draw(pen, scene, @crossing, @cast, @phase is :playing | :paused)
   }
 }
 
@@ -62,6 +113,9 @@ fn pass(seconds: F64) {
   @ahead += seconds * F64(second)
   while @ahead >= 1.0 {
     @ahead -= 1.0
-    @crossing.advance(@is_held)
+    if @phase == :menu { pilot.steer(edit @crossing) } else { @crossing.advance(@is_held) }
+    if not @crossing.is_over() { continue }
+    if @phase == :menu { show_menu() }
+    if @phase == :playing { enter(:ending) }
   }
 }

@@ -130,7 +130,7 @@ pub fn draw_beluga(pen: Pen, scene: Scene, pose: Pose, beluga: Beluga) {
 
 // An animal narrows as it turns, but never to nothing.
 fn place(pen: Pen, scene: Scene, pose: Pose, size: F64) {
-  width = max(pose.heading.abs(), 0.25).copysign(pose.heading)
+  width = max(pose.heading.abs(), 0.35).copysign(pose.heading)
   pen.translate(scene.x(pose.x), scene.y(pose.depth))
   pen.scale(scene.scale() * size * width, scene.scale() * size)
   pen.rotate(-pose.pitch)

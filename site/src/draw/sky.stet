@@ -5,8 +5,8 @@ import ./pen { Pen, Point, fade, fill_disc, fill_glow, fill_shape }
 import ./scene { Scene, scatter, swell }
 
 pub fn draw(pen: Pen, scene: Scene) {
-  high = ramp([0x2f5f9e, 0x35659f, 0x35508c, 0x232a5e, 0x080d26], scene.dusk)
-  middle = ramp([0x8fb7dc, 0x9dbbd8, 0xb79dba, 0x87598f, 0x172250], scene.dusk)
+  high = ramp([0x1b4586, 0x204b8c, 0x28407e, 0x232a5e, 0x080d26], scene.dusk)
+  middle = ramp([0x5f94cc, 0x6e9bcb, 0x9c8ab8, 0x87598f, 0x172250], scene.dusk)
   low = ramp([0xffe6c7, 0xffe2b8, 0xffc48f, 0xff9670, 0x5b3f74], scene.dusk)
   pen.fill_style = fade(pen, 0.0, scene.horizon(), [high.css(), middle.css(), low.css()])
   pen.fill_rect(0, 0, scene.width, scene.horizon() + 1.0)
@@ -18,16 +18,16 @@ pub fn draw(pen: Pen, scene: Scene) {
   }
 
   draw_sun(pen, scene)
-  pen.fill_style = middle.mix(low, 0.18).mix(high, 0.16).css()
+  pen.fill_style = middle.mix(low, 0.25).css()
   draw_mountains(pen, scene, 0.04, 0.3)
-  pen.fill_style = middle.mix(high, 0.6).css()
+  pen.fill_style = middle.mix(high, 0.35).css()
   draw_mountains(pen, scene, 0.09, 0.16)
 }
 
 fn draw_sun(pen: Pen, scene: Scene) {
   radius = scene.horizon() * 0.085
-  x = scene.width * lerp(0.7, 0.86, scene.dusk)
-  y = lerp(scene.horizon() * 0.56, scene.horizon() + radius, scene.dusk * scene.dusk)
+  x = scene.width * lerp(0.8, 0.9, scene.dusk)
+  y = lerp(scene.horizon() * 0.62, scene.horizon() + radius, scene.dusk * scene.dusk)
   color = ramp([0xfffbea, 0xffedbf, 0xff8f5a], scene.dusk)
   fill_glow(pen, x, y, radius * 8.0, color.css(0.55), color.css(0.0))
   pen.fill_style = color.css()

@@ -9,7 +9,6 @@
   color: #fff;
   pointer-events: none;
   user-select: none;
-  background: linear-gradient(rgb(8 28 64 / 0.5), transparent min(5.5rem, 12%));
 }
 
 button { pointer-events: auto; }
@@ -23,6 +22,9 @@ header {
 
 h1 { margin: 0; font-size: 1.35rem; line-height: 1.2; }
 .overview { padding-top: 0.5rem; }
+
+.tools { display: flex; justify-content: end; }
+.tools button { color: #fff; }
 
 .day p {
   display: flex;

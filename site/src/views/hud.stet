@@ -26,6 +26,17 @@ pub view Hud() {
         </p>
       </div>
       <div class="overview"><Strip/></div>
+      <div class="tools">
+        <button
+          class="ghost icon"
+          aria-label="Pause"
+          data-tip="Pause"
+          data-tip-keys="P"
+          on.click={game.pause()}
+        >
+          <Icon name={icons.pause}/>
+        </button>
+      </div>
     </header>
     <div class="advice" role="status">
       if @advice is some(advice) { <p class.urgent={advice.is_warning}>{advice.text}</p> }

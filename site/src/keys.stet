@@ -1,0 +1,35 @@
+// The keyboard, during a crossing.
+import widgets/shortcuts { Command }
+import ./game
+
+type Order = rise | turn_back | turn_on | pause | restart
+
+const commands: List<Command<Order>> = [
+  Command { id: :rise, label: "Hold to rise", keys: "space" },
+  Command { id: :rise, label: "Hold to rise", keys: "up" },
+  Command { id: :turn_back, label: "Turn to the bay", keys: "left" },
+  Command { id: :turn_on, label: "Turn to the sea", keys: "right" },
+  Command { id: :pause, label: "Pause", keys: "p" },
+  Command { id: :pause, label: "Pause", keys: "escape" },
+  Command { id: :restart, label: "Start again", keys: "r" },
+]
+
+var listener = shortcuts.Listener()
+
+pub fn press(event: KeyEvent) {
+  if game.phase != :playing { return }
+  order = @listener.press(event, commands) else return
+  match order {
+    :rise => game.hold(:key(event.code))
+    :turn_back => game.face(:bayward)
+    :turn_on => game.face(:seaward)
+    :pause => game.pause()
+    :restart => game.restart()
+  }
+}
+
+// Some browsers press the focused button when Space comes up, which would turn the whale.
+pub fn lift(event: KeyEvent) {
+  if game.phase == :playing and event.code == "Space" { event.prevent_default() }
+  game.release(:key(event.code))
+}

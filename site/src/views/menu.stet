@@ -1,0 +1,28 @@
+// The first screen, over a crossing that plays itself.
+import ../game
+import ../rules/crossing { Level }
+import ../rules/levels { levels }
+
+pub view Menu() {
+  <div class="menu">
+    <hgroup>
+      <h1>"Breathing Holes"</h1>
+      <p>"You're a bowhead whale. Break the ice, and lead the belugas to open water."</p>
+    </hgroup>
+    <nav aria-label="Crossings">
+      <button class="primary begin" autofocus on.click={game.brief(levels[0])}>
+        "Play {levels[0].title}"
+      </button>
+      <div class="levels">
+        for i, level in levels key i { <LevelButton level={level}/> }
+      </div>
+    </nav>
+  </div>
+}
+
+view LevelButton(level: Level) {
+  <button class="plain level" aria-label={level.title} on.click={game.brief(level)}>
+    <b>{level.title}</b>
+    <small>"{level.belugas.size} belugas, {(level.chart.size - 1) * 10} m"</small>
+  </button>
+}

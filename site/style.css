@@ -18,6 +18,9 @@ main {
   inset: 0;
   overflow: hidden;
   --background: #0c2947;
+  --card: #0c2947;
+  --secondary: #1b4c7c;
+  --accent: #1b4c7c;
   --muted: #16406a;
   --muted-foreground: #b9d6ea;
   --border: #2f567c;

@@ -102,7 +102,8 @@ pub fn run(pen: Pen) {
     now = await Window.next_frame()
     seconds = min((now - last_frame) / 1000.0, longest_frame_seconds)
     last_frame = now
-    moved = if @phase is :briefing | :paused | :finished { 0.0 } else { seconds }
+    if @phase == :finished { continue }
+    moved = if @phase is :briefing | :paused { 0.0 } else { seconds }
     pass(moved)
     scene = @cast.stage(@crossing, @ahead, moved, fit(pen))
     picture.draw(pen, scene, @crossing, @cast, @phase is :playing | :paused)

@@ -1,4 +1,4 @@
-import test_tabs { BrowserTab, TestColor, css, open_blank_tab }
+import test_tabs { BrowserTab, TestColor, becomes_true, css, open_blank_tab, wait }
 
 // At this size a meter is ten pixels, and the ice runs from 210 to 240 pixels down.
 pub fn open_menu() -> BrowserTab {
@@ -26,4 +26,28 @@ pub fn daylight(tab: BrowserTab) -> List<Text> { tab.texts(css("#daylight")) }
 pub fn share(tab: BrowserTab, part: Str, whole: Str) -> F64 {
   (inner, outer) = (tab.bounding_box(css(part)), tab.bounding_box(css(whole)))
   (inner.x + inner.width / 2.0 - outer.x) / outer.width
+}
+
+// Lets the whale dive for a while, and then holds Space until it has struck.
+pub fn dive_and_strike(tab: BrowserTab, dive: Duration, hold: Duration) {
+  wait(dive)
+  tab.key_down("space")
+  wait(hold)
+  tab.key_up("space")
+}
+
+// A small window and few frames make a whole crossing quick to play.
+pub fn play_in_rhythm(tab: BrowserTab, dive: Duration, blows: Int) {
+  tab.resize(400, 300)
+  tab.set_frame_rate(4)
+  dive_and_strike(tab, 4s, 2s)
+  for _ in 1..blows { dive_and_strike(tab, dive, 2s) }
+}
+
+// Waits until the map has finished tracing.
+pub fn wait_for_map(tab: BrowserTab) {
+  expect becomes_true(130s, () => tab.is_visible("Try again"))
+  wait(4s)
+  tab.resize(1280, 700)
+  wait(500ms)
 }

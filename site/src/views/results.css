@@ -1,7 +1,28 @@
 .results {
   position: absolute;
   inset: 0;
-  overflow-y: auto;
+  display: grid;
   padding: 1.25rem;
-  background: rgb(5 22 44 / 0.88);
+  overflow-y: auto;
+  color: #fff;
+  background: linear-gradient(#123157, #051a31 70%);
 }
+
+.page {
+  display: grid;
+  grid-template-columns: minmax(0, 1fr);
+  gap: 0.9rem;
+  width: min(100%, 72rem);
+  margin: auto;
+}
+
+header {
+  display: flex;
+  flex-wrap: wrap;
+  justify-content: space-between;
+  align-items: center;
+  gap: 0.7rem 2rem;
+}
+
+h1 { margin: 0; outline: none; font-size: clamp(1.6rem, 4vw, 2.3rem); font-weight: 500; }
+hgroup p { margin: 0; }

@@ -1,0 +1,163 @@
+// The final map, which traces each follower's route over the ice as seen from above.
+import browser
+import ../rules/beluga { Beluga }
+import ../rules/crossing { Crossing }
+import ../rules/follower { Follower }
+import ../rules/hole { bay, sea }
+import ../rules/ice { light_through }
+import ../rules/units { in_meters }
+import ./color { ice_shade, rgb, tag_color }
+import ./pen { Pen, Point, draw_tag, fill_disc, fill_shape, fit, set_font, trace_lines }
+import ./scene { scatter }
+import ./sheet { Sheet }
+
+const water = "#061c35"
+const floe_size = 17.0
+
+// Shows the crossing as it stood at `time`, with the other routes faded if one is `chosen`.
+pub fn draw(pen: Pen, crossing: Crossing, time: Int, chosen: Beluga?) {
+  (width, height) = fit(pen)
+  sheet = Sheet { width, height, length: in_meters(crossing.party.holes[sea].origin) }
+  pen.fill_style = water
+  pen.fill_rect(0, 0, width, height)
+  draw_floes(pen, sheet, crossing)
+  draw_lettering(pen, sheet)
+
+  for seat, follower in crossing.party.followers {
+    pen.global_alpha = if chosen is none or chosen == follower.beluga { 1.0 } else { 0.15 }
+    draw_route(pen, sheet, crossing, follower, seat, time)
+  }
+
+  pen.global_alpha = 1
+  draw_holes(pen, sheet, crossing, time)
+  for seat, follower in crossing.party.followers {
+    if chosen is none or chosen == follower.beluga {
+      draw_name(pen, sheet, crossing, follower, seat, time)
+    }
+  }
+}
+
+// The ice is shaded by its true thickness, which the snow no longer hides.
+fn draw_floes(pen: Pen, sheet: Sheet, crossing: Crossing) {
+  slabs = crossing.ice.slabs
+  columns = max((sheet.length * sheet.scale() / floe_size).to_int_clamped(), 1)
+  rows = (sheet.breadth() / floe_size / 3.0).to_int_clamped() + 2
+  pen.stroke_style = "rgb(6 28 53 / 0.35)"
+  pen.line_width = 1
+  for column in 0..columns {
+    slab = slabs[(2 * column + 1) * slabs.size / (2 * columns)]
+    for row in -rows..rows {
+      light = light_through(slab.thickness) + 0.1 * (scatter(column, row) - 0.5)
+      pen.fill_style = ice_shade(light).mix(rgb(0x14365a), 0.62).css()
+      corners = [(column, row), (column + 1, row), (column + 1, row + 1), (column, row + 1)]
+      fill_shape(pen, corners.map(((x, y)) => corner(sheet, columns, x, y)))
+      pen.stroke()
+    }
+  }
+}
+
+fn corner(sheet: Sheet, columns: Int, column: Int, row: Int) -> Point {
+  along = (F64(column) + 0.8 * (scatter(column, row + 90) - 0.5)) / F64(columns)
+  across = (F64(row) + 0.9 * (scatter(column + 90, row) - 0.5)) * floe_size * 1.5
+  sheet.point(along * sheet.length * sheet.scale(), across)
+}
+
+fn draw_lettering(pen: Pen, sheet: Sheet) {
+  edge = sheet.breadth() / 2.0
+  set_font(pen, 12.0)
+  pen.fill_style = "#9cc3dc"
+  (out, aside) = if sheet.is_tall() { (70.0, 0.0) } else { (46.0, 20.0 - edge) }
+  for (name, along) in [("The bay", -out), ("Open sea", sheet.length * sheet.scale() + out)] {
+    (x, y) = sheet.point(along, aside)
+    pen.fill_text(name, x, y)
+  }
+
+  pen.stroke_style = "#e9f4fc"
+  pen.line_width = 1.5
+  (from, to) = (24.0, 24.0 + 50.0 * sheet.scale())
+  bar = [(from, edge - 18.0), (from, edge - 12.0), (to, edge - 12.0), (to, edge - 18.0)]
+  trace_lines(pen, bar.map(((along, across)) => sheet.point(along, across)))
+  pen.stroke()
+  (x, y) = sheet.point((from + to) / 2.0, edge - (if sheet.is_tall() { 34.0 } else { 23.0 }))
+  pen.fill_style = "#e9f4fc"
+  pen.fill_text("50 m", x, y)
+}
+
+fn draw_route(
+  pen: Pen,
+  sheet: Sheet,
+  crossing: Crossing,
+  follower: Follower,
+  seat: Int,
+  time: Int,
+) {
+  pen.stroke_style = tag_color(follower.beluga)
+  pen.line_width = 2.5
+  pen.line_cap = :round
+  for swim in follower.route {
+    done = min(F64(time - swim.left_at) / F64(swim.ticks()), 1.0)
+    if done <= 0.0 { break }
+    if swim.to_x < swim.from_x { pen.set_line_dash([2.0, 6.0]) }
+    trace_lines(
+      pen,
+      List.filled_by(21, step => sheet.on_swim(crossing, swim, seat, done * F64(step) / 20.0)),
+    )
+    pen.stroke()
+    pen.set_line_dash(List<F64>())
+  }
+}
+
+fn draw_holes(pen: Pen, sheet: Sheet, crossing: Crossing, time: Int) {
+  pen.stroke_style = "#fff"
+  pen.line_width = 2
+  for hole in crossing.party.holes[2..] {
+    if hole.opened_at > time { continue }
+    (x, y) = sheet.point_of(hole.origin)
+    pen.fill_style = if hole.is_open_at(time) { water } else { "#b4d3e6" }
+    fill_disc(pen, x, y, 6.0)
+    pen.stroke()
+  }
+
+  pen.stroke_style = "#ffd9a8"
+  for strike in crossing.strikes {
+    if strike.has_broken() or strike.time > time { continue }
+    (x, y) = sheet.point_of(strike.origin)
+    trace_lines(pen, [
+      (x - 4.0, y - 4.0),
+      (x + 4.0, y + 4.0),
+      (x, y),
+      (x + 4.0, y - 4.0),
+      (x - 4.0, y + 4.0),
+    ])
+    pen.stroke()
+  }
+}
+
+// A follower is a dot while it's on its way, and gets its name where it ends up.
+fn draw_name(pen: Pen, sheet: Sheet, crossing: Crossing, follower: Follower, seat: Int, time: Int) {
+  color = tag_color(follower.beluga)
+  if follower.route.first_where(swim => swim.arrives_at > time) is some(swim) {
+    (x, y) =
+      sheet.on_swim(crossing, swim, seat, max(F64(time - swim.left_at) / F64(swim.ticks()), 0.0))
+    pen.fill_style = color
+    fill_disc(pen, x, y, 5.0)
+    return
+  }
+
+  (x, y) = name_place(sheet, crossing, follower.hole(), seat)
+  draw_tag(pen, follower.beluga.title, x, y, color, water)
+}
+
+// Names at one hole are stacked beside it. On a tall sheet, those in open water are staggered.
+fn name_place(sheet: Sheet, crossing: Crossing, hole: Int, seat: Int) -> Point {
+  (along, across) = sheet.stop(crossing, hole, seat)
+  if hole == bay or hole == sea {
+    out = if sheet.is_tall() { 6.0 + 19.0 * F64(seat % 2) } else { 18.0 }
+    return sheet.point(if hole == bay { along - out } else { along + out }, across)
+  }
+
+  earlier = crossing.party.followers[..seat].count(other => other.hole() == hole)
+  (x, y) = sheet.point(along, across)
+  if sheet.is_tall() { return (x + 44.0, y + 22.0 * F64(earlier)) }
+  (x, y + (22.0 + 22.0 * F64(earlier)).copysign(-across))
+}

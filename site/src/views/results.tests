@@ -1,0 +1,55 @@
+import test_tabs { BrowserTab, TestColor, css, wait }
+import ../helpers { blows, open_game, play_in_rhythm, tally, wait_for_map }
+
+with test_tabs
+
+const pips_yellow = TestColor { r: 255, g: 212, b: 94, a: 255 }
+const lumas_pink = TestColor { r: 255, g: 158, b: 207, a: 255 }
+const open_water = TestColor { r: 6, g: 28, b: 53, a: 255 }
+
+// The map of First Light has 210 meters of ice over 980 pixels, after 86 pixels of the bay.
+fn colors_at(tab: BrowserTab, meters: F64) -> List<TestColor> {
+  List.filled_by(150, y => tab.color_at(css("#map"), 86.0 + meters * 980.0 / 210.0, F64(60 + y)))
+}
+
+test "holes 40 meters apart take Luma through and send Pip home, as the map shows" {
+  set_time_limit(120s)
+  tab = open_game()
+  play_in_rhythm(tab, 4s, 5)
+  wait_for_map(tab)
+  expect tab.texts(css("h1")) == ["1 of 2 reached open water"]
+  expect tally(tab) == "0 traveling, 0 waiting, 1 returned, 1 through"
+
+  // The holes are at 28, 68, 108, 148 and 188 meters.
+  (first_gap, second_gap, sea) = (colors_at(tab, 14.0), colors_at(tab, 48.0), colors_at(tab, 220.0))
+  expect first_gap.has(lumas_pink) and first_gap.has(pips_yellow)
+  expect second_gap.has(lumas_pink) and not second_gap.has(pips_yellow)
+  expect sea.has(lumas_pink) and not sea.has(pips_yellow)
+  expect colors_at(tab, -9.0).has(pips_yellow)
+  expect colors_at(tab, 188.0).has(open_water) and not second_gap.has(open_water)
+}
+
+test "night ends a crossing in which nothing was done" {
+  set_time_limit(120s)
+  tab = open_game()
+  tab.resize(400, 300)
+  tab.set_frame_rate(4)
+  wait(119s)
+  expect not tab.is_visible("Try again")
+  wait(3s)
+  expect tab.texts(css("h1")) == ["Nobody got through today"]
+  expect tally(tab) == "0 traveling, 2 waiting, 0 returned, 0 through"
+}
+
+test "ending the day lets the swimmers come up, and a stray Space doesn't skip the map" {
+  tab = open_game()
+  play_in_rhythm(tab, 4s, 1)
+  tab.press("p")
+  tab.click("End the day")
+  expect tally(tab) == "2 traveling, 0 waiting, 0 returned, 0 through"
+  wait_for_map(tab)
+  tab.press("space")
+  expect tally(tab) == "0 traveling, 2 waiting, 0 returned, 0 through"
+  tab.click("Try again")
+  expect blows(tab) == ["0 blows, par 7"]
+}

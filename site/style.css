@@ -4,20 +4,7 @@
 
 :root {
   color-scheme: dark;
-  --radius: 12px;
-  --font-heading: "Iowan Old Style", "Palatino Linotype", Palatino, Georgia, serif;
-}
-
-body {
-  margin: 0;
-  background: #051a31;
-}
-
-main {
-  position: fixed;
-  inset: 0;
-  overflow: hidden;
-  --background: #0c2947;
+  --background: #051a31;
   --card: #0c2947;
   --secondary: #1b4c7c;
   --accent: #1b4c7c;
@@ -25,6 +12,18 @@ main {
   --muted-foreground: #b9d6ea;
   --border: #2f567c;
   --input: #6f97bb;
+  --radius: 12px;
+  --font-heading: "Iowan Old Style", "Palatino Linotype", Palatino, Georgia, serif;
+}
+
+body {
+  margin: 0;
+}
+
+main {
+  position: fixed;
+  inset: 0;
+  overflow: hidden;
 }
 
 #sea {

@@ -5,7 +5,7 @@
   padding: 1.25rem;
   overflow-y: auto;
   color: #fff;
-  background: linear-gradient(#123157, #051a31 70%);
+  background: linear-gradient(#123157, var(--background) 45%);
 }
 
 .page {

@@ -1,7 +1,9 @@
 // How the crossing went.
 import ../game
 import ../rules/beluga { Beluga }
+import ../rules/log { entry_for }
 import ../rules/party { Party }
+import ./log_table { LogTable }
 import ./route_map { RouteMap }
 import ./tally { Tally }
 
@@ -24,6 +26,7 @@ pub view Results() {
         </div>
       </header>
       <RouteMap chosen={@chosen}/>
+      <LogTable entries={game.crossing.party.followers.map(entry_for)} chosen={edit @chosen}/>
       <Tally party={game.crossing.party}/>
     </div>
   </section>

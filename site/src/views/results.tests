@@ -27,6 +27,19 @@ test "holes 40 meters apart take Luma through and send Pip home, as the map show
   expect sea.has(lumas_pink) and not sea.has(pips_yellow)
   expect colors_at(tab, -9.0).has(pips_yellow)
   expect colors_at(tab, 188.0).has(open_water) and not second_gap.has(open_water)
+
+  // Luma's longest swim is 40 meters at 9 a second, and Pip's is 28 at 6. Each has 7.5 seconds.
+  expect tab.texts(css("tbody td")) == [
+    "Luma", "Through to open water", "6", "208 m", "3.1 s",
+    "Pip", "Returned to the bay", "2", "56 m", "2.8 s",
+  ]
+
+  tab.click("Pip")
+  wait(500ms)
+  expect colors_at(tab, 14.0).has(pips_yellow) and not colors_at(tab, 14.0).has(lumas_pink)
+  tab.click("Pip")
+  wait(500ms)
+  expect colors_at(tab, 14.0).has(lumas_pink)
 }
 
 test "night ends a crossing in which nothing was done" {

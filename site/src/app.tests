@@ -99,7 +99,7 @@ test "the whale turns back by the button or the arrow key" {
 
 test "the briefing introduces the party, and the day waits for it" {
   tab = open_menu()
-  tab.click("Skylights")
+  tab.click(css(".level b", text: "Skylights"))
   expect tab.texts(css(".roll b")) == ["Dart", "Luma", "Pip"]
   expect tab.texts(css(".roll small")) == ["48 m a breath", "54 m a breath", "36 m a breath"]
   wait(2s)
@@ -146,4 +146,13 @@ test "starting again brings back the dawn and the whole ice" {
   tab.press("r")
   expect blows(tab) == ["0 blows, par 7"] and daylight(tab) == ["2:00 of light"]
   expect tally(tab) == "0 traveling, 2 waiting, 0 returned, 0 through"
+}
+
+test "a saved record that can't be read is taken as no stars" {
+  tab = open_menu()
+  tab.store(:local, "breathing-holes.record", `{"stars":{"First Light":2}}`)
+  expect tab.count(css(".won")) == 2
+  tab.store(:local, "breathing-holes.record", `{"stars":{"First Light":9}}`)
+  tab.reload()
+  expect tab.count(css(".won")) == 0 and tab.is_visible("Play First Light")
 }

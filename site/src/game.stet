@@ -3,6 +3,7 @@ import browser
 import ./draw/cast { Cast }
 import ./draw/pen { Pen, fit }
 import ./draw/picture
+import ./progress
 import ./rules/crossing { Crossing, Level }
 import ./rules/levels { levels }
 import ./rules/pilot
@@ -117,6 +118,9 @@ fn pass(seconds: F64) {
     if @phase == :menu { pilot.steer(edit @crossing) } else { @crossing.advance(@is_held) }
     if not @crossing.is_over() { continue }
     if @phase == :menu { show_menu() }
-    if @phase == :playing { enter(:ending) }
+    if @phase == :playing {
+      progress.note(@crossing)
+      enter(:ending)
+    }
   }
 }

@@ -11,7 +11,7 @@ pub fn open_menu() -> BrowserTab {
 
 pub fn open_game(level: Str = "First Light") -> BrowserTab {
   tab = open_menu()
-  tab.click(level)
+  tab.click(css(".level b", text: level))
   tab.click("Dive")
   tab
 }

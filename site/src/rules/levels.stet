@@ -77,3 +77,8 @@ pub const levels: List<Level> = [
     par: 21,
   },
 ]
+
+pub fn level_after(level: Level) -> Level? {
+  index = try levels.find_where(other => other.title == level.title)
+  levels.get(index + 1)
+}

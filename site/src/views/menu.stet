@@ -1,7 +1,9 @@
 // The first screen, over a crossing that plays itself.
 import ../game
+import ../progress
 import ../rules/crossing { Level }
 import ../rules/levels { levels }
+import ./stars { StarRow }
 
 pub view Menu() {
   <div class="menu">
@@ -10,9 +12,11 @@ pub view Menu() {
       <p>"You're a bowhead whale. Break the ice, and lead the belugas to open water."</p>
     </hgroup>
     <nav aria-label="Crossings">
-      <button class="primary begin" autofocus on.click={game.brief(levels[0])}>
-        "Play {levels[0].title}"
-      </button>
+      if progress.record.suggest(levels) is some(next) {
+        <button class="primary begin" autofocus on.click={game.brief(next)}>
+          "Play {next.title}"
+        </button>
+      }
       <div class="levels">
         for i, level in levels key i { <LevelButton level={level}/> }
       </div>
@@ -21,8 +25,9 @@ pub view Menu() {
 }
 
 view LevelButton(level: Level) {
-  <button class="plain level" aria-label={level.title} on.click={game.brief(level)}>
+  <button class="plain level" on.click={game.brief(level)}>
     <b>{level.title}</b>
     <small>"{level.belugas.size} belugas, {(level.chart.size - 1) * 10} m"</small>
+    <StarRow stars={progress.record.stars_for(level.title)}/>
   </button>
 }

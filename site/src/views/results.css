@@ -25,4 +25,5 @@ header {
 }
 
 h1 { margin: 0; outline: none; font-size: clamp(1.6rem, 4vw, 2.3rem); font-weight: 500; }
-hgroup p { margin: 0; }
+hgroup p { display: flex; flex-wrap: wrap; align-items: center; gap: 0 0.7rem; margin: 0; }
+hgroup :global(.stars) { font-size: 1.4rem; }

@@ -66,3 +66,25 @@ test "ending the day lets the swimmers come up, and a stray Space doesn't skip t
   tab.click("Try again")
   expect blows(tab) == ["0 blows, par 7"]
 }
+
+fn stars(tab: BrowserTab, within: Str) -> Int { tab.count(css("{within} .won")) }
+
+test "a perfect crossing earns three stars, which outlast a worse try and a reload" {
+  set_time_limit(120s)
+  tab = open_game()
+  play_in_rhythm(tab, 3s, 6)
+  wait_for_map(tab)
+  expect tab.texts(css("h1")) == ["Everyone reached open water"] and stars(tab, "hgroup") == 3
+  expect tab.is_visible("First Light, in 6 blows. That's within the par of 7.")
+  expect tab.is_visible("On to Skylights")
+
+  tab.click("Try again")
+  tab.press("p")
+  tab.click("End the day")
+  wait(2s)
+  expect stars(tab, "hgroup") == 0 and not tab.is_visible("On to Skylights")
+
+  tab.reload()
+  expect stars(tab, ".level:first-child") == 3 and stars(tab, ".levels") == 3
+  expect tab.is_visible("Play Skylights")
+}

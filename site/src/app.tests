@@ -156,3 +156,10 @@ test "a saved record that can't be read is taken as no stars" {
   tab.reload()
   expect tab.count(css(".won")) == 0 and tab.is_visible("Play First Light")
 }
+
+test "muting is remembered" {
+  tab = open_game()
+  expect tab.attribute("Mute", "aria-pressed") == "false"
+  tab.press("m")
+  expect open_game().attribute("Mute", "aria-pressed") == "true"
+}

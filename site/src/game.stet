@@ -9,6 +9,7 @@ import ./rules/levels { levels }
 import ./rules/pilot
 import ./rules/units { second }
 import ./rules/whale { Facing }
+import ./sound
 
 // A hidden tab gets no frames, so a longer gap than this counts as this much.
 const longest_frame_seconds = 0.25
@@ -55,7 +56,10 @@ pub fn brief(level: Level) { load(Crossing(level), :briefing) }
 
 pub fn restart() { load(Crossing(@crossing.level), :playing) }
 
-pub fn play() { enter(:playing) }
+pub fn play() {
+  sound.wake()
+  enter(:playing)
+}
 
 pub fn pause() {
   if @phase == :playing { enter(:paused) }
@@ -115,12 +119,20 @@ fn pass(seconds: F64) {
   @ahead += seconds * F64(second)
   while @ahead >= 1.0 {
     @ahead -= 1.0
-    if @phase == :menu { pilot.steer(edit @crossing) } else { @crossing.advance(@is_held) }
-    if not @crossing.is_over() { continue }
-    if @phase == :menu { show_menu() }
-    if @phase == :playing {
-      progress.note(@crossing)
-      enter(:ending)
-    }
+    if @phase == :menu { demonstrate_tick() } else { play_tick() }
+  }
+}
+
+fn demonstrate_tick() {
+  pilot.steer(edit @crossing)
+  if @crossing.is_over() { show_menu() }
+}
+
+fn play_tick() {
+  @crossing.advance(@is_held)
+  sound.play_news(@crossing)
+  if @phase == :playing and @crossing.is_over() {
+    progress.note(@crossing)
+    enter(:ending)
   }
 }

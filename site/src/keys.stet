@@ -1,8 +1,9 @@
 // The keyboard, during a crossing.
 import widgets/shortcuts { Command }
 import ./game
+import ./sound
 
-type Order = rise | turn_back | turn_on | pause | restart
+type Order = rise | turn_back | turn_on | pause | restart | mute
 
 const commands: List<Command<Order>> = [
   Command { id: :rise, label: "Hold to rise", keys: "space" },
@@ -12,6 +13,7 @@ const commands: List<Command<Order>> = [
   Command { id: :pause, label: "Pause", keys: "p" },
   Command { id: :pause, label: "Pause", keys: "escape" },
   Command { id: :restart, label: "Start again", keys: "r" },
+  Command { id: :mute, label: "Mute", keys: "m" },
 ]
 
 var listener = shortcuts.Listener()
@@ -25,6 +27,7 @@ pub fn press(event: KeyEvent) {
     :turn_on => game.face(:seaward)
     :pause => game.pause()
     :restart => game.restart()
+    :mute => sound.toggle()
   }
 }
 

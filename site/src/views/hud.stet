@@ -4,6 +4,7 @@ import ../draw/color { tag_color }
 import ../game
 import ../rules/advice { advice_for }
 import ../rules/follower { Follower }
+import ../sound
 import ./strip { Strip }
 import ./tally { Tally }
 import ./words { clock }
@@ -26,17 +27,7 @@ pub view Hud() {
         </p>
       </div>
       <div class="overview"><Strip/></div>
-      <div class="tools">
-        <button
-          class="ghost icon"
-          aria-label="Pause"
-          data-tip="Pause"
-          data-tip-keys="P"
-          on.click={game.pause()}
-        >
-          <Icon name={icons.pause}/>
-        </button>
-      </div>
+      <Tools/>
     </header>
     <div class="advice" role="status">
       if @advice is some(advice) { <p class.urgent={advice.is_warning}>{advice.text}</p> }
@@ -55,6 +46,30 @@ pub view Hud() {
       </div>
       <RiseButton/>
     </footer>
+  </div>
+}
+
+view Tools() {
+  <div class="tools">
+    <button
+      class="ghost icon"
+      aria-label="Mute"
+      aria-pressed={sound.is_muted}
+      data-tip="Mute"
+      data-tip-keys="M"
+      on.click={sound.toggle()}
+    >
+      <Icon name={if sound.is_muted { icons.volume_x } else { icons.volume_2 }}/>
+    </button>
+    <button
+      class="ghost icon"
+      aria-label="Pause"
+      data-tip="Pause"
+      data-tip-keys="P"
+      on.click={game.pause()}
+    >
+      <Icon name={icons.pause}/>
+    </button>
   </div>
 }
 

@@ -163,3 +163,8 @@ test "muting is remembered" {
   tab.press("m")
   expect open_game().attribute("Mute", "aria-pressed") == "true"
 }
+
+test "today's ice is named for the date, and can be played" {
+  tab = open_game("Today's Ice")
+  expect tab.texts(css("h1")) == ["The Ice of 2027-03-01"] and daylight(tab) == ["2:50 of light"]
+}

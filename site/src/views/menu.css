@@ -37,6 +37,7 @@ nav { display: grid; justify-items: center; gap: 1rem; }
   transition: background 0.15s, translate 0.15s;
 }
 
+.daily { border-color: rgb(255 212 94 / 0.55); }
 .level:hover { background: #1b5080; translate: 0 -2px; }
 .level b { font: 600 1.05rem var(--font-heading); }
 .level small { color: #b9d6ea; }

@@ -1,7 +1,9 @@
 // The first screen, over a crossing that plays itself.
+import time
 import ../game
 import ../progress
 import ../rules/crossing { Level }
+import ../rules/daily
 import ../rules/levels { levels }
 import ./stars { StarRow }
 
@@ -19,6 +21,7 @@ pub view Menu() {
       }
       <div class="levels">
         for i, level in levels key i { <LevelButton level={level}/> }
+        <DailyButton/>
       </div>
     </nav>
   </div>
@@ -29,5 +32,15 @@ view LevelButton(level: Level) {
     <b>{level.title}</b>
     <small>"{level.belugas.size} belugas, {(level.chart.size - 1) * 10} m"</small>
     <StarRow stars={progress.record.stars_for(level.title)}/>
+  </button>
+}
+
+view DailyButton() {
+  var today = time.date(Clock.now())
+
+  <button class="plain level daily" on.click={game.brief(daily.level_for(@today))}>
+    <b>"Today's Ice"</b>
+    <small>"New each day"</small>
+    <StarRow stars={progress.record.stars_for(daily.title_for(@today))}/>
   </button>
 }

@@ -22,6 +22,10 @@ pub fn advice_for(crossing: Crossing) -> Advice? {
 
 fn warning_for(crossing: Crossing) -> Text? {
   if crossing.party.followers.first_where(follower => follower.is_heading_home()) is some(leaver) {
+    if leaver.has_given_up() {
+      return "{leaver.beluga.title} has given up, and is swimming home."
+    }
+
     return "{leaver.beluga.title} is turning back. A new hole nearby would change that."
   }
 
@@ -41,6 +45,7 @@ fn warning_for(crossing: Crossing) -> Text? {
 }
 
 fn hint_for(crossing: Crossing) -> Text? {
+  if crossing.party.followers.all(follower => follower.has_finished()) { return none }
   limit = limits(crossing).first() else return "The way is open. Stay near, in case a hole freezes."
   if crossing.whale.stroke == :surfaced { return "Let go to dive again." }
   match crossing.strikes.size {

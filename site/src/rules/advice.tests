@@ -21,7 +21,8 @@ test "the advice follows a first attempt, from its first hole to a follower who 
   crossing.face(:bayward)
   expect crossing.pass(1) == "Make a hole on Pip's dashed line."
   expect crossing.pass(5) is none
-  expect crossing.pass(9) == "Pip is turning back. A new hole nearby would change that."
+  expect crossing.pass(9) == "Pip has given up, and is swimming home."
+  expect crossing.pass(5) is none
   crossing.end_day()
   expect crossing.pass(0) == "The day is over. Those under the ice are finishing their swims."
 }
@@ -29,4 +30,16 @@ test "the advice follows a first attempt, from its first hole to a follower who 
 test "a way to the sea is announced" {
   var crossing = sample("2222")
   expect crossing.pass(1) == "The way is open. Stay near, in case a hole freezes."
+}
+
+test "a follower is said to be turning back only while a new hole could still change that" {
+  var crossing = sample("2222222222222222222222")
+  for dive in [4, 3] {
+    _ = crossing.pass(dive)
+    _ = crossing.pass(2, is_held: true)
+  }
+
+  expect crossing.pass(24) == "Pip is turning back. A new hole nearby would change that."
+  expect crossing.pass(7) == "Pip has given up, and is swimming home."
+  expect limits(crossing).is_empty()
 }

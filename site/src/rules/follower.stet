@@ -47,6 +47,9 @@ pub fn Follower.is_heading_home(self) -> Bool {
   @patience == 0 and not @has_finished() and latest is some(last) and last.to_x < last.from_x
 }
 
+// Once it has set out for the bay, nothing will bring it on again.
+pub fn Follower.has_given_up(self) -> Bool { @status() != :waiting and @hole() == bay }
+
 // The hole that it's at, or is swimming to.
 pub fn Follower.hole(self) -> Int {
   match @place {

@@ -15,7 +15,7 @@ pub fn limits(crossing: Crossing) -> List<Limit> {
 }
 
 fn limit_of(crossing: Crossing, follower: Follower) -> Limit? {
-  if follower.has_finished() { return none }
+  if follower.has_given_up() { return none }
   (beluga, holes, now) = (follower.beluga, crossing.party.holes, crossing.now())
   var last = follower.hole()
   while last != sea and beluga.longest_swim(:onward, holes, last, now) is some(swim) {

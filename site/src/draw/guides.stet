@@ -1,5 +1,4 @@
-// What helps the player to choose: the whale's aim, each follower's limit and each hole's time
-// left.
+// What helps the player to choose: the whale's aim, the followers' limits and the holes' clocks.
 import browser
 import ../rules/crossing { Crossing }
 import ../rules/ice { light_through }
@@ -20,24 +19,21 @@ const few_seconds = 8
 pub fn draw(pen: Pen, scene: Scene, crossing: Crossing, cast: Cast) {
   draw_times_left(pen, scene, crossing)
   for rank, limit in reverse limits(crossing) {
-    if rank == 0 { draw_span(pen, scene, limit) }
-    draw_flag(pen, scene, limit, rank)
+    if rank == 0 { draw_pressing_limit(pen, scene, limit) } else { draw_pennant(pen, scene, limit) }
   }
 
+  draw_dots(pen, scene, crossing, cast)
+  if crossing.is_light() { draw_aim(pen, scene, crossing, cast) }
+}
+
+// A swimmer has a dot of its color, which matches its flag and its card.
+fn draw_dots(pen: Pen, scene: Scene, crossing: Crossing, cast: Cast) {
   for seat, follower in crossing.party.followers {
     pose = cast.followers[seat]
-    if follower.place is :traveling(_) and pose.pitch.abs() < 0.3 {
-      set_font(pen, 11.0)
-      pen.fill_style = tag_color(follower.beluga)
-      pen.fill_text(
-        follower.beluga.title,
-        scene.x(pose.x - 2.0 * pose.heading),
-        scene.y(pose.depth) - 1.4 * scene.scale() - 5.0,
-      )
-    }
+    if follower.status() != :traveling { continue }
+    pen.fill_style = tag_color(follower.beluga)
+    fill_disc(pen, scene.x(pose.x), scene.y(pose.depth) - 1.1 * scene.scale() - 3.0, 3.5)
   }
-
-  if crossing.is_light() { draw_aim(pen, scene, crossing, cast) }
 }
 
 fn draw_times_left(pen: Pen, scene: Scene, crossing: Crossing) {
@@ -61,27 +57,39 @@ fn draw_span(pen: Pen, scene: Scene, limit: Limit) {
   pen.set_line_dash(List<F64>())
 }
 
-// The most pressing flag is the tallest, and has its follower's name.
-fn draw_flag(pen: Pen, scene: Scene, limit: Limit, rank: Int) {
-  (x, color) = (scene.x(in_meters(limit.to)), tag_color(limit.beluga))
-  top = scene.surface() - (if rank == 0 { 40.0 } else { 20.0 })
+// Its name stays at the edge of the screen when the flag itself is out of sight.
+fn draw_pressing_limit(pen: Pen, scene: Scene, limit: Limit) {
+  (x, top) = (scene.x(in_meters(limit.to)), scene.surface() - 40.0)
+  (name, color) = ("{limit.beluga.title}'s limit", tag_color(limit.beluga))
+  draw_span(pen, scene, limit)
+  draw_pole(pen, scene, x, top)
+  pen.fill_style = color
+  pen.fill_rect(x - 1.5, scene.surface(), 3, scene.ceiling() - scene.surface() + 14.0)
+  if x < 0.0 {
+    draw_tag(pen, "← {name}", 66.0, top, color, ink)
+  } else if x > scene.width {
+    draw_tag(pen, "{name} →", scene.width - 66.0, top, color, ink)
+  } else {
+    draw_tag(pen, name, x, top, color, ink)
+  }
+}
+
+fn draw_pennant(pen: Pen, scene: Scene, limit: Limit) {
+  (x, top) = (scene.x(in_meters(limit.to)), scene.surface() - 20.0)
+  draw_pole(pen, scene, x, top)
+  pen.fill_style = tag_color(limit.beluga)
+  fill_shape(pen, [(x, top), (x - 13.0, top + 5.0), (x, top + 10.0)])
+  pen.stroke()
+}
+
+fn draw_pole(pen: Pen, scene: Scene, x: F64, top: F64) {
   pen.stroke_style = ink
   pen.line_width = 1.5
   trace_lines(pen, [(x, top), (x, scene.surface())])
   pen.stroke()
-  pen.fill_style = color
-  if rank > 0 {
-    fill_shape(pen, [(x, top), (x - 13.0, top + 5.0), (x, top + 10.0)])
-    pen.stroke()
-    return
-  }
-
-  pen.fill_rect(x - 1.5, scene.surface(), 3, scene.ceiling() - scene.surface() + 14.0)
-  draw_tag(pen, "{limit.beluga.title}'s limit", x, top, color, ink)
 }
 
-// The ring has the shade of the thickest bare ice that the blow would break, to hold against the
-// ice.
+// The ring has the shade of the thickest bare ice that the blow would break.
 fn draw_aim(pen: Pen, scene: Scene, crossing: Crossing, cast: Cast) {
   whale = crossing.whale
   path = whale.path_up()

@@ -156,8 +156,9 @@ fn name_place(sheet: Sheet, crossing: Crossing, hole: Int, seat: Int) -> Point {
     return sheet.point(if hole == bay { along - out } else { along + out }, across)
   }
 
-  earlier = crossing.party.followers[..seat].count(other => other.hole() == hole)
+  followers = crossing.party.followers
+  earlier = followers[..seat].count(other => other.hole() == hole)
+  others = followers.count(other => other.hole() == hole) - 1
   (x, y) = sheet.point(along, across)
-  if sheet.is_tall() { return (x + 44.0, y + 22.0 * F64(earlier)) }
-  (x, y + (22.0 + 22.0 * F64(earlier)).copysign(-across))
+  (x + 40.0, y + 21.0 * (F64(earlier) - F64(others) / 2.0))
 }

@@ -1,19 +1,21 @@
-// The pack ice: its snowy top, which runs back to the horizon, and its lit underside.
+// The pack ice in cross section, lit from above, with the holes that have been made in it.
 import browser
 import ../rules/crossing { Crossing }
 import ../rules/hole { Hole, radius }
-import ../rules/ice { Slab, light_through }
+import ../rules/ice { Slab, light_through, slab_width }
 import ../rules/units { in_meters, in_seconds, meter }
+import ../rules/whale { blow_from, deepest }
 import ./color { ice_shade }
-import ./pen { Pen, Point, fade, fill_oval, fill_shape, trace_lines }
-import ./scene { Scene, drawn_thickness, scatter, swell }
+import ./pen { Pen, Point, fill_shape, trace_lines }
+import ./scene { Scene, drawn_thickness, scatter }
 
-// The thickness from which ice is drawn piled up, as a ridge.
-const ridge_thickness = 150
+// A ridge is ice that no blow can break.
+pub fn is_ridge(slab: Slab) -> Bool { slab.thickness > blow_from(deepest) }
 
-// Half of a hole's width in meters, which shrinks to nothing as it freezes.
+// Half of a hole's width in meters, which shrinks to nothing as it freezes. It's never drawn wider
+// than the rules take it to be, or a blow could be stopped by ice that looked like water.
 pub fn opening(scene: Scene, hole: Hole) -> F64 {
-  0.85 * max(in_seconds(hole.closes_at) - scene.seconds(), 0.0).sqrt()
+  min(0.72 * max(in_seconds(hole.closes_at) - scene.seconds(), 0.0).sqrt(), in_meters(radius))
 }
 
 // The holes that the whale has made, leaving out the bay and the sea.
@@ -34,101 +36,8 @@ pub fn light_at(scene: Scene, crossing: Crossing, place: F64) -> F64 {
   light
 }
 
-pub fn draw_top(pen: Pen, scene: Scene, crossing: Crossing) {
-  (far, near) = (scene.horizon(), scene.surface())
-  pen.fill_style = fade(pen, far, near, [scene.lit(0x9cc3dc).css(), scene.lit(0x2a7fae).css()])
-  pen.fill_rect(0, far, scene.width, near - far)
-  draw_glitter(pen, scene)
-
-  shores = shore(scene, crossing.ice.bay_edge()) + shore(scene, crossing.ice.sea_edge()).reversed()
-  pen.save()
-  trace_lines(pen, shores)
-  pen.clip()
-  pen.fill_style = fade(pen, far, near, [scene.lit(0xf3e3df).css(), scene.lit(0xe9f4fc).css()])
-  pen.fill_rect(0, far, scene.width, near - far)
-  draw_wind_marks(pen, scene, crossing.ice.slabs)
-  for hole in holes_in_view(scene, crossing) { draw_pool(pen, scene, hole) }
-  pen.restore()
-
-  for index, slab in crossing.ice.slabs {
-    if scene.shows(scene.place_of_slab(slab)) { draw_heap(pen, scene, slab, index) }
-  }
-}
-
-// A point on top of the ice or the water. `distance` runs from 0 in front to 1 at the horizon.
-fn on_top(scene: Scene, place: F64, distance: F64) -> Point {
-  x = scene.width / 2.0 + (scene.x(place) - scene.width / 2.0) * (1.0 - 0.6 * distance)
-  (x, scene.surface() + (scene.horizon() - scene.surface()) * distance)
-}
-
-fn shore(scene: Scene, edge: Hole) -> List<Point> {
-  place = scene.place_of_hole(edge)
-  List.filled_by(13, i => on_top(scene, place + F64(i) * swell(F64(i) * 1.3), F64(i) / 12.0))
-}
-
-fn draw_glitter(pen: Pen, scene: Scene) {
-  pen.fill_style = scene.lit(0xfff2dc).css(0.45)
-  for glint in 0..60 {
-    distance = scatter(glint, 4)
-    shift = scene.center * scene.scale() * (1.0 - 0.6 * distance)
-    x = (scatter(glint, 5) * scene.width - shift).floor_mod(scene.width)
-    length = scene.scale() * (1.0 + (scene.seconds() * 1.5 + F64(glint)).sin()) * (1.2 - distance)
-    fill_oval(pen, x, on_top(scene, 0.0, distance).1, length, 0.7)
-  }
-}
-
-fn draw_wind_marks(pen: Pen, scene: Scene, slabs: [Slab]) {
-  pen.fill_style = scene.lit(0xa9bfe0).css(0.4)
-  for index, slab in slabs {
-    if not scene.shows(scene.place_of_slab(slab), margin: 90.0) { continue }
-    distance = 0.1 + 0.88 * scatter(index, 6)
-    (x, y) = on_top(scene, scene.place_of_slab(slab), distance)
-    size = scene.scale() * (1.15 - distance) * (0.5 + scatter(index, 7))
-    fill_oval(pen, x, y, size * 3.2, size * 0.13)
-  }
-}
-
-// Young ice fills a hole from its rim, and leaves a gray scar.
-fn draw_pool(pen: Pen, scene: Scene, hole: Hole) {
-  (x, y) = (scene.x(scene.place_of_hole(hole)), scene.surface())
-  open = opening(scene, hole) * scene.scale()
-  scar = max(in_meters(radius) * scene.scale(), open) * 1.15
-  pen.fill_style = scene.lit(0xb4d3e6).css()
-  fill_oval(pen, x, y, scar, scar * 0.36)
-  pen.fill_style = scene.lit(0x2a7fae).css()
-  fill_oval(pen, x, y, open, open * 0.34)
-}
-
-// A ridge has blocks piled on it, and deep snow lies in a soft drift.
-fn draw_heap(pen: Pen, scene: Scene, slab: Slab, index: Int) {
-  (x, y, scale) = (scene.x(scene.place_of_slab(slab)), scene.surface() - 2.0, scene.scale())
-  if slab.thickness > ridge_thickness {
-    peak =
-      (x + (scatter(index, 8) - 0.5) * scale * 2.0, y - (1.8 + 2.4 * scatter(index, 9)) * scale)
-    pen.fill_style = scene.lit(0x93b1d8).css()
-    fill_shape(pen, [(x - 2.2 * scale, y), peak, (x + 2.2 * scale, y)])
-    pen.fill_style = scene.lit(0xfdf8f4).css()
-    fill_shape(pen, [(x + 0.2 * scale, y), peak, (x + 2.2 * scale, y)])
-  } else if slab.snow > 30 and index % 2 == 0 {
-    height = F64(slab.snow) / 55.0 * (1.5 + scatter(index, 8)) * scale
-    pen.fill_style =
-      fade(pen, y - height, y, [scene.lit(0xffffff).css(), scene.lit(0xb9cdea).css()])
-    pen.begin_path()
-    pen.move_to(x - 5.0 * scale, y)
-    pen.bezier_curve_to(
-      x - scale,
-      y - height * 1.3,
-      x + 2.0 * scale,
-      y - height * 1.3,
-      x + 4.5 * scale,
-      y,
-    )
-    pen.fill()
-  }
-}
-
 // This goes over the swimmers, so that their heads show only in the holes.
-pub fn draw_underside(pen: Pen, scene: Scene, crossing: Crossing) {
+pub fn draw(pen: Pen, scene: Scene, crossing: Crossing) {
   slabs = crossing.ice.slabs.filter(slab => scene.shows(scene.place_of_slab(slab)))
   if slabs.size < 2 { return }
   holes = holes_in_view(scene, crossing)
@@ -140,10 +49,8 @@ pub fn draw_underside(pen: Pen, scene: Scene, crossing: Crossing) {
   trace_lines(pen, slabs.map(slab => keel(scene, slab)) + [(right, top - 3.0), (left, top - 3.0)])
   shades = pen.create_linear_gradient(left, 0, right, 0)
   for slab in slabs {
-    shades.add_color_stop(
-      (slab_x(scene, slab) - left) / (right - left),
-      ice_shade(slab.light()).css(),
-    )
+    middle = slab_x(scene, slab) + in_meters(slab_width) / 2.0 * scene.scale()
+    shades.add_color_stop(min((middle - left) / (right - left), 1.0), ice_shade(slab.light()).css())
   }
 
   pen.fill_style = shades
@@ -163,11 +70,7 @@ fn slab_x(scene: Scene, slab: Slab) -> F64 { scene.x(scene.place_of_slab(slab)) 
 
 fn keel(scene: Scene, slab: Slab) -> Point {
   roughness = scatter(slab.origin / meter)
-  sag = if slab.thickness > ridge_thickness {
-    0.6 + 1.8 * roughness
-  } else {
-    0.45 * roughness - 0.2
-  }
+  sag = if is_ridge(slab) { 0.6 + 1.8 * roughness } else { 0.45 * roughness - 0.2 }
 
   (slab_x(scene, slab), scene.ceiling() + sag * scene.scale())
 }
@@ -188,15 +91,9 @@ fn clip_around(pen: Pen, scene: Scene, hole: Hole) {
 
 fn draw_young_ice(pen: Pen, scene: Scene, hole: Hole) {
   skin = hole.skin_at(scene.time.to_int_clamped())
-  light = light_through(max(skin, 10))
-  half = in_meters(radius) * scene.scale()
-  pen.fill_style = ice_shade(light).css()
-  pen.fill_rect(
-    scene.x(scene.place_of_hole(hole)) - half,
-    scene.surface(),
-    half * 2.0,
-    scene.height,
-  )
+  (x, half) = (scene.x(scene.place_of_hole(hole)), in_meters(radius) * scene.scale())
+  pen.fill_style = ice_shade(light_through(max(skin, 10))).css()
+  pen.fill_rect(x - half, scene.surface(), half * 2.0, scene.height)
 }
 
 fn draw_grain(pen: Pen, scene: Scene, slabs: [Slab]) {

@@ -7,6 +7,7 @@ import ./effects
 import ./guides
 import ./pack
 import ./pen { Pen }
+import ./plain
 import ./scene { Scene }
 import ./sky
 import ./water
@@ -20,14 +21,14 @@ pub fn draw(pen: Pen, scene: Scene, crossing: Crossing, cast: Cast, has_guides: 
     pen.translate(effects.jolt(scene, crossing), 0)
   }
 
-  pack.draw_top(pen, scene, crossing)
+  plain.draw(pen, scene, crossing)
   animals.draw_bowhead(pen, scene, cast.whale)
   for seat, follower in crossing.party.followers {
     pose = cast.followers[seat]
     if scene.shows(pose.x) { animals.draw_beluga(pen, scene, pose, follower.beluga) }
   }
 
-  pack.draw_underside(pen, scene, crossing)
+  pack.draw(pen, scene, crossing)
   effects.draw(pen, scene, crossing, cast)
   pen.restore()
 

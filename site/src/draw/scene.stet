@@ -40,8 +40,15 @@ pub fn Scene.shows(self, meters: F64, margin: F64 = 12.0) -> Bool {
   (meters - @center).abs() < @width / @scale() / 2.0 + margin
 }
 
-// A color as it looks at this time of day.
-pub fn Scene.lit(self, code: Int) -> Color { rgb(code).mix(rgb(0x141c3f), 0.6 * @dusk.powi(3)) }
+// A color as it looks at this time of day. Evening takes out the green first, and leaves the blue.
+pub fn Scene.lit(self, code: Int) -> Color {
+  (Color { red, green, blue }, evening) = (rgb(code), @dusk.powi(3))
+  Color {
+    red: red * (1.0 - 0.5 * evening),
+    green: green * (1.0 - 0.52 * evening),
+    blue: blue * (1.0 - 0.28 * evening),
+  }
+}
 
 // A number from 0 to 1 that looks random, and is always the same for the same seed.
 pub fn scatter(seed: Int, salt: Int = 0) -> F64 {

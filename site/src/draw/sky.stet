@@ -41,18 +41,23 @@ fn draw_stars(pen: Pen, scene: Scene, night: F64) {
   }
 }
 
+// The curtain is made of narrow strips, each of which fades upward from its hem.
 fn draw_aurora(pen: Pen, scene: Scene, night: F64) {
-  green = rgb(0x6cffbf)
-  hem = List.filled_by(
-    41,
-    i => (
-      scene.width * F64(i) / 40.0,
-      scene.horizon() * (0.52 + 0.18 * swell(F64(i) * 0.16 + scene.seconds() * 0.15)),
-    ),
-  )
-
-  pen.fill_style = fade(pen, 0.0, scene.horizon() * 0.7, [green.css(0.0), green.css(0.3 * night)])
-  fill_shape(pen, hem + [(scene.width, 0.0), (0.0, 0.0)])
+  (violet, green, width) = (rgb(0xb07cff), rgb(0x6cffbf), 6.0)
+  for strip in 0..=(scene.width / width).to_int_clamped() {
+    along = F64(strip) * width / 230.0
+    hem = scene.horizon() * (0.6 + 0.18 * swell(along + scene.seconds() * 0.15))
+    glow = night * (0.3 + 0.25 * swell(along * 3.0 - scene.seconds() * 0.4))
+    colors = [
+      violet.css(0.0),
+      violet.css(glow * 0.3),
+      green.css(glow * 0.6),
+      green.css(glow),
+      green.css(0.0),
+    ]
+    pen.fill_style = fade(pen, hem - scene.horizon() * 0.55, hem, colors)
+    pen.fill_rect(F64(strip) * width, 0, width, hem)
+  }
 }
 
 // `nearness` is how fast the range slides by, and `height` is its share of the sky.

@@ -2,7 +2,7 @@
 import ./units { Centimeters, Drift, meter, second }
 
 // A blow this near to the middle of a hole lands on that hole, and doesn't make another.
-pub const radius = 4 * meter
+pub const radius = 5 * meter
 
 // The open water at each end of the ice is a hole too, which outlasts any day.
 pub const bay = 0

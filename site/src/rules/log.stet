@@ -25,7 +25,7 @@ fn outcome_of(follower: Follower) -> Text {
     :through => "Through to open water"
     :returned => "Returned to the bay"
     :waiting(hole) if hole == bay => "Waiting in the bay"
-    :waiting(_) => "Waiting, and keeping a hole open"
+    :waiting(_) => "Waiting at a hole"
     :traveling(_) => "Traveling"
   }
 }

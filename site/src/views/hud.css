@@ -113,7 +113,8 @@ footer {
 @media (max-height: 520px) {
   .hud { gap: 0; padding: 0.4rem 0.8rem; }
   h1 { font-size: 1rem; }
-  .advice p { margin-top: 0; padding-block: 0.15rem; font-size: 0.8rem; }
+  .advice { position: absolute; inset: auto 11rem 1.9rem; }
+  .advice p { padding-block: 0.15rem; font-size: 0.8rem; }
   .followers { display: none; }
   .pad { height: 3rem; }
 }

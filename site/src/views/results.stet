@@ -24,8 +24,8 @@ pub view Results() {
         <Choices/>
       </header>
       <RouteMap chosen={@chosen}/>
-      <LogTable entries={game.crossing.party.followers.map(entry_for)} chosen={edit @chosen}/>
       <Tally party={game.crossing.party}/>
+      <LogTable entries={game.crossing.party.followers.map(entry_for)} chosen={edit @chosen}/>
     </div>
   </section>
 }

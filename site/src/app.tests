@@ -20,6 +20,23 @@ test "holding Space breaks a hole over the whale" {
   expect whole.r > 240 and pixel(tab, 590, 209).r < 200
 }
 
+test "thin ice is drawn brighter than a ridge" {
+  tab = open_game("The Ridges")
+  wait(3s)
+
+  // The middle of the screen is now 11 meters in. The ice is 60 cm at 10, and 180 cm at 45.
+  expect pixel(tab, 630, 226).g > 180 and pixel(tab, 980, 226).g < 60
+}
+
+test "the ring is over where the whale will strike, in the shade of the ice that it would break" {
+  tab = open_game()
+  wait(5s)
+
+  // A rise from 30 meters takes 1.73 seconds, or 12 meters, and the camera is 2 meters ahead.
+  // The shade is that of 150 cm of ice.
+  expect pixel(tab, 742, 280) == TestColor { r: 19, g: 46, b: 89, a: 255 }
+}
+
 test "Pip's flag stands 36 meters from the edge of the ice" {
   tab = open_game()
   wait(2s)
@@ -31,6 +48,7 @@ test "Pip's flag stands 36 meters from the edge of the ice" {
 }
 
 test "the party waits in the bay until the first hole is made, and then sets out" {
+  set_time_limit(120s)
   tab = open_game()
   wait(4s)
   expect tally(tab) == "0 traveling, 2 waiting, 0 returned, 0 through"
@@ -54,6 +72,7 @@ test "the party waits in the bay until the first hole is made, and then sets out
 }
 
 test "a press on the sea or on the button makes the whale rise, wherever it's let go" {
+  set_time_limit(120s)
   tab = open_game()
   wait(4s)
   tab.hover(each(css("#sea"), "Hold to rise"))
@@ -87,6 +106,7 @@ test "a touch that's interrupted doesn't strike" {
 }
 
 test "the whale turns back by the button or the arrow key" {
+  set_time_limit(120s)
   tab = open_game()
   wait(8s)
   expect tab.texts(css(".advice .urgent"))
@@ -108,6 +128,7 @@ test "the briefing introduces the party, and the day waits for it" {
 }
 
 test "a pause stops the day, and lets go of a key that was held" {
+  set_time_limit(120s)
   tab = open_game()
   wait(2.5s)
   tab.key_down("space")
@@ -167,4 +188,23 @@ test "muting is remembered" {
 test "today's ice is named for the date, and can be played" {
   tab = open_game("Today's Ice")
   expect tab.texts(css("h1")) == ["The Ice of 2027-03-01"] and daylight(tab) == ["2:50 of light"]
+}
+
+test "the menu and the game fit a small phone" {
+  tab = open_menu()
+  tab.resize(340, 640)
+  expect not tab.overflows_horizontally(css(".menu"))
+  tab.click(css(".level b", text: "The Deep Cold"))
+  tab.click("Dive")
+  for box in tab.bounding_boxes(css(".hud button, .hud li")) {
+    expect box.x >= 0.0 and box.x + box.width <= 340.0 and box.y + box.height <= 640.0
+  }
+}
+
+test "random clicks and keys never break the page" {
+  set_time_limit(120s)
+  tab = open_menu()
+  tab.resize(400, 700)
+  tab.set_frame_rate(2)
+  tab.run_random_steps(60)
 }

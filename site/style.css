@@ -4,6 +4,12 @@
 
 :root {
   color-scheme: dark;
+  --radius: 12px;
+  --font-heading: "Iowan Old Style", "Palatino Linotype", Palatino, Georgia, serif;
+}
+
+/* The page is always dark, and takes these from the sea. */
+:root:has(.dark) {
   --background: #051a31;
   --card: #0c2947;
   --secondary: #1b4c7c;
@@ -12,8 +18,6 @@
   --muted-foreground: #b9d6ea;
   --border: #2f567c;
   --input: #6f97bb;
-  --radius: 12px;
-  --font-heading: "Iowan Old Style", "Palatino Linotype", Palatino, Georgia, serif;
 }
 
 body {

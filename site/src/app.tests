@@ -1,5 +1,5 @@
 import test_tabs { BrowserTab, TestColor, css, wait }
-import ./helpers { blows, daylight, open_game, open_menu, share, tally }
+import ./helpers { blows, daylight, dive_and_strike, open_game, open_menu, share, tally }
 
 with test_tabs
 
@@ -35,6 +35,33 @@ test "the ring is over where the whale will strike, in the shade of the ice that
   // A rise from 30 meters takes 1.73 seconds, or 12 meters, and the camera is 2 meters ahead.
   // The shade is that of 150 cm of ice.
   expect pixel(tab, 742, 280) == TestColor { r: 19, g: 46, b: 89, a: 255 }
+}
+
+fn has_red_clock(tab: BrowserTab) -> Bool {
+  List
+    .filled_by(50, i => pixel(tab, 440 + 8 * i, 165))
+    .has(TestColor { r: 184, g: 64, b: 44, a: 255 })
+}
+
+// The whale stays near where it is, by turning every two seconds.
+fn circle(tab: BrowserTab, laps: Int) {
+  for _ in 0..2 * laps {
+    tab.click("Turn")
+    wait(2s)
+  }
+}
+
+test "a hole's clock turns red in its last seconds" {
+  set_time_limit(120s)
+  tab = open_game()
+  tab.set_frame_rate(4)
+
+  // A blow of 150 on 60 cm, out of anyone's reach, makes a hole that lasts 53 seconds.
+  dive_and_strike(tab, 12s, 2s)
+  circle(tab, 11)
+  expect not has_red_clock(tab)
+  circle(tab, 1)
+  expect has_red_clock(tab)
 }
 
 test "Pip's flag stands 36 meters from the edge of the ice" {

@@ -29,12 +29,13 @@ pub fn draw(pen: Pen, crossing: Crossing, time: Int, chosen: Beluga?) {
   }
 
   pen.global_alpha = 1
-  draw_holes(pen, sheet, crossing, time)
   for seat, follower in crossing.party.followers {
     if chosen is none or chosen == follower.beluga {
       draw_name(pen, sheet, crossing, follower, seat, time)
     }
   }
+
+  draw_holes(pen, sheet, crossing, time)
 }
 
 // The ice is shaded by its true thickness, which the snow no longer hides.
@@ -148,7 +149,8 @@ fn draw_name(pen: Pen, sheet: Sheet, crossing: Crossing, follower: Follower, sea
   draw_tag(pen, follower.beluga.title, x, y, color, water)
 }
 
-// Names at one hole are stacked beside it. On a tall sheet, those in open water are staggered.
+// Names at one hole are stacked to one side, clear of the blows that failed just past it. On a tall
+// sheet, those in open water are staggered.
 fn name_place(sheet: Sheet, crossing: Crossing, hole: Int, seat: Int) -> Point {
   (along, across) = sheet.stop(crossing, hole, seat)
   if hole == bay or hole == sea {
@@ -156,9 +158,11 @@ fn name_place(sheet: Sheet, crossing: Crossing, hole: Int, seat: Int) -> Point {
     return sheet.point(if hole == bay { along - out } else { along + out }, across)
   }
 
-  followers = crossing.party.followers
-  earlier = followers[..seat].count(other => other.hole() == hole)
-  others = followers.count(other => other.hole() == hole) - 1
+  earlier = crossing.party.followers[..seat].count(other => other.hole() == hole)
   (x, y) = sheet.point(along, across)
-  (x + 40.0, y + 21.0 * (F64(earlier) - F64(others) / 2.0))
+  if sheet.is_tall() {
+    return (x + F64(60.0).copysign(-across), y + 21.0 * F64(earlier))
+  }
+
+  (x - 62.0 * F64(earlier / 3), y + (40.0 + 21.0 * F64(earlier % 3)).copysign(-across))
 }

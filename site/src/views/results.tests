@@ -1,10 +1,11 @@
 import test_tabs { BrowserTab, TestColor, css, wait }
-import ../helpers { blows, open_game, play_in_rhythm, tally, wait_for_map }
+import ../helpers { blows, dive_and_strike, open_game, play_in_rhythm, tally, wait_for_map }
 
 with test_tabs
 
 const pips_yellow = TestColor { r: 255, g: 212, b: 94, a: 255 }
 const lumas_pink = TestColor { r: 255, g: 158, b: 207, a: 255 }
+const cross_color = TestColor { r: 255, g: 217, b: 168, a: 255 }
 const open_water = TestColor { r: 6, g: 28, b: 53, a: 255 }
 
 // The map of First Light has 210 meters of ice over 980 pixels, after 86 pixels of the bay.
@@ -24,6 +25,12 @@ test "holes 40 meters apart take Luma through and send Pip home, as the map show
   (first_gap, second_gap, sea) = (colors_at(tab, 14.0), colors_at(tab, 48.0), colors_at(tab, 220.0))
   expect first_gap.has(lumas_pink) and first_gap.has(pips_yellow)
   expect second_gap.has(lumas_pink) and not second_gap.has(pips_yellow)
+
+  // A swim onward is a solid line.
+  for step in 1..5 {
+    expect colors_at(tab, 48.0 + 0.4 * F64(step)).has(lumas_pink)
+  }
+
   expect sea.has(lumas_pink) and not sea.has(pips_yellow)
   expect colors_at(tab, -9.0).has(pips_yellow)
   expect colors_at(tab, 188.0).has(open_water) and not second_gap.has(open_water)
@@ -65,6 +72,19 @@ test "ending the day lets the swimmers come up, and a stray Space doesn't skip t
   expect tally(tab) == "0 traveling, 2 waiting, 0 returned, 0 through"
   tab.click("Try again")
   expect blows(tab) == ["0 blows, par 7"]
+}
+
+test "the map marks a blow that the ice withstood, and not one that broke it" {
+  tab = open_game()
+  play_in_rhythm(tab, 4s, 1)
+
+  // A second's dive gives 28 against more than 40 cm, about 41 meters in.
+  dive_and_strike(tab, 1s, 1s)
+  tab.press("p")
+  tab.click("End the day")
+  wait_for_map(tab)
+  expect [40.0, 40.5, 41.0, 41.5, 42.0].any(meters => colors_at(tab, meters).has(cross_color))
+  expect not colors_at(tab, 28.0).has(cross_color)
 }
 
 fn stars(tab: BrowserTab, within: Str) -> Int { tab.count(css("{within} .won")) }

@@ -18,7 +18,11 @@ pub fn Hole.x_at(self, time: Int) -> Int { @origin + @drift * time }
 
 pub fn Hole.is_open_at(self, time: Int) -> Bool { time < @closes_at }
 
-pub fn Hole.covers(self, x: Int, time: Int) -> Bool { (@x_at(time) - x).abs() <= radius }
+pub fn Hole.covers(self, x: Int, time: Int) -> Bool {
+  claim result == (x - 5 * meter <= @origin + @drift * time <= x + 5 * meter)
+
+  (@x_at(time) - x).abs() <= radius
+}
 
 // The ice over a frozen hole starts thin, and grows by a centimeter a second.
 pub fn Hole.skin_at(self, time: Int) -> Centimeters {

@@ -14,6 +14,11 @@ const first_skin = 10
 // `origin` is where the hole's piece of ice was at dawn.
 pub data Hole { origin: Int, drift: Drift, opened_at: Int = 0, closes_at: Int = never_closes }
 
+// The two differ only in when they close.
+pub spec fn is_same_hole(a: Hole, b: Hole) -> Bool {
+  a.origin == b.origin and a.drift == b.drift and a.opened_at == b.opened_at
+}
+
 pub fn Hole.x_at(self, time: Int) -> Int { @origin + @drift * time }
 
 pub fn Hole.is_open_at(self, time: Int) -> Bool { time < @closes_at }

@@ -1,7 +1,7 @@
 // The followers and the holes that they depend on, which have to change together.
 import ./beluga { Beluga, spare_breath }
 import ./follower { Follower, Status, full_patience, is_safe }
-import ./hole { Hole, bay, sea }
+import ./hole { Hole, bay, is_same_hole, sea }
 import ./units { Drift, meter, second }
 
 // Water that a beluga has stirred takes this long to freeze, so a hole never closes on one.
@@ -25,6 +25,10 @@ pub fn Party.new(belugas: [Beluga], bay_edge: Hole, sea_edge: Hole) -> Party {
   Party { holes: [bay_edge, sea_edge], followers: belugas.map(beluga => Follower(beluga)) }
 }
 
+pub spec fn is_occupied(followers: [Follower], hole: Int) -> Bool {
+  any follower in followers { follower.place == :waiting(hole) }
+}
+
 pub fn Party.advance(edit self, is_light: Bool) {
   claim @now == old @now + 1
 
@@ -35,11 +39,23 @@ pub fn Party.advance(edit self, is_light: Bool) {
       and (if before.has_finished() { @followers[i].place == before.place })
   }
 
+  // A hole lasts until 8 seconds after a follower was last in it, and no other hole changes.
+  claim @holes.size == old @holes.size
+  claim every i, before in old @holes {
+    is_same_hole(@holes[i], before)
+      and @holes[i].closes_at
+        == if is_occupied(old @followers, i) {
+          max(before.closes_at, @now + 8 * second)
+        } else {
+          before.closes_at
+        }
+  }
+
+  @now += 1
   for follower in @followers {
     if follower.place is :waiting(hole) { @holes[hole].keep_open_until(@now + stirred_life) }
   }
 
-  @now += 1
   for edit follower in @followers { follower.advance(@holes, @now, is_light) }
 }
 

@@ -74,6 +74,19 @@ test "a follower with no way home stays, and keeps its hole open" {
     == [true, true, false, false, false, true]
 }
 
+test "a hole freezes eight seconds after the last follower leaves it" {
+  var party = party_of([:dart, :pip], 200)
+  party.open_at(30, 6)
+  party.pass(10)
+  party.open_at(60, 60)
+  party.advance(true)
+  expect party.statuses() == [:traveling, :traveling]
+  for _ in 1..8 * second { party.advance(true) }
+  expect party.holes[2].is_open_at(party.now)
+  party.advance(true)
+  expect not party.holes[2].is_open_at(party.now)
+}
+
 test "after dark a swim is finished, but no other is begun" {
   var party = party_of([:pip], 60)
   party.open_at(30, 60)

@@ -1,6 +1,6 @@
 // One day's crossing, in which the whale's blows meet the ice and the party follows.
 import ./beluga { Beluga }
-import ./hole { bay, sea }
+import ./hole { bay, sea, young_ice }
 import ./ice { Chart, Ice, Weather, breaks }
 import ./party { Party }
 import ./units { Centimeters, meter }
@@ -71,9 +71,25 @@ pub fn Crossing.advance(edit self, is_held: Bool) {
 
 // What a blow at `x` has to break. It's none in the bay and the sea, and 0 in an open hole.
 pub fn Crossing.thickness_over(self, x: Int) -> Centimeters? {
+  spec is_at_edge =
+    @party.holes[bay].covers(x, @party.now) or @party.holes[sea].covers(x, @party.now)
+  claim (result is none) == (is_at_edge or @ice.slab_over(x, @party.now) is none)
+
+  // It's the least of the slab's own thickness, in which snow plays no part, and the young ice of
+  // each hole there.
+  claim if result is some(thickness) and @ice.slab_over(x, @party.now) is some(slab) {
+    thickness <= slab.thickness
+      and (every hole in @party.holes {
+        if hole.covers(x, @party.now) { thickness <= young_ice(hole, @party.now) }
+      })
+      and (thickness == slab.thickness or any hole in @party.holes {
+        hole.covers(x, @party.now) and thickness == young_ice(hole, @party.now)
+      })
+  }
+
   slab = try @ice.slab_over(x, @now())
+  if @party.holes[bay].covers(x, @now()) or @party.holes[sea].covers(x, @now()) { return none }
   known = @party.hole_over(x) else return slab.thickness
-  if known == bay or known == sea { return none }
   min(@party.holes[known].skin_at(@now()), slab.thickness)
 }
 

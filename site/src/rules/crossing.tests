@@ -1,10 +1,10 @@
 import ./units { meters_a_second, second }
 
-// The ice is 60 cm thick for its first 30 meters, and 160 cm for its last 20.
-fn sample(wind: Int = 0) -> Crossing {
+// The usual ice is 60 cm thick for its first 30 meters, and 160 cm for its last 20.
+fn sample(chart: Str = "3333888", wind: Int = 0) -> Crossing {
   Crossing(Level {
     title: "Sample",
-    chart: "3333888",
+    chart,
     weather: Weather { wind, hole_life: 10 * second },
     belugas: [:bruno, :pip],
     daylight: 100 * second,
@@ -33,6 +33,36 @@ test "a hole freezes over, and its young ice breaks more easily than the old" {
   expect crossing.thickness_over(50 * meter) == 15
   crossing.strike(51 * meter, 15)
   expect crossing.party.holes.size == 3 and crossing.thickness_over(50 * meter) == 0
+}
+
+test "snow adds no strength" {
+  var crossing = sample("cccccccc")
+  crossing.strike(20 * meter, 59)
+  crossing.strike(20 * meter, 60)
+  expect crossing.strikes.map(strike => (strike.thickness, strike.has_broken()))
+    == [(60, false), (60, true)]
+}
+
+test "young ice grows no thicker than the ice that was there before" {
+  // Nobody can reach this hole to keep it open.
+  var crossing = sample("333333333333333")
+  crossing.strike(80 * meter, 60)
+  crossing.pass(59)
+  expect crossing.thickness_over(80 * meter) == 59
+  crossing.pass(30)
+  expect crossing.thickness_over(80 * meter) == 60
+}
+
+test "where two holes overlap, a blow meets the younger ice and reopens that hole" {
+  var crossing = sample("888888888888888")
+  crossing.strike(80 * meter, 160)
+  crossing.pass(40)
+  crossing.strike(86 * meter, 160)
+  expect crossing.thickness_over(83 * meter) == 0
+  crossing.pass(15)
+  expect [80, 83].map(meters => crossing.thickness_over(meters * meter)) == [55, 15]
+  crossing.strike(83 * meter, 15)
+  expect crossing.party.holes[2..].map(hole => hole.is_open_at(crossing.now())) == [false, true]
 }
 
 test "a hole drifts with its ice" {

@@ -30,7 +30,12 @@ pub fn Hole.covers(self, x: Int, time: Int) -> Bool {
 }
 
 // The ice over a frozen hole starts thin, and grows by a centimeter a second.
+pub spec fn young_ice(hole: Hole, time: Int) -> Int {
+  if time < hole.closes_at { 0 } else { 10 + (time - hole.closes_at) / second }
+}
+
 pub fn Hole.skin_at(self, time: Int) -> Centimeters {
+  claim result == young_ice(self, time)
   claim (result == 0) == @is_open_at(time)
 
   if @is_open_at(time) { 0 } else { first_skin + (time - @closes_at) / second }

@@ -65,8 +65,12 @@ pub fn Ice.sea_edge(self) -> Hole {
   Hole { origin: last.origin, drift: last.drift }
 }
 
-// This is none in the open water at either end.
+// The last slab that starts at or before `x`. It's none in the open water at either end.
 pub fn Ice.slab_over(self, x: Int, time: Int) -> Slab? {
+  spec starts_by = @slabs.filter(slab => slab.origin + slab.drift * time <= x)
+  spec last = @slabs[@slabs.size - 1]
+  claim result == if x < last.origin + last.drift * time { starts_by.last() } else { none }
+
   if x >= @sea_edge().x_at(time) { return none }
   @slabs.last_where(slab => slab.x_at(time) <= x)
 }

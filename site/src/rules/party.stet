@@ -59,8 +59,25 @@ pub fn Party.advance(edit self, is_light: Bool) {
   for edit follower in @followers { follower.advance(@holes, @now, is_light) }
 }
 
-// The hole, open or frozen, that a blow at `x` would land on.
-pub fn Party.hole_over(self, x: Int) -> Int? { @holes.find_where(hole => hole.covers(x, @now)) }
+// The hole, open or frozen, that a blow at `x` would land on. Where holes overlap, it's the last of
+// them to freeze, since that one has the thinnest ice.
+pub fn Party.hole_over(self, x: Int) -> Int? {
+  claim if result is some(known) { 0 <= known < @holes.size and @holes[known].covers(x, @now) }
+  claim every hole in @holes {
+    if hole.covers(x, @now) {
+      result is some(known) and @holes[known].closes_at >= hole.closes_at
+    }
+  }
+
+  var found: Int? = none
+  for index, hole in @holes {
+    if not hole.covers(x, @now) { continue }
+    if found is some(known) and @holes[known].closes_at >= hole.closes_at { continue }
+    found = index
+  }
+
+  found
+}
 
 // Opens a hole at `x` for at least `life` ticks. If one was made there before, that's the one.
 pub fn Party.open_hole(edit self, x: Int, drift: Drift, life: Int) {

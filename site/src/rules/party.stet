@@ -79,9 +79,42 @@ pub fn Party.hole_over(self, x: Int) -> Int? {
   found
 }
 
+// One hole at `x` is now open until `closes_at` or later, and no other has changed. It's a new one,
+// which drifts by `drift`, only if there was none there before.
+pub spec fn has_opened(before: Party, after: Party, x: Int, drift: Int, closes_at: Int) -> Bool {
+  spec target = before.hole_over(x) else before.holes.size
+  after.now == before.now
+    and after.holes.size == max(before.holes.size, target + 1)
+    and (every i, hole in before.holes {
+      is_same_hole(after.holes[i], hole)
+        and after.holes[i].closes_at
+          == if i == target { max(hole.closes_at, closes_at) } else { hole.closes_at }
+    })
+    and (if target == before.holes.size {
+      spec made = after.holes[target]
+      made.origin + made.drift * after.now == x
+        and made.drift == drift
+        and made.opened_at == after.now
+        and made.closes_at == closes_at
+    })
+}
+
+// Those whose hole is within 70 meters of `x` will wait another 15 seconds. That's all that
+// changes.
+pub spec fn has_heard(before: Party, after: Party, x: Int) -> Bool {
+  after.followers.size == before.followers.size and every i, follower in before.followers {
+    spec hole = before.holes[follower.hole()]
+    spec is_near = (hole.origin + hole.drift * before.now - x).abs() <= 70 * meter
+    after.followers[i]
+      == if is_near { Follower { ..follower, patience: 15 * second } } else { follower }
+  }
+}
+
 // Opens a hole at `x` for at least `life` ticks. If one was made there before, that's the one.
 pub fn Party.open_hole(edit self, x: Int, drift: Drift, life: Int) {
   claim any hole in @holes { hole.covers(x, @now) and hole.closes_at >= @now + life }
+  claim has_opened(old self, self, x, drift, @now + life)
+  claim has_heard(old self, self, x)
   claim @now == old @now and @followers.size == old @followers.size
   claim every i, before in old @followers {
     (@followers[i].beluga, @followers[i].place) == (before.beluga, before.place)

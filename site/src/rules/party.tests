@@ -62,6 +62,36 @@ test "a follower who has turned back comes on again when the ice breaks nearby" 
   expect party.followers[0].route.map(swim => swim.to) == [2, 3, 2, 3, 4, sea]
 }
 
+test "a follower turns back after exactly 15 seconds with no way on" {
+  var party = party_of([:pip], 200)
+  party.open_at(30, 60)
+  party.pass(30)
+
+  // Pip arrives at tick 251, and has rested by 335.
+  expect party.followers[0].route.map(swim => (swim.to, swim.left_at))
+    == [(2, 1), (bay, 335 + 15 * second)]
+}
+
+test "a hole that's made 70 meters away buys 15 more seconds, and one a hair farther doesn't" {
+  (side, is_heard) = (each(-1, 1), each(true, false))
+  var party = party_of([:pip], 200)
+  party.open_at(30, 60)
+  party.pass(20)
+  party.open_hole(30 * meter + side * (70 * meter + if is_heard { 0 } else { 1 }), 0, second)
+  party.pass(25)
+  expect party.followers[0].route[1].left_at == 15 * second + if is_heard { 1001 } else { 335 }
+}
+
+test "a follower on its last swim home isn't brought on again" {
+  var party = party_of([:pip], 90)
+  party.open_at(30, 60)
+  party.pass(22)
+  expect party.followers[0].has_given_up()
+  party.open_at(60, 60)
+  party.pass(30)
+  expect party.statuses() == [:returned]
+}
+
 test "a follower with no way home stays, and keeps its hole open" {
   var party = party_of([:pip], 200)
   party.open_at(30, 10)

@@ -35,24 +35,51 @@ pub spec fn ends_in_air(swim: Swim, beluga: Beluga, holes: [Hole]) -> Bool {
     and swim.to_x - swim.from_x <= beluga.speed() * (swim.arrives_at - swim.left_at)
 }
 
+// The swim starts at a hole, and ends in air with a second and a half left of a full breath.
+pub spec fn is_safe_swim(swim: Swim, beluga: Beluga, holes: [Hole]) -> Bool {
+  0 <= swim.from < holes.size
+    and swim.from_x == holes[swim.from].origin + holes[swim.from].drift * swim.left_at
+    and 0 < swim.arrives_at - swim.left_at <= beluga.lungs - 3 * second / 2
+    and ends_in_air(swim, beluga, holes)
+}
+
+// A swim of some length would meet the hole before it freezes, with that much breath left.
+pub spec fn can_reach(beluga: Beluga, start: Hole, target: Hole, now: Int) -> Bool {
+  any ticks in 1..=beluga.lungs - 3 * second / 2 { meets(beluga, start, target, now, ticks) }
+}
+
+spec fn meets(beluga: Beluga, start: Hole, target: Hole, now: Int, ticks: Int) -> Bool {
+  now + ticks < target.closes_at
+    and (gap(start, target, now) + target.drift * ticks).abs() <= beluga.speed() * ticks
+}
+
+// How much nearer to the sea `target` is than `start`.
+spec fn gap(start: Hole, target: Hole, now: Int) -> Int {
+  (target.origin + target.drift * now) - (start.origin + start.drift * now)
+}
+
 // The swim that it would make on a full breath, or none if it doesn't expect to get there safely.
 pub fn Beluga.plan(self, holes: [Hole], from: Int, to: Int, now: Int) -> Swim? {
   require 0 <= from < holes.size and 0 <= to < holes.size
   claim if result is some(swim) {
     (swim.from, swim.to, swim.left_at, swim.from_x) == (from, to, now, holes[from].x_at(now))
       and 0 < swim.arrives_at - now <= @lungs - spare_breath
-      and ends_in_air(swim, self, holes)
+      and is_safe_swim(swim, self, holes)
   }
+
+  claim (result is not none) == can_reach(self, holes[from], holes[to], now)
 
   (from_x, target) = (holes[from].x_at(now), holes[to])
   arrives_at = now + @ticks_to_meet(target.x_at(now) - from_x, target.drift)
   if arrives_at - now > @lungs - spare_breath or not target.is_open_at(arrives_at) { return none }
+  prove meets(self, holes[from], target, now, arrives_at - now)
   Swim { from, to, from_x, to_x: target.x_at(arrives_at), left_at: now, arrives_at }
 }
 
 // A hole that drifts away takes longer to reach, and one that drifts nearer is met sooner.
 fn Beluga.ticks_to_meet(self, gap: Int, drift: Drift) -> Int {
   claim result > 0 and -@speed() * result <= gap + drift * result <= @speed() * result
+  claim every sooner in 1..result { (gap + drift * sooner).abs() > @speed() * sooner }
 
   closing_speed = if gap >= 0 { @speed() - drift } else { @speed() + drift }
   max(gap.abs().ceil_div(closing_speed), 1)
@@ -68,6 +95,27 @@ pub proof fn takes_what_it_can_reach(beluga: Beluga, holes: [Hole], from: Int, t
 
 pub type Way = onward | back
 
+spec fn gain_of(way: Way, start: Hole, target: Hole, now: Int) -> Int {
+  if way == :onward { gap(start, target, now) } else { -gap(start, target, now) }
+}
+
+// There's a hole that way which it can reach.
+pub spec fn has_way(beluga: Beluga, way: Way, holes: [Hole], from: Int, now: Int) -> Bool {
+  any target in holes {
+    gain_of(way, holes[from], target, now) > 0 and can_reach(beluga, holes[from], target, now)
+  }
+}
+
+// The swim is safe and goes that way, and no hole that it can reach lies farther.
+pub spec fn is_longest(swim: Swim, beluga: Beluga, way: Way, holes: [Hole]) -> Bool {
+  if not is_safe_swim(swim, beluga, holes) { return false }
+  (start, now) = (holes[swim.from], swim.left_at)
+  gain = gain_of(way, start, holes[swim.to], now)
+  gain > 0 and every target in holes {
+    if can_reach(beluga, start, target, now) { gain_of(way, start, target, now) <= gain }
+  }
+}
+
 // The safe swim that goes farthest in one direction.
 pub fn Beluga.longest_swim(self, way: Way, holes: [Hole], from: Int, now: Int) -> Swim? {
   require 0 <= from < holes.size
@@ -75,8 +123,26 @@ pub fn Beluga.longest_swim(self, way: Way, holes: [Hole], from: Int, now: Int) -
     0 <= swim.to < holes.size and @plan(holes, from, swim.to, now) == swim
   }
 
+  claim (result is not none) == has_way(self, way, holes, from, now)
+  claim if result is some(swim) {
+    swim.from == from and swim.left_at == now and is_longest(swim, self, way, holes)
+  }
+
   var best: Swim? = none, best_gain = 0
   for to, target in holes {
+    invariant match best {
+      some(swim) => 0 <= swim.to < holes.size
+        and 0 < best_gain == gain_of(way, holes[from], holes[swim.to], now)
+        and can_reach(self, holes[from], holes[swim.to], now)
+      none => best_gain == 0
+    }
+
+    invariant every seen in holes[..to] {
+      if can_reach(self, holes[from], seen, now) {
+        gain_of(way, holes[from], seen, now) <= best_gain
+      }
+    }
+
     ahead = target.x_at(now) - holes[from].x_at(now)
     gain = if way == :onward { ahead } else { -ahead }
     if gain > best_gain and @plan(holes, from, to, now) is some(swim) {

@@ -1,5 +1,5 @@
 // One beluga on its way: when it sets out, when it waits, and when it turns back.
-import ./beluga { Beluga, Swim, ends_in_air, spare_breath }
+import ./beluga { Beluga, Swim, ends_in_air, is_safe_swim, spare_breath }
 import ./hole { Hole, bay, sea }
 import ./units { second }
 
@@ -123,17 +123,39 @@ fn Follower.decide(edit self, holes: [Hole], from: Int, now: Int) {
   }
 }
 
+// Safe swims join up from `first` to the bay, each after a rest a third as long as the one before.
+pub spec fn leads_home(first: Swim, beluga: Beluga, holes: [Hole]) -> Bool {
+  any way: List<Swim> {
+    is_safe_way(way, beluga, holes) and way[0] == first and way[way.size - 1].to == bay
+  }
+}
+
+spec fn is_safe_way(way: [Swim], beluga: Beluga, holes: [Hole]) -> Bool {
+  way.size > 0
+    and (every swim in way { is_safe_swim(swim, beluga, holes) })
+    and every i in 1..way.size { comes_after(way[i], way[i - 1]) }
+}
+
+spec fn comes_after(next: Swim, last: Swim) -> Bool {
+  next.from == last.to and 3 * (next.left_at - last.arrives_at) >= last.arrives_at - last.left_at
+}
+
 // A follower only turns back if it can get all the way to the bay, with a rest at each hole.
 fn first_swim_home(beluga: Beluga, holes: [Hole], from: Int, now: Int) -> Swim? {
   require 0 <= from < holes.size
   claim if result is some(swim) { beluga.longest_swim(:back, holes, from, now) == swim }
+  claim if result is some(swim) { leads_home(swim, beluga, holes) }
 
   first = try beluga.longest_swim(:back, holes, from, now)
   var last = first
+  spec var way: List<Swim> = [first]
   for _ in holes {
+    invariant is_safe_way(way, beluga, holes) and way[0] == first and way[way.size - 1] == last
+
     if last.to == bay { return first }
     rested_at = last.arrives_at + last.ticks().ceil_div(recovery)
     last = try beluga.longest_swim(:back, holes, last.to, rested_at)
+    spec way = way + [last]
   }
 
   none

@@ -1,3 +1,5 @@
+import random
+
 fn party_of(belugas: [Beluga], sea_meters: Int) -> Party {
   Party(belugas, Hole { origin: 0, drift: 0 }, Hole { origin: sea_meters * meter, drift: 0 })
 }
@@ -117,6 +119,23 @@ test "a hole freezes eight seconds after the last follower leaves it" {
   expect not party.holes[2].is_open_at(party.now)
 }
 
+test "a follower turns back only if the holes will last through its rests too" {
+  is_in_time = each(true, false)
+  var party = party_of([:pip], 200)
+  party.open_at(30, 6)
+  party.open_at(60, 60)
+  party.open_at(90, 60)
+  party.pass(20)
+
+  // Pip is resting at 90 meters, and its patience ends at tick 1753. Two swims with a rest between
+  // them would then bring it back to 30 meters.
+  arrival = 1753 + 250 + 84 + 250
+  party.open_hole(30 * meter, 0, arrival - party.now + if is_in_time { 1 } else { 0 })
+  party.pass(60)
+  expect party.followers[0].route.map(swim => swim.to)
+    == if is_in_time { [2, 3, 4, 3, 2, bay] } else { [2, 3, 4] }
+}
+
 test "after dark a swim is finished, but no other is begun" {
   var party = party_of([:pip], 60)
   party.open_at(30, 60)
@@ -158,4 +177,66 @@ test "each route is an unbroken chain from the bay, whatever holes are made" (
 
     expect (follower.status() == :through) == (at == sea)
   }
+}
+
+// The farthest hole toward the bay and the ticks to it, found by trying each length of swim.
+fn plain_swim_back(beluga: Beluga, holes: [Hole], from: Int, now: Int) -> (Int, Int)? {
+  start = holes[from].x_at(now)
+  for to in List.filled_by(holes.size, i => i).sorted_by(i => holes[i].x_at(now)) {
+    if holes[to].x_at(now) >= start { break }
+    for ticks in 1..=beluga.lungs - 75 {
+      is_met = (holes[to].x_at(now + ticks) - start).abs() <= beluga.pace * meter * ticks / second
+      if is_met and now + ticks < holes[to].closes_at { return (to, ticks) }
+    }
+  }
+
+  none
+}
+
+// Each hole on the way home and when it's reached, or nothing if the holes give out.
+fn plain_way_home(beluga: Beluga, holes: [Hole], from: Int, left_at: Int) -> List<(Int, Int)> {
+  var way = List<(Int, Int)>(), at = from, now = left_at
+  while at != bay {
+    (to, ticks) = plain_swim_back(beluga, holes, at, now) else return []
+    way.push((to, now + ticks))
+    (at, now) = (to, now + ticks + (ticks + 2) / 3)
+  }
+
+  way
+}
+
+test "a follower out of patience goes all the way home, or doesn't start, as a plain search says" {
+  var rng = random.new(1), home = 0
+  for _ in 0..300 {
+    beluga = Beluga.all[rng.below(Beluga.all.size)]
+    var holes = party_of([], 1000).holes, meters = 0
+    wind = rng.between(-50, 70) * meter / second / 100
+    for _ in 0..rng.between(1, 8) {
+      meters += rng.between(6, 40)
+      drift = wind + rng.between(-100, 100)
+      holes.push(Hole { origin: meters * meter, drift, closes_at: rng.between(1, 30 * second) })
+    }
+
+    start = holes.size - 1
+    var party = Party {
+      holes,
+      followers: [Follower { ..Follower(beluga), place: :waiting(start), patience: 0 }],
+    }
+
+    party.pass(90)
+
+    // The ice moves, so a way home that isn't there at first can appear later.
+    route = party.followers[0].route
+    left_at = route.first()?.left_at else party.now
+    expect route.map(swim => (swim.to, swim.arrives_at))
+      == plain_way_home(beluga, holes, start, left_at)
+    for earlier in 1..left_at by 100 {
+      expect plain_way_home(beluga, holes, start, earlier).is_empty()
+    }
+
+    if not route.is_empty() { home += 1 }
+  }
+
+  // Both answers came up often.
+  expect 75 <= home <= 225
 }

@@ -1,5 +1,5 @@
 // One beluga on its way: when it sets out, when it waits, and when it turns back.
-import ./beluga { Beluga, Swim, ends_in_air, is_safe_swim, spare_breath }
+import ./beluga { Beluga, Swim, ends_in_air, has_way, is_longest, is_safe_swim, spare_breath }
 import ./hole { Hole, bay, sea }
 import ./units { second }
 
@@ -71,11 +71,76 @@ pub spec fn is_safe(follower: Follower, holes: [Hole], now: Int) -> Bool {
   }
 }
 
+// All that a follower may do in the tick that ends at `now`.
+pub spec fn keeps_the_rules(
+  before: Follower,
+  after: Follower,
+  holes: [Hole],
+  now: Int,
+  is_light: Bool,
+) -> Bool {
+  after.beluga == before.beluga and match before.place {
+    :traveling(swim) => swims_on(before, after, swim, now)
+    :waiting(hole) => after.route == before.route
+      and after.breath == min(before.breath + 3, before.beluga.lungs)
+      and if is_light and after.breath == before.beluga.lungs {
+        chooses_well(before, after, holes, hole, now)
+      } else {
+        after.place == before.place and after.patience == before.patience
+      }
+    :returned | :through => after.place == before.place and after.route == before.route
+  }
+}
+
+// A swim is never broken off. At its end it joins the route, and the follower is where it led.
+spec fn swims_on(before: Follower, after: Follower, swim: Swim, now: Int) -> Bool {
+  after.breath == before.breath - 1
+    and after.patience == before.patience
+    and if now < swim.arrives_at {
+      after.place == before.place and after.route == before.route
+    } else {
+      after.route == before.route + [swim] and match after.place {
+        :through => swim.to == sea
+        :returned => swim.to == bay
+        :waiting(hole) => swim.to == hole and hole != sea and hole != bay
+        :traveling(_) => false
+      }
+    }
+}
+
+// A rested follower stays at `from` only if it can reach no hole ahead. It leaves from there for
+// the farthest that it can, unless its patience is gone and it has a way home.
+spec fn chooses_well(
+  before: Follower,
+  after: Follower,
+  holes: [Hole],
+  from: Int,
+  now: Int,
+) -> Bool {
+  beluga = before.beluga
+  match after.place {
+    :waiting(hole) => hole == from
+      and not has_way(beluga, :onward, holes, from, now)
+      and after.patience == max(before.patience - 1, 0)
+    :traveling(swim) => swim.from == from
+      and swim.left_at == now
+      and if after.patience == 0 {
+        before.patience == 0
+          and is_longest(swim, beluga, :back, holes)
+          and leads_home(swim, beluga, holes)
+      } else {
+        after.patience == 15 * second and is_longest(swim, beluga, :onward, holes)
+      }
+    :returned | :through => false
+  }
+}
+
 // Lives through the tick that ends at `now`. Nobody sets out after dark.
 pub fn Follower.advance(edit self, holes: [Hole], now: Int, is_light: Bool) {
   proved require is_safe(self, holes, now - 1)
   proved require if @place is :waiting(hole) { now < holes[hole].closes_at }
   claim is_safe(self, holes, now)
+  claim keeps_the_rules(old self, self, holes, now, is_light)
   claim @beluga == old @beluga
   claim if (old self).has_finished() { @place == old @place }
 

@@ -1,6 +1,6 @@
 // The followers and the holes that they depend on, which have to change together.
 import ./beluga { Beluga, spare_breath }
-import ./follower { Follower, Status, full_patience, is_safe }
+import ./follower { Follower, Status, full_patience, is_safe, keeps_the_rules }
 import ./hole { Hole, bay, is_same_hole, sea }
 import ./units { Drift, meter, second }
 
@@ -37,6 +37,10 @@ pub fn Party.advance(edit self, is_light: Bool) {
   claim every i, before in old @followers {
     @followers[i].beluga == before.beluga
       and (if before.has_finished() { @followers[i].place == before.place })
+  }
+
+  claim every i, before in old @followers {
+    keeps_the_rules(before, @followers[i], @holes, @now, is_light)
   }
 
   // A hole lasts until 8 seconds after a follower was last in it, and no other hole changes.

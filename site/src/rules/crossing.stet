@@ -1,9 +1,9 @@
 // One day's crossing, in which the whale's blows meet the ice and the party follows.
 import ./beluga { Beluga }
-import ./hole { bay, sea, young_ice }
+import ./hole { Hole, bay, sea, young_ice }
 import ./ice { Chart, Ice, Weather, breaks }
-import ./party { Party }
-import ./units { Centimeters, meter }
+import ./party { Party, has_heard, has_opened }
+import ./units { Centimeters, meter, second }
 import ./whale { Facing, Whale }
 
 // The whale turns by itself when it's this far out from either edge of the ice.
@@ -33,6 +33,14 @@ pub type Crossing {
   pub readonly strikes: List<Strike> = [],
   pub readonly nightfall: Int,
 }
+  // Apart from the bay and the sea, there's no hole but where a blow was great enough.
+  claim every i in 2..@party.holes.size {
+    any strike in @strikes { has_made(strike, @party.holes[i]) }
+  }
+
+spec fn has_made(strike: Strike, hole: Hole) -> Bool {
+  strike.blow >= strike.thickness and strike.origin == hole.origin and strike.time == hole.opened_at
+}
 
 pub fn Crossing.new(level: Level) -> Crossing {
   claim result.party.followers.map(follower => follower.beluga) == level.belugas
@@ -54,12 +62,51 @@ pub fn Crossing.is_over(self) -> Bool {
     or (not @is_light() and @party.count(:traveling) == 0)
 }
 
-pub fn Crossing.face(edit self, facing: Facing) { @whale.facing = facing }
+pub fn Crossing.face(edit self, facing: Facing) {
+  claim identical(self, Crossing { ..old self, whale: Whale { ..old @whale, facing } })
 
-pub fn Crossing.end_day(edit self) { @nightfall = min(@nightfall, @now()) }
+  @whale.facing = facing
+}
+
+pub fn Crossing.end_day(edit self) {
+  claim not @is_light() and identical(self, Crossing { ..old self, nightfall: @nightfall })
+
+  @nightfall = min(@nightfall, @now())
+}
+
+// The crossing as the whale will find it in the next tick, once the party has moved. It's only
+// used in claims.
+fn Crossing.with_party_moved(self) -> Crossing {
+  var next = copy self
+  next.party.advance(@party.now < @nightfall)
+  next
+}
 
 // Moves everything on by a tick.
 pub fn Crossing.advance(edit self, is_held: Bool) {
+  spec is_rising = old (is_held and @party.now + 1 < @nightfall and @whale.stroke != :surfaced)
+  spec moved = (old self).with_party_moved()
+
+  // By day, a held button lifts the whale, whose blow lands just where and when it reaches the top.
+  claim if is_rising and @whale.depth > 0 {
+    @whale.depth < old @whale.depth and @whale.blow() == (old @whale).blow()
+  }
+
+  claim if is_rising and @whale.depth == 0 {
+    has_struck(moved, self, @whale.x, (old @whale).blow())
+  } else {
+    is_untouched(moved, self)
+  }
+
+  // Ice never gives way by itself: with no blow, there's no new hole, and a frozen one stays so.
+  claim if @strikes.size == old @strikes.size {
+    @party.holes.size == old @party.holes.size and every i, before in old @party.holes {
+      if not before.is_open_at(old @party.now) { @party.holes[i] == before }
+    }
+  }
+
+  claim @party.now == old @party.now + 1 and @nightfall == old @nightfall
+  claim identical(@ice, old @ice) and identical(@level, old @level)
   claim @party.followers.size == old @party.followers.size
   claim every i, before in old @party.followers { @party.followers[i].beluga == before.beluga }
 
@@ -93,7 +140,33 @@ pub fn Crossing.thickness_over(self, x: Int) -> Centimeters? {
   min(@party.holes[known].skin_at(@now()), slab.thickness)
 }
 
+spec fn is_untouched(before: Crossing, after: Crossing) -> Bool {
+  identical(after.party, before.party) and after.strikes == before.strikes
+}
+
+// A blow on ice is noted. If it's as great as the thickness, it opens a hole that drifts with that
+// slab, and lasts a second longer for each five centimeters left over. If not, nothing else
+// changes.
+spec fn has_struck(before: Crossing, after: Crossing, x: Int, blow: Int) -> Bool {
+  now = before.party.now
+  slab = before.ice.slab_over(x, now) else return is_untouched(before, after)
+  thickness = before.thickness_over(x) else return is_untouched(before, after)
+  closes_at = now + before.level.weather.hole_life + (blow - thickness) * second / 5
+  after.strikes.last() is some(strike)
+    and after.strikes == before.strikes + [strike]
+    and (strike.x, strike.time, strike.blow, strike.thickness) == (x, now, blow, thickness)
+    and strike.origin + slab.drift * now == x
+    and if blow >= thickness {
+      has_opened(before.party, after.party, x, slab.drift, closes_at)
+        and has_heard(before.party, after.party, x)
+    } else {
+      identical(after.party, before.party)
+    }
+}
+
 fn Crossing.strike(edit self, x: Int, blow: Centimeters) {
+  claim has_struck(old self, self, x, blow)
+
   // A blow as great as the thickness leaves a hole there, and a lesser one changes nothing.
   claim if old @thickness_over(x) is some(thickness) and blow >= thickness {
     any hole in @party.holes {

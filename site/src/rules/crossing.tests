@@ -74,6 +74,14 @@ test "a hole drifts with its ice" {
   expect crossing.strikes[0].origin == 50 * meter
 }
 
+test "under shear each hole drifts with its own slab, so the gap between two changes" {
+  var crossing = Crossing(Level { ..sample("3333333").level, weather: Weather { shear: 100 } })
+  for meters in [10, 30, 50] { crossing.strike(meters * meter, 60) }
+  crossing.pass(20)
+  expect crossing.party.holes[2..].map(hole => hole.x_at(crossing.now()))
+    == [11 * meter, 29 * meter, 51 * meter]
+}
+
 test "coming up in open water, or at its very edge, isn't a blow" {
   var crossing = sample()
   for meters in [-10, 3, 57, 70] { crossing.strike(meters * meter, 150) }

@@ -28,7 +28,11 @@ pub data Whale {
 }
 
 // Each meter of the rise breaks five centimeters of ice.
-pub fn blow_from(depth: Depth) -> Centimeters { depth * 5 / meter }
+pub fn blow_from(depth: Depth) -> Centimeters {
+  claim result <= 150 and result * meter <= 5 * depth < (result + 1) * meter
+
+  depth * 5 / meter
+}
 
 pub proof fn deeper_is_harder(shallow: Depth, deep: Depth) {
   claim if deep >= shallow { blow_from(deep) >= blow_from(shallow) }
@@ -37,6 +41,8 @@ pub proof fn deeper_is_harder(shallow: Depth, deep: Depth) {
 
 // The blow that holding the button from now on would give.
 pub fn Whale.blow(self) -> Centimeters {
+  claim if @stroke == :diving { result == blow_from(@depth) }
+
   match @stroke {
     :rising(from) => blow_from(from)
     :diving => blow_from(@depth)

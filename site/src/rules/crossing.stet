@@ -57,6 +57,10 @@ pub fn Crossing.is_light(self) -> Bool { @now() < @nightfall }
 
 pub fn Crossing.is_over(self) -> Bool {
   claim if result { @party.count(:traveling) == 0 }
+  claim result == every follower in @party.followers {
+    follower.place is :returned | :through
+      or (follower.place is :waiting(_) and @party.now >= @nightfall)
+  }
 
   @party.followers.all(follower => follower.has_finished())
     or (not @is_light() and @party.count(:traveling) == 0)
@@ -191,6 +195,12 @@ pub type Stars = Int where 0 <= it <= 3
 
 // There's a star for getting anyone through, one for everyone, and one for doing that within par.
 pub fn Crossing.stars(self) -> Stars {
+  spec has_anyone = any follower in @party.followers { follower.place == :through }
+  spec has_everyone = has_anyone
+    and every follower in @party.followers { follower.place == :through }
+  claim (result >= 1) == has_anyone and (result >= 2) == has_everyone
+  claim (result == 3) == (has_everyone and @strikes.size <= @level.par)
+
   through = @party.count(:through)
   if through == 0 { return 0 }
   if through < @party.followers.size { return 1 }

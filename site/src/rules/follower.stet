@@ -71,6 +71,22 @@ pub spec fn is_safe(follower: Follower, holes: [Hole], now: Int) -> Bool {
   }
 }
 
+// The route that the map traces is an unbroken chain from the bay to where the follower is now. So
+// nobody is counted as through or returned without having swum there.
+pub spec fn is_traced(follower: Follower) -> Bool {
+  route = follower.route
+  end = route.last()?.to else bay
+  (every i, swim in route {
+    swim.from == if i == 0 { bay } else { route[i - 1].to }
+  })
+    and match follower.place {
+      :traveling(swim) => swim.from == end
+      :waiting(hole) => hole == end and hole != sea
+      :returned => end == bay and route.size > 0
+      :through => end == sea
+    }
+}
+
 // All that a follower may do in the tick that ends at `now`.
 pub spec fn keeps_the_rules(
   before: Follower,
@@ -140,6 +156,7 @@ pub fn Follower.advance(edit self, holes: [Hole], now: Int, is_light: Bool) {
   proved require is_safe(self, holes, now - 1)
   proved require if @place is :waiting(hole) { now < holes[hole].closes_at }
   claim is_safe(self, holes, now)
+  claim if is_traced(old self) { is_traced(self) }
   claim keeps_the_rules(old self, self, holes, now, is_light)
   claim @beluga == old @beluga
   claim if (old self).has_finished() { @place == old @place }

@@ -1,6 +1,6 @@
 // The followers and the holes that they depend on, which have to change together.
 import ./beluga { Beluga, spare_breath }
-import ./follower { Follower, Status, full_patience, is_safe, keeps_the_rules }
+import ./follower { Follower, Status, full_patience, is_safe, is_traced, keeps_the_rules }
 import ./hole { Hole, bay, is_same_hole, sea }
 import ./units { Drift, meter, second }
 
@@ -17,6 +17,7 @@ pub type Party {
 }
   claim @holes.size >= 2
   claim every follower in @followers { is_safe(follower, @holes, @now) }
+  claim every follower in @followers { is_traced(follower) }
 
 pub fn Party.new(belugas: [Beluga], bay_edge: Hole, sea_edge: Hole) -> Party {
   require bay_edge.is_open_at(0)
@@ -139,6 +140,13 @@ pub fn Party.open_hole(edit self, x: Int, drift: Drift, life: Int) {
 }
 
 pub fn Party.count(self, status: Status) -> Int {
+  claim result == @followers.count(follower => match status {
+    :traveling => follower.place is :traveling(_)
+    :waiting => follower.place is :waiting(_)
+    :returned => follower.place is :returned
+    :through => follower.place is :through
+  })
+
   @followers.count(follower => follower.status() == status)
 }
 
@@ -153,6 +161,7 @@ pub proof fn everyone_is_counted_once(party: Party) {
 // These are the harms that must never happen, however the whale is played.
 pub proof fn nobody_drowns(party: Party) {
   claim every follower in party.followers { follower.breath > 0 }
+  claim every follower in party.followers { 2 * follower.breath >= 3 * second }
   claim every follower in party.followers {
     if follower.place is :waiting(hole) { party.holes[hole].is_open_at(party.now) }
   }

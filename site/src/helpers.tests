@@ -1,4 +1,8 @@
 import test_tabs { BrowserTab, TestColor, becomes_true, css, open_blank_tab, wait }
+import ./rules/crossing { Crossing }
+import ./rules/levels { levels }
+import ./rules/units { second }
+import ./rules/whale { Facing }
 
 // At this size a meter is ten pixels, and the ice runs from 210 to 240 pixels down.
 pub fn open_menu() -> BrowserTab {
@@ -50,4 +54,26 @@ pub fn wait_for_map(tab: BrowserTab) {
   wait(4s)
   tab.resize(1280, 700)
   wait(500ms)
+}
+
+// A game on the page, and the same game played by the rules alone, which says what the page
+// should be showing.
+pub data Twins { tab: BrowserTab, crossing: Crossing }
+
+pub fn Twins.new(title: Str) -> Twins {
+  level = levels.first_where(level => level.title == title) else panic("no such crossing")
+  Twins { tab: open_game(title), crossing: Crossing(level) }
+}
+
+// `time` has to be a whole number of frames.
+pub fn Twins.pass(edit self, time: Duration, is_held: Bool = false) {
+  if is_held { @tab.key_down("space") }
+  wait(time)
+  if is_held { @tab.key_up("space") }
+  for _ in 0..time.ms() * second / 1000 { @crossing.advance(is_held) }
+}
+
+pub fn Twins.face(edit self, facing: Facing) {
+  @tab.press(if facing == :seaward { "right" } else { "left" })
+  @crossing.face(facing)
 }

@@ -48,9 +48,14 @@ pub fn draw(pen: Pen, scene: Scene, crossing: Crossing) {
   top = scene.surface()
   trace_lines(pen, slabs.map(slab => keel(scene, slab)) + [(right, top - 3.0), (left, top - 3.0)])
   shades = pen.create_linear_gradient(left, 0, right, 0)
-  for slab in slabs {
-    middle = slab_x(scene, slab) + in_meters(slab_width) / 2.0 * scene.scale()
-    shades.add_color_stop(min((middle - left) / (right - left), 1.0), ice_shade(slab.light()).css())
+  for i, slab in slabs {
+    // Two slabs meet in the darker one's shade, so that neither looks thinner than it is.
+    joint = min(slab.light(), slabs[max(i - 1, 0)].light())
+    start = slab_x(scene, slab)
+    middle = start + in_meters(slab_width) / 2.0 * scene.scale()
+    for (x, light) in [(start, joint), (middle, slab.light())] {
+      shades.add_color_stop(((x - left) / (right - left)).clamp(0.0, 1.0), ice_shade(light).css())
+    }
   }
 
   pen.fill_style = shades
@@ -96,8 +101,9 @@ fn draw_young_ice(pen: Pen, scene: Scene, hole: Hole) {
   pen.fill_rect(x - half, scene.surface(), half * 2.0, scene.height)
 }
 
+// The grain is in shadow, since a bright streak would promise thinner ice than there is.
 fn draw_grain(pen: Pen, scene: Scene, slabs: [Slab]) {
-  pen.fill_style = "rgb(255 255 255 / 0.09)"
+  pen.fill_style = "rgb(0 0 0 / 0.08)"
   for slab in slabs {
     (x, bottom) = keel(scene, slab)
     slant = (scatter(slab.origin / meter, 1) - 0.5) * 3.0 * scene.scale()

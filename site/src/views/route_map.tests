@@ -1,0 +1,173 @@
+// The final map is read back against the same crossing as the rules play it, wide and tall.
+import test_tabs { BrowserTab, TestColor, becomes_true, css, wait }
+import ../helpers { Twins }
+import ../rules/follower { Follower }
+import ../rules/hole { bay, sea }
+
+with test_tabs
+
+const open_water = TestColor { r: 6, g: 28, b: 53, a: 255 }
+const young_ice = TestColor { r: 180, g: 211, b: 230, a: 255 }
+const cross_color = TestColor { r: 255, g: 217, b: 168, a: 255 }
+
+table color_of(beluga: Beluga) -> TestColor {
+  :dart   => TestColor { r: 255, g: 143, b: 112, a: 255 }
+  :willow => TestColor { r: 143, g: 227, b: 136, a: 255 }
+  :luma   => TestColor { r: 255, g: 158, b: 207, a: 255 }
+  :bruno  => TestColor { r: 127, g: 184, b: 255, a: 255 }
+  :nan    => TestColor { r: 198, g: 165, b: 255, a: 255 }
+  :pip    => TestColor { r: 255, g: 212, b: 94, a: 255 }
+}
+
+// Strikes after each dive, which is in seconds, and ends the day a while after the last.
+fn play(title: Str, dives: [Int], rest: Duration) -> Twins {
+  var twins = Twins(title)
+  twins.tab.resize(400, 300)
+  twins.tab.set_frame_rate(5)
+
+  // The routes are then shown whole, with no tracing to wait for.
+  twins.tab.set_reduced_motion(true)
+  for dive in dives {
+    twins.pass(1s * dive)
+    twins.pass(2s, is_held: true)
+  }
+
+  twins.pass(rest)
+  twins.tab.press("p")
+  twins.tab.click("End the day")
+  twins.crossing.end_day()
+  while not twins.crossing.is_over() { twins.crossing.advance(false) }
+  expect becomes_true(12s, () => twins.tab.is_visible("Try again"))
+  twins
+}
+
+// The map's canvas, on which the ice runs along the longer side with 86 pixels of water at each
+// end.
+data ShownMap { twins: Twins, is_tall: Bool, length: F64, breadth: F64 }
+
+fn show_map(twins: Twins, is_tall: Bool) -> ShownMap {
+  if is_tall { twins.tab.resize(390, 800) } else { twins.tab.resize(1280, 700) }
+  wait(400ms)
+  box = twins.tab.bounding_box(css("#map"))
+  expect (box.height > box.width) == is_tall
+  ShownMap {
+    twins,
+    is_tall,
+    length: max(box.width, box.height),
+    breadth: min(box.width, box.height),
+  }
+}
+
+// How many pixels along the map a piece of ice is, by where it was at dawn.
+fn ShownMap.place_of(self, origin: Int) -> F64 {
+  86.0 + (@length - 172.0) * F64(origin) / F64(@twins.crossing.party.holes[sea].origin)
+}
+
+fn ShownMap.place_of_hole(self, hole: Int) -> F64 {
+  @place_of(@twins.crossing.party.holes[hole].origin)
+}
+
+// The colors on a line across the map.
+fn ShownMap.cut(self, along: F64) -> List<TestColor> {
+  List.filled_by((@breadth * 0.7).to_int_clamped(), step => {
+    across = (@breadth * 0.15).floor() + F64(step)
+    (x, y) = if @is_tall { (across, along.floor()) } else { (along.floor(), across) }
+    @twins.tab.color_at(css("#map"), x, y)
+  })
+}
+
+fn ShownMap.expect_holes_and_crosses(self) {
+  crossing = @twins.crossing
+  for hole in crossing.party.holes[2..] {
+    colors = @cut(@place_of(hole.origin))
+    color = if hole.is_open_at(crossing.now()) { open_water } else { young_ice }
+    expect colors.count(other => other == color) >= 8
+  }
+
+  for strike in crossing.strikes {
+    if not strike.has_broken() { expect @cut(@place_of(strike.origin)).has(cross_color) }
+  }
+}
+
+// Between each two holes there's a line for those who swam that far, and for nobody else.
+fn ShownMap.expect_routes(self) {
+  party = @twins.crossing.party
+  stops = party.holes.map(hole => @place_of(hole.origin)).sorted()
+  for i in 1..stops.size {
+    middle = (stops[i - 1] + stops[i]) / 2.0
+    colors = @cut(middle)
+    for follower in party.followers {
+      color = color_of(follower.beluga)
+      if follower.route.any(swim => @place_of_hole(swim.to) > middle) {
+        // One line can hide another where they cross.
+        expect colors.has(color) or @cut(middle + 4.0).has(color)
+      } else if (@name_place(follower) - middle).abs() > 35.0 {
+        expect not colors.has(color)
+      }
+    }
+  }
+}
+
+// A name is out in the water at either end, or beside a hole. Those that share a hole are stacked.
+fn ShownMap.name_place(self, follower: Follower) -> F64 {
+  followers = @twins.crossing.party.followers
+  seat = followers.find_where(other => other.beluga == follower.beluga) else panic("not there")
+  out = if @is_tall { 28.0 + 19.0 * F64(seat % 2) } else { 40.0 }
+  earlier = followers[..seat].count(other => other.hole() == follower.hole())
+  @place_of_hole(follower.hole())
+    + if follower.hole() == bay {
+      -out
+    } else if follower.hole() == sea {
+      out
+    } else if @is_tall {
+      21.0 * F64(earlier)
+    } else {
+      -62.0 * F64(earlier / 3)
+    }
+}
+
+// A tag is wider than any line.
+fn ShownMap.expect_names(self) {
+  for follower in @twins.crossing.party.followers {
+    colors = @cut(@name_place(follower))
+    expect colors.count(color => color == color_of(follower.beluga)) >= 9
+  }
+}
+
+fn lines_in(colors: [TestColor], color: TestColor) -> Int {
+  List
+    .filled_by(colors.size - 1, i => colors[i] != color and colors[i + 1] == color)
+    .count(it => it)
+}
+
+fn expect_map(twins: Twins) {
+  for is_tall in [false, true] {
+    shown = show_map(twins, is_tall)
+    shown.expect_holes_and_crosses()
+    shown.expect_routes()
+    shown.expect_names()
+  }
+}
+
+test "the map of a windy crossing shows each hole on its own ice, and how far each beluga got" {
+  set_time_limit(120s)
+  twins = play("Offshore Wind", [4, 4, 4, 6, 6, 1, 3, 4, 5, 6], 20s)
+  crossing = twins.crossing
+  expect crossing.party.followers.map(follower => follower.place)
+    == [:waiting(5), :waiting(5), :through, :waiting(4), :returned]
+  expect crossing.party.holes[2..].count(hole => hole.is_open_at(crossing.now())) == 3
+  expect crossing.strikes.count(strike => not strike.has_broken()) == 1
+  expect_map(twins)
+
+  // Pip's way out is a solid line, and its way back is a dotted one beside it.
+  shown = show_map(twins, false)
+  lines = List.filled_by(8, step => lines_in(shown.cut(100.0 + F64(step)), color_of(:pip)))
+  expect lines.min() == 1 and lines.max() == 2
+}
+
+test "the map of the longest crossing names all six belugas at one hole" {
+  set_time_limit(120s)
+  twins = play("The Deep Cold", [4], 8s)
+  expect twins.crossing.party.followers.map(follower => follower.hole()) == [2, 2, 2, 2, 2, 2]
+  expect_map(twins)
+}

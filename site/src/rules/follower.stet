@@ -52,6 +52,9 @@ pub fn Follower.has_given_up(self) -> Bool { @status() != :waiting and @hole() =
 
 // The hole that it's at, or is swimming to.
 pub fn Follower.hole(self) -> Int {
+  claim if @place is :waiting(hole) { result == hole }
+  claim if @place is :traveling(swim) { result == swim.to }
+
   match @place {
     :traveling(swim) => swim.to
     :waiting(hole) => hole

@@ -28,42 +28,74 @@ Your best on each crossing is kept in the browser.
 1. A follower sets out only for a hole that it will reach before it freezes, with a second and a
    half of breath to spare, allowing for drift. It takes the farthest such hole, once it has rested.
 2. Otherwise it waits. After 15 seconds of that it turns back, if the holes will last it all the
-   way to the bay. A hole that's made within 70 meters brings it on again, unless it has already
-   set out on its last swim home.
+   way to the bay, taking the farthest each time and resting at each. A blow that breaks through
+   within 70 meters of the hole that it's at or bound for starts the 15 seconds afresh, and so
+   brings it on again, unless it has already set out on its last swim home.
 3. A follower keeps its own hole open, until 8 seconds after it leaves. So nobody drowns, and one
    with no way on or back is still waiting at nightfall.
 4. A blow breaks 5 cm of ice for each meter of the rise, up to 150 cm. A lesser blow does nothing.
    Force that's left over makes the hole last longer.
 5. Holes drift with the ice and freeze over. A blow within 5 meters of an old hole reopens that
-   one, through young ice that's thinner. Coming up that near to the bay or the sea isn't a blow.
+   one, through young ice that's never thicker than what was there before. If it's that near to two,
+   it reopens the last to freeze. Coming up that near to the bay or the sea isn't a blow.
 6. Every follower is always counted as traveling, waiting, returned or through.
 7. At nightfall, those under the ice finish their swims, and nobody else sets out.
 
 A flag goes by the holes as they are now, so it can move if a gap widens or a hole freezes before
-its beluga gets there. The map is of the ice, so it shows each hole on its own piece of ice and
-not where that drifted to. Its meander from side to side is only decoration.
+its beluga gets there. The ring marks where the whale will come up, and the ice can drift a meter or
+so before it does. The map is of the ice, so it shows each hole on its own piece of ice and not
+where that drifted to. Its meander from side to side is only decoration.
 
 ## What's proved, and what's only tested
 
-These are proved, however the whale is played, short of a panic such as a number overflowing:
+These are proved of the rules, however the whale is played, short of a panic such as a number
+overflowing.
 
-- A follower never has less than its spare breath, and a swim uses that breath tick by tick.
-- A waiting follower's hole is open. A traveling one is bound for where its hole will have drifted
-  to, at no more than its own speed, and arrives before that freezes.
-- A follower judges a hole ahead to be safe if it's within reach and will be open for a full breath.
-- The four counts add up to the party. As time passes nobody joins or leaves, and whoever is
-  through or has returned stays so.
-- A rise goes up while the button is held, and its blow is settled where it starts. A deeper start
-  never gives a softer blow, and one that's a meter deeper gives a harder one.
-- A blow that's at least the thickness found at that place leaves an open hole there, and a lesser
-  one changes no hole. Finding the thickness, and passing the whale's blow on, are only tested.
-- Noting a result never lowers the stars that were kept.
+**The followers**
 
-The rest is only tested: that followers do set out and which hole they choose, when they turn
-back, the flags, the advice, the stars, and what the page shows. The tests read back the counts,
-the table, and chosen pixels of the sea and the map. A pilot that plays by itself wins three stars
-on each of the six crossings, and each date's ice is offered only after the pilot has brought
-everyone through it. The sound runs in the tests, but nobody has listened to it.
+- A follower never has less than a second and a half of breath, and a swim uses it tick by tick.
+- A waiting follower's hole is open, and stays so for 8 seconds after it leaves. A traveling one is
+  bound for where its hole will have drifted to, at no more than its own speed, and arrives before
+  that freezes.
+- By day, a rested follower that can safely reach a hole ahead does set out. It starts from the hole
+  where it was waiting, and takes the farthest, unless it's turning back. Nobody sets out after dark.
+- It turns back only when its 15 seconds have run out, and only if there's then a chain of safe swims
+  to the bay, with time to rest between them. That it does turn back then, and gets home, is only
+  tested.
+- A blow that breaks through starts those 15 seconds afresh for just the followers within 70 meters.
+- The four counts add up to the party. Nobody joins or leaves, and whoever is through or has
+  returned stays so. Each route is an unbroken chain of swims from the bay to where its follower is.
+
+**The whale and the ice**
+
+- A rise goes up while the button is held, and its blow is settled where it starts, at 5 cm a meter.
+  By day, that blow lands just when and where the whale reaches the top.
+- It meets the thickness of the slab there, or of a hole's young ice if that's less. Snow isn't
+  counted. Making the slabs from a crossing's chart and weather is only tested.
+- A blow that's at least that great opens one hole there, and a lesser one changes no hole. A new
+  hole drifts with its own slab, and force that's left over adds a second for each 5 cm.
+- Nothing else makes a hole or reopens a frozen one, and nothing makes a hole freeze sooner.
+
+**The result**
+
+- A crossing is over just when everyone has finished, or it's dark and nobody is under the ice.
+- The stars are awarded as described above, and noting a result never lowers those that were kept.
+
+The proofs stop at `Crossing`, and take each beluga's speed and breath from its table as given. No
+claim covers the page. So these are only tested:
+
+- That keys, touches and time reach the rules, and that the counts, the table and the stars show.
+- How the whale dives and turns, the flags, the advice, and saving.
+- That ice brighter than the ring gives way. The shades are compared for every blow and thickness.
+  The ring is read back at four depths, and the ice every half meter across one screen of five
+  crossings, including young ice where two holes overlap.
+- The map. Its holes, failed blows, routes and names are read back on three crossings, two of them
+  on a phone as well. That's once it has been traced, and the tracing itself isn't checked.
+- That the crossings can be won. A pilot that plays by itself wins three stars on each of the six.
+  Each date's ice is checked as it's made, and offered only once the pilot has brought everyone
+  through it.
+
+The sound runs in the tests, but nobody has listened to it.
 
 ## The code
 

@@ -110,6 +110,16 @@ test "the day isn't over until those under the ice have come up" {
   expect crossing.party.followers.map(follower => follower.status()) == [:through, :waiting]
 }
 
+test "a follower sets out in the last tick of light, and not in the first of the dark" {
+  ticks_left = each(1, 2)
+  var crossing = sample("333333333333333")
+  while crossing.now() < crossing.nightfall - ticks_left { crossing.advance(false) }
+  crossing.strike(20 * meter, 60)
+  crossing.advance(false)
+  expect crossing.is_light() == (ticks_left == 2)
+  expect crossing.party.count(:traveling) == if crossing.is_light() { 2 } else { 0 }
+}
+
 test "the whale doesn't stray far from the ice" {
   var crossing = sample()
   for _ in 0..90 {

@@ -109,6 +109,13 @@ pub fn Crossing.advance(edit self, is_held: Bool) {
     }
   }
 
+  // Once the clock has run out, whoever was waiting stays where it was.
+  claim if @party.now >= @nightfall {
+    every i, before in old @party.followers {
+      if before.place is :waiting(_) { @party.followers[i].place == before.place }
+    }
+  }
+
   claim @party.now == old @party.now + 1 and @nightfall == old @nightfall
   claim identical(@ice, old @ice) and identical(@level, old @level)
   claim @party.followers.size == old @party.followers.size

@@ -82,7 +82,7 @@ pub fn Crossing.end_day(edit self) {
 // used in claims.
 fn Crossing.with_party_moved(self) -> Crossing {
   var next = copy self
-  next.party.advance(@party.now < @nightfall)
+  next.party.advance(@party.now + 1 < @nightfall)
   next
 }
 
@@ -121,7 +121,8 @@ pub fn Crossing.advance(edit self, is_held: Bool) {
   claim @party.followers.size == old @party.followers.size
   claim every i, before in old @party.followers { @party.followers[i].beluga == before.beluga }
 
-  @party.advance(@is_light())
+  // The party acts at the end of the tick, as the whale does, so it goes by the light then.
+  @party.advance(@now() + 1 < @nightfall)
   if @whale.x > @party.holes[sea].x_at(@now()) + leash { @face(:bayward) }
   if @whale.x < @party.holes[bay].x_at(@now()) - leash { @face(:seaward) }
   if @whale.swim(is_held and @is_light()) is some(blow) { @strike(@whale.x, blow) }

@@ -43,3 +43,15 @@ test "a follower is said to be turning back only while a new hole could still ch
   expect crossing.pass(7) == "Pip has given up, and is swimming home."
   expect limits(crossing).is_empty()
 }
+
+test "a follower on its last swim home is still said to have given up after a blow nearby" {
+  var crossing = sample("2222222222222222222222")
+  _ = crossing.pass(4)
+  _ = crossing.pass(2, is_held: true)
+  _ = crossing.pass(11)
+  crossing.face(:bayward)
+  expect crossing.pass(11) == "Pip has given up, and is swimming home."
+  advice = crossing.pass(2, is_held: true)
+  expect crossing.strikes.map(strike => strike.has_broken()) == [true, true]
+  expect advice == "Pip has given up, and is swimming home."
+}

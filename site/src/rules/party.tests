@@ -94,6 +94,19 @@ test "a follower on its last swim home isn't brought on again" {
   expect party.statuses() == [:returned]
 }
 
+test "a follower who turned back, took heart and was then cut off isn't heading home" {
+  var party = party_of([:pip], 200)
+  party.open_at(30, 50)
+  party.open_at(60, 60)
+  party.open_at(90, 20)
+  party.pass(36)
+  expect party.followers[0].is_heading_home()
+  party.open_at(120, 1)
+  party.pass(60)
+  expect party.followers[0].route.map(swim => swim.to) == [2, 3, 4, 3]
+  expect not party.followers[0].is_heading_home()
+}
+
 test "a follower with no way home stays, and keeps its hole open" {
   var party = party_of([:pip], 200)
   party.open_at(30, 10)

@@ -253,3 +253,41 @@ test "a follower out of patience goes all the way home, or doesn't start, as a p
   // Both answers came up often.
   expect 75 <= home <= 225
 }
+
+// Whether a follower has started back, and if the whale does no more, swims on to the bay with
+// nothing but rests.
+fn goes_straight_home(party: Party, later: Party, seat: Int) -> Bool {
+  (follower, route) = (party.followers[seat], later.followers[seat].route)
+  if follower.has_finished() or later.followers[seat].place != :returned { return false }
+  latest = follower.route.size - if follower.place is :traveling(_) { 0 } else { 1 }
+  if latest < 0 or route[latest..].any(swim => swim.to_x > swim.from_x) { return false }
+  for i in latest + 1..route.size {
+    if route[i].left_at - route[i - 1].arrives_at > route[i - 1].ticks().ceil_div(3) {
+      return false
+    }
+  }
+
+  true
+}
+
+test "a follower is heading home just when it would go straight there, whatever it has heard" {
+  var rng = random.new(1), heading_home = 0
+  for _ in 0..300 {
+    var party = party_of([:dart, :pip], 400)
+    for step in 1..=rng.between(1, 5) { party.open_at(30 * step, rng.between(25, 70)) }
+    for _ in 0..30 {
+      party.pass(3)
+
+      // These holes freeze too soon to be of use, but they're heard.
+      if rng.chance(0.15) { party.open_at(15 + 30 * rng.below(6), 1) }
+      var later = copy party
+      later.pass(30)
+      for seat, follower in party.followers {
+        expect follower.is_heading_home() == goes_straight_home(party, later, seat)
+        if follower.is_heading_home() { heading_home += 1 }
+      }
+    }
+  }
+
+  expect heading_home >= 500
+}

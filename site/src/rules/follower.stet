@@ -41,10 +41,14 @@ pub fn Follower.status(self) -> Status {
 
 pub fn Follower.has_finished(self) -> Bool { @place is :returned | :through }
 
-// This is true through the rests on its way back too, until it takes heart.
+// This is true through the rests on its way back too, unless it takes heart before its last swim.
 pub fn Follower.is_heading_home(self) -> Bool {
-  latest = if @place is :traveling(swim) { some(swim) } else { @route.last() }
-  @patience == 0 and not @has_finished() and latest is some(last) and last.to_x < last.from_x
+  match @place {
+    :traveling(swim) => swim.to == bay or @patience == 0
+    // One that has its breath back and is still there has no way home.
+    :waiting(_) => @patience == 0 and @breath < @beluga.lungs
+    :returned | :through => false
+  }
 }
 
 // Once it has set out for the bay, nothing will bring it on again.

@@ -57,6 +57,38 @@ test "the ring darkens with the dive, and keeps its shade through the rise" with
   expect_ring(twins, 128)
 }
 
+// Where the middle of the ring is on the screen, which is found by its shade.
+fn ring_column(twins: Twins) -> F64 {
+  shade = shade_of(light_through(twins.crossing.whale.blow()))
+  columns = List
+    .filled_by(170, i => 620 + i)
+    .filter(x => twins.tab.color_at(css("#sea"), F64(x), 280.0) == shade)
+  expect columns.size >= 20
+  F64(columns.sum()) / F64(columns.size) + 0.5
+}
+
+// A small window makes the time pass quickly.
+fn dive_for(title: Str, time: Duration) -> Twins {
+  var twins = Twins(title)
+  twins.tab.set_frame_rate(5)
+  twins.tab.resize(400, 300)
+  twins.pass(time - 200ms)
+  twins.tab.resize(1280, 700)
+  twins.pass(200ms)
+  twins
+}
+
+test "the ring promises nothing of thin ice that will drift off during the rise" with test_tabs {
+  set_time_limit(120s)
+
+  // The whale would come up where there's now 132 cm, but by then the wind has brought 156.
+  var twins = dive_for("Snowfall", 21.6s)
+  above = twins.tab.color_at(css("#sea"), ring_column(twins), 226.0)
+  twins.pass(2s, is_held: true)
+  expect twins.crossing.strikes.map(strike => (strike.blow, strike.thickness)) == [(150, 156)]
+  expect brightness(above) <= brightness(shade_of(light_through(150)))
+}
+
 fn is_under_flag(crossing: Crossing, x: Int) -> Bool {
   limits(crossing).first() is some(limit) and (limit.to - x).abs() < meter / 3
 }

@@ -89,6 +89,21 @@ test "the ring promises nothing of thin ice that will drift off during the rise"
   expect brightness(above) <= brightness(shade_of(light_through(150)))
 }
 
+test "the ring is over the piece of ice that's then struck, in any wind" with test_tabs {
+  set_time_limit(120s)
+  var twins = dive_for(each("Offshore Wind", "Snowfall", "The Deep Cold"), each(3s, 6s))
+  var ahead = copy twins.crossing
+  while ahead.strikes.is_empty() { ahead.advance(true) }
+  strike = ahead.strikes[0]
+
+  // It's read before the rise, and again on the way up.
+  for _ in 0..2 {
+    drifted = (strike.x - strike.origin) * twins.crossing.now() / strike.time
+    expect ring_column(twins).is_near(column_of(twins.crossing, strike.origin + drifted), 1.0)
+    twins.pass(600ms, is_held: true)
+  }
+}
+
 fn is_under_flag(crossing: Crossing, x: Int) -> Bool {
   limits(crossing).first() is some(limit) and (limit.to - x).abs() < meter / 3
 }

@@ -42,8 +42,8 @@ Your best on each crossing is kept in the browser.
 7. At nightfall, those under the ice finish their swims, and nobody else sets out.
 
 A flag goes by the holes as they are now, so it can move if a gap widens or a hole freezes before
-its beluga gets there. The ring marks where the whale will come up, and the ice can drift a meter or
-so before it does. The map is of the ice, so it shows each hole on its own piece of ice and not
+its beluga gets there. The ring marks the piece of ice that the whale will strike, allowing for
+its drift. The map is of the ice, so it shows each hole on its own piece of ice and not
 where that drifted to. Its meander from side to side is only decoration.
 
 ## What's proved, and what's only tested

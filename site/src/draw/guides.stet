@@ -1,5 +1,6 @@
 // What helps the player to choose: the whale's aim, the followers' limits and the holes' clocks.
 import browser
+import ../rules/aim { path_to_ice }
 import ../rules/crossing { Crossing }
 import ../rules/ice { light_through }
 import ../rules/outlook { Limit, limits }
@@ -92,7 +93,7 @@ fn draw_pole(pen: Pen, scene: Scene, x: F64, top: F64) {
 // The ring has the shade of the thickest bare ice that the blow would break.
 fn draw_aim(pen: Pen, scene: Scene, crossing: Crossing, cast: Cast) {
   whale = crossing.whale
-  path = whale.path_up()
+  path = path_to_ice(crossing)
   last = path.last() else return
 
   // The whale is drawn between ticks, so its path is moved along to match.

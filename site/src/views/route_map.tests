@@ -3,6 +3,7 @@ import test_tabs { BrowserTab, TestColor, becomes_true, css, wait }
 import ../helpers { Twins }
 import ../rules/follower { Follower }
 import ../rules/hole { bay, sea }
+import ../rules/whale { Facing }
 
 with test_tabs
 
@@ -33,12 +34,16 @@ fn play(title: Str, dives: [Int], rest: Duration) -> Twins {
   }
 
   twins.pass(rest)
+  end_day(edit twins)
+  twins
+}
+
+fn end_day(edit twins: Twins) {
   twins.tab.press("p")
   twins.tab.click("End the day")
   twins.crossing.end_day()
   while not twins.crossing.is_over() { twins.crossing.advance(false) }
   expect becomes_true(12s, () => twins.tab.is_visible("Try again"))
-  twins
 }
 
 // The map's canvas, on which the ice runs along the longer side with 86 pixels of water at each
@@ -170,4 +175,41 @@ test "the map of the longest crossing names all six belugas at one hole" {
   twins = play("The Deep Cold", [4], 8s)
   expect twins.crossing.party.followers.map(follower => follower.hole()) == [2, 2, 2, 2, 2, 2]
   expect_map(twins)
+}
+
+fn ShownMap.look_of_hole(self, hole: Int) -> Text {
+  colors = @cut(@place_of_hole(hole))
+  if colors.count(color => color == open_water) >= 8 { return "open" }
+  if colors.count(color => color == young_ice) >= 8 { "frozen" } else { "not made" }
+}
+
+test "the tracing shows a hole open, freeze over and open again" {
+  set_time_limit(120s)
+  var twins = Twins("The Deep Cold")
+  twins.tab.resize(400, 300)
+  twins.tab.set_frame_rate(5)
+
+  // Nobody can reach this hole. It freezes at 48 seconds, and the whale is back at about 60.
+  for (facing, time, is_held) in [
+    (Facing.seaward, 15s, false),
+    (Facing.seaward, 2s, true),
+    (Facing.bayward, 21s, false),
+    (Facing.seaward, 20s, false),
+    (Facing.seaward, 2s, true),
+  ] {
+    twins.face(facing)
+    twins.pass(time, is_held: is_held)
+  }
+
+  end_day(edit twins)
+  expect twins.crossing.strikes.size == 2 and twins.crossing.party.holes.size == 3
+  shown = show_map(twins, false)
+  var looks = List<Text>()
+  for _ in 0..20 {
+    look = shown.look_of_hole(2)
+    if looks.last() != look { looks.push(look) }
+    wait(200ms)
+  }
+
+  expect looks == ["not made", "open", "frozen", "open"]
 }

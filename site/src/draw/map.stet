@@ -111,10 +111,10 @@ fn draw_route(
 fn draw_holes(pen: Pen, sheet: Sheet, crossing: Crossing, time: Int) {
   pen.stroke_style = "#fff"
   pen.line_width = 2
-  for hole in crossing.party.holes[2..] {
-    if hole.opened_at > time { continue }
+  for index, hole in crossing.party.holes {
+    if index == bay or index == sea or hole.opened_at > time { continue }
     (x, y) = sheet.point_of(hole.origin)
-    pen.fill_style = if hole.is_open_at(time) { water } else { "#b4d3e6" }
+    pen.fill_style = if crossing.party.was_open(index, time) { water } else { "#b4d3e6" }
     fill_disc(pen, x, y, 6.0)
     pen.stroke()
   }

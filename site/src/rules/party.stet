@@ -26,12 +26,28 @@ pub fn Party.new(belugas: [Beluga], bay_edge: Hole, sea_edge: Hole) -> Party {
   Party { holes: [bay_edge, sea_edge], followers: belugas.map(beluga => Follower(beluga)) }
 }
 
+// Whether a hole was open at some time between its making and now.
+pub fn Party.was_open(self, hole: Int, time: Int) -> Bool {
+  require 0 <= hole < @holes.size
+  claim if time == @now { result == (@now < @holes[hole].closes_at) }
+
+  @holes[hole].is_open_at(time)
+}
+
+// What's said of the ticks before `end` hasn't changed, so the map replays the day as it was.
+spec fn keeps_the_past(before: Party, after: Party, end: Int) -> Bool {
+  before.holes.size <= after.holes.size and every hole in 0..before.holes.size {
+    every time in 0..end { after.was_open(hole, time) == before.was_open(hole, time) }
+  }
+}
+
 pub spec fn is_occupied(followers: [Follower], hole: Int) -> Bool {
   any follower in followers { follower.place == :waiting(hole) }
 }
 
 pub fn Party.advance(edit self, is_light: Bool) {
   claim @now == old @now + 1
+  claim keeps_the_past(old self, self, @now)
 
   // Nobody joins or leaves, and whoever is through or has returned stays so.
   claim @followers.size == old @followers.size
@@ -120,6 +136,7 @@ pub fn Party.open_hole(edit self, x: Int, drift: Drift, life: Int) {
   claim any hole in @holes { hole.covers(x, @now) and hole.closes_at >= @now + life }
   claim has_opened(old self, self, x, drift, @now + life)
   claim has_heard(old self, self, x)
+  claim keeps_the_past(old self, self, @now)
   claim @now == old @now and @followers.size == old @followers.size
   claim every i, before in old @followers {
     (@followers[i].beluga, @followers[i].place) == (before.beluga, before.place)

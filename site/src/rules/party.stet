@@ -10,12 +10,17 @@ pub const stirred_life = 8 * second
 // A follower takes heart when it hears a hole being made this near.
 const earshot = 70 * meter
 
+// A time for which a hole was frozen over, before a blow reopened it.
+data Freeze { hole: Int, from: Int, until: Int }
+
 pub type Party {
   pub readonly holes: List<Hole>,
   pub readonly followers: List<Follower>,
   pub readonly now: Int = 0,
+  freezes: List<Freeze> = [],
 }
   claim @holes.size >= 2
+  claim every freeze in @freezes { freeze.until <= @now }
   claim every follower in @followers { is_safe(follower, @holes, @now) }
   claim every follower in @followers { is_traced(follower) }
 
@@ -32,6 +37,7 @@ pub fn Party.was_open(self, hole: Int, time: Int) -> Bool {
   claim if time == @now { result == (@now < @holes[hole].closes_at) }
 
   @holes[hole].is_open_at(time)
+    and not @freezes.any(freeze => freeze.hole == hole and freeze.from <= time < freeze.until)
 }
 
 // What's said of the ticks before `end` hasn't changed, so the map replays the day as it was.
@@ -144,6 +150,10 @@ pub fn Party.open_hole(edit self, x: Int, drift: Drift, life: Int) {
 
   closes_at = @now + life
   if @hole_over(x) is some(known) {
+    if not @holes[known].is_open_at(@now) {
+      @freezes.push(Freeze { hole: known, from: @holes[known].closes_at, until: @now })
+    }
+
     @holes[known].keep_open_until(closes_at)
   } else {
     @holes.push(Hole { origin: x - drift * @now, drift, opened_at: @now, closes_at })

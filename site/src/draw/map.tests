@@ -36,3 +36,26 @@ test "on a phone, names at one hole don't hide those at the next" {
     expect names[..i].all(other => are_apart(name, other, 36.0, 18.0))
   }
 }
+
+// The largest and smallest maps that the page shows, wide and tall.
+const sizes: List<(F64, F64)> = [(1152.0, 416.0), (521.0, 240.0), (520.0, 576.0), (280.0, 576.0)]
+
+test "however a day ends, each name is on the map, and clear of the other names and every mark" {
+  var crossing = Crossing(levels[each(0..levels.size)])
+  while not crossing.is_over() {
+    for _ in 0..second { pilot.steer(edit crossing) }
+    last = ended(crossing)
+    for (width, height) in sizes {
+      sheet = Sheet { width, height, length: in_meters(last.party.holes[sea].origin) }
+      marks = last.strikes.map(strike => sheet.point_of(strike.origin))
+      names = places(last, (width, height))
+      for i, name in names {
+        expect 30.0 <= name.0 <= width - 30.0 and 10.0 <= name.1 <= height - 10.0
+
+        // Two tags may share their last row of pixels, and a mark is 14 pixels across.
+        expect names[..i].all(other => are_apart(name, other, 60.0, 18.5))
+        expect marks.all(mark => are_apart(name, mark, 37.0, 17.0))
+      }
+    }
+  }
+}

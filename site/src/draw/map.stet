@@ -29,9 +29,9 @@ pub fn draw(pen: Pen, crossing: Crossing, time: Int, chosen: Beluga?) {
   }
 
   pen.global_alpha = 1
-  for seat, follower in crossing.party.followers {
-    if chosen is none or chosen == follower.beluga {
-      draw_name(pen, sheet, crossing, follower, seat, time)
+  for seat, place in name_places(sheet, crossing) {
+    if chosen is none or chosen == crossing.party.followers[seat].beluga {
+      draw_name(pen, sheet, crossing, seat, place, time)
     }
   }
 
@@ -135,7 +135,8 @@ fn draw_holes(pen: Pen, sheet: Sheet, crossing: Crossing, time: Int) {
 }
 
 // A follower is a dot while it's on its way, and gets its name where it ends up.
-fn draw_name(pen: Pen, sheet: Sheet, crossing: Crossing, follower: Follower, seat: Int, time: Int) {
+fn draw_name(pen: Pen, sheet: Sheet, crossing: Crossing, seat: Int, place: Point, time: Int) {
+  follower = crossing.party.followers[seat]
   color = tag_color(follower.beluga)
   if follower.route.first_where(swim => swim.arrives_at > time) is some(swim) {
     (x, y) =
@@ -145,24 +146,50 @@ fn draw_name(pen: Pen, sheet: Sheet, crossing: Crossing, follower: Follower, sea
     return
   }
 
-  (x, y) = name_place(sheet, crossing, follower.hole(), seat)
+  (x, y) = place
+  if is_at_hole(follower) {
+    // The line leaves the row squarely, so that it passes under no other name.
+    elbow = if sheet.is_tall() { (x + 34.0, y) } else { (x, y + 14.0) }
+    pen.stroke_style = "#e9f4fc"
+    pen.line_width = 1
+    trace_lines(pen, [place, elbow, sheet.point_of(crossing.party.holes[follower.hole()].origin)])
+    pen.stroke()
+  }
+
   draw_tag(pen, follower.beluga.title, x, y, color, water)
 }
 
-// Names at one hole are stacked to one side, clear of the blows that failed just past it. On a tall
-// sheet, those in open water are staggered.
-fn name_place(sheet: Sheet, crossing: Crossing, hole: Int, seat: Int) -> Point {
+fn is_at_hole(follower: Follower) -> Bool { follower.hole() != bay and follower.hole() != sea }
+
+// Where each follower's name goes. Those at holes stand in a row along one edge, where they hide
+// nothing, each as near to its hole as the others allow.
+fn name_places(sheet: Sheet, crossing: Crossing) -> List<Point> {
+  (followers, holes) = (crossing.party.followers, crossing.party.holes)
+  var places = List.filled_by(followers.size, seat => place_in_water(sheet, crossing, seat))
+  row = List
+    .filled_by(followers.size, seat => seat)
+    .filter(seat => is_at_hole(followers[seat]))
+    .sorted_by(seat => holes[followers[seat].hole()].origin)
+
+  (spacing, inset) = if sheet.is_tall() { (21.0, 36.0) } else { (62.0, 20.0) }
+  var earliest = spacing / 2.0
+  for rank, seat in row {
+    hole = followers[seat].hole()
+    companions = followers.count(other => other.hole() == hole) - 1
+    wanted = sheet.stop(crossing, hole, seat).0 - spacing * F64(companions) / 2.0
+    latest = sheet.length * sheet.scale() - spacing * (F64(row.size - rank) - 0.5)
+    along = min(max(wanted, earliest), latest)
+    places[seat] = sheet.point(along, inset - sheet.breadth() / 2.0)
+    earliest = along + spacing
+  }
+
+  places
+}
+
+// A name in the bay or the sea is just past its route's end. On a tall sheet they're staggered.
+fn place_in_water(sheet: Sheet, crossing: Crossing, seat: Int) -> Point {
+  hole = crossing.party.followers[seat].hole()
   (along, across) = sheet.stop(crossing, hole, seat)
-  if hole == bay or hole == sea {
-    out = if sheet.is_tall() { 6.0 + 19.0 * F64(seat % 2) } else { 18.0 }
-    return sheet.point(if hole == bay { along - out } else { along + out }, across)
-  }
-
-  earlier = crossing.party.followers[..seat].count(other => other.hole() == hole)
-  (x, y) = sheet.point(along, across)
-  if sheet.is_tall() {
-    return (x + F64(60.0).copysign(-across), y + 21.0 * F64(earlier))
-  }
-
-  (x - 62.0 * F64(earlier / 3), y + (40.0 + 21.0 * F64(earlier % 3)).copysign(-across))
+  out = if sheet.is_tall() { 6.0 + 19.0 * F64(seat % 2) } else { 18.0 }
+  sheet.point(if hole == bay { along - out } else { along + out }, across)
 }

@@ -10,15 +10,8 @@ fn ended(crossing: Crossing) -> Crossing {
   last
 }
 
-fn places(crossing: Crossing, size: (F64, F64)) -> List<Point> {
-  sheet = Sheet {
-    width: size.0,
-    height: size.1,
-    length: in_meters(crossing.party.holes[sea].origin),
-  }
-
-  followers = crossing.party.followers
-  List.filled_by(followers.size, seat => name_place(sheet, crossing, followers[seat].hole(), seat))
+fn sheet_for(crossing: Crossing, width: F64, height: F64) -> Sheet {
+  Sheet { width, height, length: in_meters(crossing.party.holes[sea].origin) }
 }
 
 // A name's tag is 20 pixels high, and from 36 to 60 wide.
@@ -31,7 +24,7 @@ test "on a phone, names at one hole don't hide those at the next" {
   for _ in 0..26 * second { pilot.steer(edit crossing) }
   last = ended(crossing)
   expect last.party.followers.map(follower => follower.hole()) == [6, 6, 6, 5, 5, 4]
-  names = places(last, (350.0, 576.0))
+  names = name_places(sheet_for(last, 350.0, 576.0), last)
   for i, name in names {
     expect names[..i].all(other => are_apart(name, other, 36.0, 18.0))
   }
@@ -46,9 +39,9 @@ test "however a day ends, each name is on the map, and clear of the other names 
     for _ in 0..second { pilot.steer(edit crossing) }
     last = ended(crossing)
     for (width, height) in sizes {
-      sheet = Sheet { width, height, length: in_meters(last.party.holes[sea].origin) }
+      sheet = sheet_for(last, width, height)
       marks = last.strikes.map(strike => sheet.point_of(strike.origin))
-      names = places(last, (width, height))
+      names = name_places(sheet, last)
       for i, name in names {
         expect 30.0 <= name.0 <= width - 30.0 and 10.0 <= name.1 <= height - 10.0
 

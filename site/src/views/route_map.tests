@@ -72,13 +72,17 @@ fn ShownMap.place_of_hole(self, hole: Int) -> F64 {
   @place_of(@twins.crossing.party.holes[hole].origin)
 }
 
-// The colors on a line across the map.
+fn ShownMap.pixel(self, along: F64, across: F64) -> TestColor {
+  (x, y) = if @is_tall { (across, along) } else { (along, across) }
+  @twins.tab.color_at(css("#map"), x.floor(), y.floor())
+}
+
+// The colors on a line across the middle of the map.
 fn ShownMap.cut(self, along: F64) -> List<TestColor> {
-  List.filled_by((@breadth * 0.7).to_int_clamped(), step => {
-    across = (@breadth * 0.15).floor() + F64(step)
-    (x, y) = if @is_tall { (across, along.floor()) } else { (along.floor(), across) }
-    @twins.tab.color_at(css("#map"), x, y)
-  })
+  List.filled_by(
+    (@breadth * 0.7).to_int_clamped(),
+    step => @pixel(along, @breadth * 0.15 + F64(step)),
+  )
 }
 
 fn ShownMap.expect_holes_and_crosses(self) {
@@ -95,47 +99,71 @@ fn ShownMap.expect_holes_and_crosses(self) {
 }
 
 // Between each two holes there's a line for those who swam that far, and for nobody else.
-fn ShownMap.expect_routes(self) {
+fn ShownMap.expect_routes(self, names: [F64]) {
   party = @twins.crossing.party
   stops = party.holes.map(hole => @place_of(hole.origin)).sorted()
   for i in 1..stops.size {
     middle = (stops[i - 1] + stops[i]) / 2.0
     colors = @cut(middle)
-    for follower in party.followers {
+    for seat, follower in party.followers {
       color = color_of(follower.beluga)
       if follower.route.any(swim => @place_of_hole(swim.to) > middle) {
         // One line can hide another where they cross.
         expect colors.has(color) or @cut(middle + 4.0).has(color)
-      } else if (@name_place(follower) - middle).abs() > 35.0 {
+      } else if (names[seat] - middle).abs() > 35.0 {
         expect not colors.has(color)
       }
     }
   }
 }
 
-// A name is out in the water at either end, or beside a hole. Those that share a hole are stacked.
-fn ShownMap.name_place(self, follower: Follower) -> F64 {
-  followers = @twins.crossing.party.followers
-  seat = followers.find_where(other => other.beluga == follower.beluga) else panic("not there")
-  out = if @is_tall { 28.0 + 19.0 * F64(seat % 2) } else { 40.0 }
-  earlier = followers[..seat].count(other => other.hole() == follower.hole())
-  @place_of_hole(follower.hole())
-    + if follower.hole() == bay {
-      -out
-    } else if follower.hole() == sea {
-      out
-    } else if @is_tall {
-      21.0 * F64(earlier)
+fn is_in_water(follower: Follower) -> Bool { follower.hole() == bay or follower.hole() == sea }
+
+// How far along each name is. One in the water is just past the edge of the ice, and the rest are
+// looked for in their row along the side of the map.
+fn ShownMap.name_places(self) -> List<F64> {
+  row = List.filled_by(((@length - 172.0) / 3.0).to_int_clamped(), step => {
+    along = 86.0 + 3.0 * F64(step)
+    (along, @pixel(along, if @is_tall { 36.0 } else { 12.0 }))
+  })
+
+  var places = List<F64>()
+  for seat, follower in @twins.crossing.party.followers {
+    if is_in_water(follower) {
+      out = if @is_tall { 28.0 + 19.0 * F64(seat % 2) } else { 40.0 }
+      places.push(@place_of_hole(follower.hole()) + if follower.hole() == bay { -out } else { out })
     } else {
-      -62.0 * F64(earlier / 3)
+      found = row.filter(((_, color)) => color == color_of(follower.beluga))
+      expect found.size >= 2
+      places.push((found[0].0 + found[found.size - 1].0) / 2.0)
     }
+  }
+
+  places
 }
 
 // A tag is wider than any line.
-fn ShownMap.expect_names(self) {
-  for follower in @twins.crossing.party.followers {
-    colors = @cut(@name_place(follower))
+fn ShownMap.expect_names(self, names: [F64]) {
+  for seat, follower in @twins.crossing.party.followers {
+    colors = if is_in_water(follower) {
+      @cut(names[seat])
+    } else {
+      @expect_line(names[seat], @place_of_hole(follower.hole()))
+      List.filled_by(if @is_tall { 66 } else { 30 }, across => @pixel(names[seat], F64(across)))
+    }
+
     expect colors.count(color => color == color_of(follower.beluga)) >= 9
+  }
+}
+
+// A pale line runs from just beside the row of names to a hole. No ice has that much red in it.
+fn ShownMap.expect_line(self, name: F64, hole: F64) {
+  water = @cut(hole).find(open_water) else panic("the hole isn't open")
+  (from, to) = (if @is_tall { 70.0 } else { 34.0 }, @breadth * 0.15 + F64(water) + 5.0)
+  for share in [0.2, 0.5] {
+    (along, across) = (name + (hole - name) * share, from + (to - from) * share)
+    around = List.filled_by(25, i => @pixel(along + F64(i % 5 - 2), across + F64(i / 5 - 2)))
+    expect around.any(color => color.r > 120)
   }
 }
 
@@ -149,8 +177,9 @@ fn expect_map(twins: Twins) {
   for is_tall in [false, true] {
     shown = show_map(twins, is_tall)
     shown.expect_holes_and_crosses()
-    shown.expect_routes()
-    shown.expect_names()
+    names = shown.name_places()
+    shown.expect_routes(names)
+    shown.expect_names(names)
   }
 }
 

@@ -144,6 +144,16 @@ test "the whale turns back by the button or the arrow key" {
   expect share(tab, ".strip .whale", ".track") < far - 0.08
 }
 
+test "one thumb can turn the whale while the other holds it rising" {
+  tab = open_game()
+  wait(8s)
+  tab.finger_down("Hold to rise", 30.0, 20.0)
+  tab.finger_down("Turn", 30.0, 20.0, finger: 2)
+  tab.finger_up(finger: 2)
+  expect tab.texts(css(".advice .urgent")) == ["Make a hole on Pip's dashed line."]
+  expect tab.count(css(".held")) == 1
+}
+
 test "the briefing introduces the party, and the day waits for it" {
   tab = open_menu()
   tab.click(css(".level b", text: "Skylights"))

@@ -154,6 +154,33 @@ test "one thumb can turn the whale while the other holds it rising" {
   expect tab.count(css(".held")) == 1
 }
 
+test "each press of Turn turns the whale once, however it's pressed and whatever else is held" {
+  set_time_limit(120s)
+  tab = open_game()
+  tab.resize(400, 700)
+  wait(8s)
+  match each("nothing", "space", "sea", "button") {
+    "space" => tab.key_down("space")
+    "sea" => tab.finger_down(css("#sea"), 200.0, 400.0)
+    "button" => tab.finger_down("Hold to rise", 30.0, 20.0)
+    else => {}
+  }
+
+  for press, way in ["finger", "enter", "mouse", "finger"] {
+    match way {
+      "mouse" => tab.click("Turn")
+      "enter" => tab.press_in("Turn", "enter")
+      else => {
+        tab.finger_down("Turn", 30.0, 20.0, finger: 2)
+        tab.finger_up(finger: 2)
+      }
+    }
+
+    // The advice depends on which way the whale is facing.
+    expect tab.has_text(css(".advice"), if press % 2 == 0 { "Make a hole" } else { "Turn back" })
+  }
+}
+
 test "the briefing introduces the party, and the day waits for it" {
   tab = open_menu()
   tab.click(css(".level b", text: "Skylights"))

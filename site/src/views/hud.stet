@@ -33,9 +33,7 @@ pub view Hud() {
       if @advice is some(advice) { <p class.urgent={advice.is_warning}>{advice.text}</p> }
     </div>
     <footer>
-      <button class="pad turn" on.click={game.turn()}>
-        <Icon name={icons.arrow_left_right}/>"Turn"
-      </button>
+      <TurnButton/>
       <div class="party">
         <ul class="followers" aria-label="The party">
           for seat, follower in game.crossing.party.followers key seat {
@@ -81,6 +79,24 @@ view Card(follower: Follower) {
       <div style.width="{100 * follower.breath / follower.beluga.lungs}%"></div>
     </div>
   </li>
+}
+
+// A tap gives no click while another finger is down, so a finger turns the whale as it lands, and
+// its click isn't counted. A click from the keyboard has a count of 0.
+view TurnButton() {
+  var was_touched = false
+
+  <button
+    class="pad turn"
+    on.pointerdown={
+      @was_touched = event.touch
+      if event.touch { game.turn() }
+    }
+    on.click={if not @was_touched or event.click_count == 0 { game.turn() }}
+  >
+    <Icon name={icons.arrow_left_right}/>
+    "Turn"
+  </button>
 }
 
 view RiseButton() {

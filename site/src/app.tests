@@ -211,6 +211,17 @@ test "a pause stops the day, and lets go of a key that was held" {
   expect daylight(tab) == ["1:58 of light"] and tab.count(css(".held")) == 0
 }
 
+test "letting go of Space doesn't end a pause that was made while it was held" {
+  tab = open_game()
+  tab.key_down("space")
+  tab.click("Pause")
+  tab.key_repeat("space")
+  tab.key_up("space")
+  expect tab.is_visible("Paused")
+  tab.press("space")
+  expect not tab.is_visible("Paused")
+}
+
 test "Space doesn't press the button that was last clicked" {
   tab = open_game()
   tab.click("Pause")

@@ -222,6 +222,40 @@ test "letting go of Space doesn't end a pause that was made while it was held" {
   expect not tab.is_visible("Paused")
 }
 
+test "a key that's held down acts once, on any screen" {
+  set_time_limit(120s)
+  (control, key) = each(
+    ("Play First Light", "enter"),
+    ("Dive", "enter"),
+    ("Dive", "escape"),
+    ("Mute", "enter"),
+    ("Pause", "enter"),
+    ("Pause", "escape"),
+    ("Pause", "p"),
+    ("Pause", "m"),
+    ("Go on", "enter"),
+    ("Go on", "escape"),
+  )
+  tab = open_menu()
+  for step in ["Play First Light", "Dive", "Pause"] {
+    if tab.is_visible(control) { break }
+    tab.click(step)
+  }
+
+  tab.focus(control)
+  before = tab.screen()
+  tab.key_down(key)
+  after = tab.screen()
+  expect after != before
+  for _ in 0..3 {
+    tab.key_repeat(key)
+    expect tab.screen() == after
+  }
+
+  tab.key_up(key)
+  expect tab.screen() == after
+}
+
 test "Space doesn't press the button that was last clicked" {
   tab = open_game()
   tab.click("Pause")

@@ -21,6 +21,7 @@ var listener = shortcuts.Listener()
 pub fn press(event: KeyEvent) {
   if game.phase != :playing { return }
   order = @listener.press(event, commands) else return
+  if event.repeat and order is :pause | :restart | :mute { return }
   match order {
     :rise => game.hold(:key(event.code))
     :turn_back => game.face(:bayward)
@@ -35,4 +36,9 @@ pub fn press(event: KeyEvent) {
 pub fn lift(event: KeyEvent) {
   if game.phase == :playing and event.code == "Space" { event.prevent_default() }
   game.release(:key(event.code))
+}
+
+// A key that was already down when the game was paused mustn't close the dialog or press its button.
+pub fn press_in_pause(event: KeyEvent) {
+  if event.repeat and event.code is "Space" | "Escape" { event.prevent_default() }
 }

@@ -3,6 +3,7 @@ import widgets/dialog { Dialog }
 import widgets/shortcuts { KeyCaps }
 import ../draw/color { tag_color }
 import ../game
+import ../keys
 import ../rules/units { meter }
 
 pub view Briefing() {
@@ -30,7 +31,7 @@ pub view Briefing() {
 }
 
 pub view Paused() {
-  <Dialog aria-label="Paused" on.close={game.play()}>
+  <Dialog aria-label="Paused" on.close={game.play()} on.keydown={keys.press_in_pause(event)}>
     <hgroup><h2>"Paused"</h2></hgroup>
     <HowToPlay/>
     <footer>

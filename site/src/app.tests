@@ -299,6 +299,20 @@ test "today's ice is named for the date, and can be played" {
   expect tab.texts(css("h1")) == ["The Ice of 2027-03-01"] and daylight(tab) == ["2:50 of light"]
 }
 
+test "a menu that's left open offers the new day's ice from midnight, and shows that one's stars" {
+  (away, date, stars) = each((14h, "03-01", 2), (15h, "03-02", 0), (40h, "03-03", 0))
+  tab = open_menu()
+  tab.store(:local, "breathing-holes.record", `{"stars":{"The Ice of 2027-03-01":2}}`)
+
+  // The page opens just after 09:00.
+  tab.hide()
+  wait(away)
+  tab.show()
+  expect tab.count(css(".daily .won")) == stars
+  tab.click(css(".level b", text: "Today's Ice"))
+  expect tab.texts(css("h2")) == ["The Ice of 2027-{date}"]
+}
+
 test "the menu and the game fit a small phone" {
   tab = open_menu()
   tab.resize(340, 640)

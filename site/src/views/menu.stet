@@ -38,7 +38,15 @@ view LevelButton(level: Level) {
 view DailyButton() {
   var today = time.date(Clock.now())
 
-  <button class="plain level daily" on.click={game.brief(daily.level_for(@today))}>
+  // A timer stands still while a computer sleeps, so one that was set for midnight could be late.
+  task follow_date {
+    loop {
+      await sleep(1m)
+      @today = time.date(Clock.now())
+    }
+  }
+
+  <button class="plain level daily" on.click={game.brief(daily.level_for(time.date(Clock.now())))}>
     <b>"Today's Ice"</b>
     <small>"New each day"</small>
     <StarRow stars={progress.record.stars_for(daily.title_for(@today))}/>

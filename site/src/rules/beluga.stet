@@ -1,6 +1,6 @@
 // The belugas, and how one of them judges a swim.
 import ./hole { Hole }
-import ./units { Drift, meters_a_second, second }
+import ./units { Drift, meter, meters_a_second, second }
 
 // Nobody plans a swim that would use the last second and a half of a breath.
 pub const spare_breath = 3 * second / 2
@@ -15,7 +15,11 @@ pub table Beluga | title: Str | about: Str                                   | p
   pip            | "Pip"      | "Luma's calf, the slowest of all"            | 6         | 375
 }
 
-pub fn Beluga.speed(self) -> Int { @pace * meters_a_second }
+pub fn Beluga.speed(self) -> Int {
+  claim result * second == @pace * meter
+
+  @pace * meters_a_second
+}
 
 // The widest gap that it will cross toward the sea, to a hole with this drift.
 pub fn Beluga.reach(self, drift: Drift = 0) -> Int { (@speed() - drift) * (@lungs - spare_breath) }

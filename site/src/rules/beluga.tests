@@ -1,5 +1,3 @@
-import ./units { meter }
-
 fn hole_at(meters: Int, drift: Drift = 0, closes_at: Int = 1000 * second) -> Hole {
   Hole { origin: meters * meter, drift, closes_at }
 }

@@ -1,7 +1,7 @@
 // One day's crossing, in which the whale's blows meet the ice and the party follows.
 import ./beluga { Beluga }
 import ./hole { Hole, bay, sea, young_ice }
-import ./ice { Chart, Ice, Weather, breaks }
+import ./ice { Chart, Ice, Slab, Weather, breaks }
 import ./party { Party, has_heard, has_opened }
 import ./units { Centimeters, meter, second }
 import ./whale { Facing, Whale }
@@ -42,8 +42,19 @@ spec fn has_made(strike: Strike, hole: Hole) -> Bool {
   strike.blow >= strike.thickness and strike.origin == hole.origin and strike.time == hole.opened_at
 }
 
+spec fn is_open_water(hole: Hole, edge: Slab) -> Bool {
+  hole.origin == edge.origin and hole.drift == edge.drift and hole.closes_at > 24 * 3600 * second
+}
+
 pub fn Crossing.new(level: Level) -> Crossing {
   claim result.party.followers.map(follower => follower.beluga) == level.belugas
+  claim result.party.now == 0 and result.nightfall == level.daylight
+
+  // The only air at dawn is at the two ends of the ice, and that stays open all day and all night.
+  spec slabs = result.ice.slabs
+  claim result.party.holes.size == 2
+    and is_open_water(result.party.holes[bay], slabs[0])
+    and is_open_water(result.party.holes[sea], slabs[slabs.size - 1])
 
   ice = Ice(level.chart, level.weather)
   party = Party(level.belugas, ice.bay_edge(), ice.sea_edge())

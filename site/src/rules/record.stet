@@ -11,6 +11,7 @@ pub fn Record.stars_for(self, title: Str) -> Stars { @stars.get(title) else 0 }
 pub fn Record.note(edit self, title: Str, stars: Stars) {
   claim @stars_for(title) == max(stars, old @stars_for(title))
   claim every other, best in old @stars { @stars_for(other) >= best }
+  claim every other, best in @stars { other == title or old @stars.get(other) == best }
 
   if stars > @stars_for(title) { @stars[title] = stars }
 }

@@ -38,7 +38,7 @@ pub fn lift(event: KeyEvent) {
   game.release(:key(event.code))
 }
 
-// A key that was already down when the game was paused mustn't close the dialog or press its button.
+// A key that was down before the pause mustn't close the dialog or press its button.
 pub fn press_in_pause(event: KeyEvent) {
   if event.repeat and event.code is "Space" | "Escape" { event.prevent_default() }
 }

@@ -10,6 +10,28 @@ It's written in Stet, whose pages are experimental. It has been tried only in Ch
     stet prove
     stet test           # the page's tests need Chromium
 
+## Questions for the owner
+
+The spec leaves these open. The counts are from 24,000 games of random play on the six crossings.
+
+1. **Should a hole made before a beluga's flag always bring it on again?** One that's turning back
+   hears only a blow within 70 meters of the hole that it's at or bound for, and its flag can be
+   farther off than that. In 610 games a hole on its dashed line went unheard. It could instead come
+   on whenever a new hole extends its way.
+2. **Should flags look ahead?** They go by the holes as they are now, so a flag can move if a gap
+   widens or a hole freezes before its beluga gets there. In 52 games "The way is open" was taken
+   back. An exact forecast is possible, but would do some of the player's judging for them.
+3. **Should a beluga look for every way home?** It takes the farthest hole each time, and in 17
+   games it waited when a way by a nearer hole would have worked. Waiting is safe, and the whale can
+   still bring it through.
+4. **Should a crossing that's abandoned keep its star?** Stars are kept only when the day ends, so
+   "Start again" and "All crossings" drop the one for getting anyone through. "End the day" keeps
+   it.
+5. **Should coming up in a hole that's still open count against par?** It does, and it also renews
+   the hole.
+6. **Should the map show drift?** It's a map of the ice, so it shows each hole on its own piece of
+   ice and not where that drifted to. Its meander from side to side is only decoration.
+
 ## Playing
 
 - **Hold** Space, ↑, the button or anywhere on the sea to rise, and let go to dive. A deeper start
@@ -18,7 +40,8 @@ It's written in Stet, whose pages are experimental. It has been tried only in Ch
   that's brighter than the ring gives way. Snow darkens ice without making it stronger.
 - **Mind the flags.** Each shows how far one beluga can get. Make the next hole before the nearest.
 - **Turn** with ← and →, or the button, to close a gap or reopen a hole.
-- P or Escape pauses, R starts again, and M mutes.
+- P or Escape pauses, R starts again, and M mutes. On a touch screen, Turn works while another
+  finger is down, but Pause and Mute don't.
 
 There's a star for getting anyone through, one for everyone, and one for doing that within par.
 Your best on each crossing is kept in the browser.
@@ -41,10 +64,9 @@ Your best on each crossing is kept in the browser.
 6. Every follower is always counted as traveling, waiting, returned or through.
 7. At nightfall, those under the ice finish their swims, and nobody else sets out.
 
-A flag goes by the holes as they are now, so it can move if a gap widens or a hole freezes before
-its beluga gets there. The ring marks the piece of ice that the whale will strike, allowing for
-its drift. The map is of the ice, so it shows each hole on its own piece of ice and not
-where that drifted to. Its meander from side to side is only decoration.
+The ring marks the piece of ice that the whale will strike, allowing for its drift. It doesn't allow
+for a turn on the way up, for young ice growing by up to 2 cm meanwhile, or for the centimeter or
+two that neighboring pieces shift against each other.
 
 ## What's proved, and what's only tested
 
@@ -58,16 +80,20 @@ overflowing.
   bound for where its hole will have drifted to, at no more than its own speed, and arrives before
   that freezes.
 - By day, a rested follower that can safely reach a hole ahead does set out. It starts from the hole
-  where it was waiting, and takes the farthest, unless it's turning back. Nobody sets out after dark.
-- It turns back only when its 15 seconds have run out, and only if there's then a chain of safe swims
-  to the bay, with time to rest between them. That it does turn back then, and gets home, is only
-  tested.
-- A blow that breaks through starts those 15 seconds afresh for just the followers within 70 meters.
+  where it was waiting, and takes the farthest, unless it's turning back. Nobody sets out once the
+  clock has run out.
+- It turns back only when its 15 seconds have run out, and only if there's then a chain of safe
+  swims to the bay, with time to rest between them. That it does turn back then, and gets home, is
+  only tested.
+- A blow that breaks through starts those 15 seconds afresh for just the followers who are at or
+  bound for a hole within 70 meters of it.
 - The four counts add up to the party. Nobody joins or leaves, and whoever is through or has
   returned stays so. Each route is an unbroken chain of swims from the bay to where its follower is.
 
 **The whale and the ice**
 
+- A crossing starts with its level's daylight, and with no air but the bay and the sea. Those are at
+  the two ends of the ice, and don't freeze for at least 24 hours.
 - A rise goes up while the button is held, and its blow is settled where it starts, at 5 cm a meter.
   By day, that blow lands just when and where the whale reaches the top.
 - It meets the thickness of the slab there, or of a hole's young ice if that's less. Snow isn't
@@ -75,22 +101,28 @@ overflowing.
 - A blow that's at least that great opens one hole there, and a lesser one changes no hole. A new
   hole drifts with its own slab, and force that's left over adds a second for each 5 cm.
 - Nothing else makes a hole or reopens a frozen one, and nothing makes a hole freeze sooner.
+- The rules remember rightly whether each hole was open at each tick since it was made. That the map
+  draws this is only tested.
 
 **The result**
 
 - A crossing is over just when everyone has finished, or it's dark and nobody is under the ice.
-- The stars are awarded as described above, and noting a result never lowers those that were kept.
+- The stars are awarded as described above, and noting a result never lowers those that were kept,
+  or changes another crossing's.
 
 The proofs stop at `Crossing`, and take each beluga's speed and breath from its table as given. No
 claim covers the page. So these are only tested:
 
 - That keys, touches and time reach the rules, and that the counts, the table and the stars show.
-- How the whale dives and turns, the flags, the advice, and saving.
+- How the whale dives and turns, the flags, the advice, and saving. Who's said to be turning back is
+  compared with where they then go, over 300 drawn days.
 - That ice brighter than the ring gives way. The shades are compared for every blow and thickness.
   The ring is read back at four depths, and the ice every half meter across one screen of five
-  crossings, including young ice where two holes overlap.
+  crossings, including young ice where two holes overlap. The ring's place is compared with the ice
+  that's then struck, in three winds on the page and on all six crossings in the rules.
 - The map. Its holes, failed blows, routes and names are read back on three crossings, two of them
-  on a phone as well. That's once it has been traced, and the tracing itself isn't checked.
+  on a phone as well. Of the tracing, only one hole's freezing and reopening is read back. Names are
+  checked for overlap on four sizes of map, for each second at which the pilot's day could end.
 - That the crossings can be won. A pilot that plays by itself wins three stars on each of the six.
   Each date's ice is checked as it's made, and offered only once the pilot has brought everyone
   through it.

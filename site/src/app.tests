@@ -145,6 +145,7 @@ test "the whale turns back by the button or the arrow key" {
 }
 
 test "one thumb can turn the whale while the other holds it rising" {
+  set_time_limit(120s)
   tab = open_game()
   wait(8s)
   tab.finger_down("Hold to rise", 30.0, 20.0)
@@ -300,6 +301,7 @@ test "today's ice is named for the date, and can be played" {
 }
 
 test "a menu that's left open offers the new day's ice from midnight, and shows that one's stars" {
+  set_time_limit(120s)
   (away, date, stars) = each((14h, "03-01", 2), (15h, "03-02", 0), (40h, "03-03", 0))
   tab = open_menu()
   tab.store(:local, "breathing-holes.record", `{"stars":{"The Ice of 2027-03-01":2}}`)

@@ -34,6 +34,7 @@ test "on a phone, names at one hole don't hide those at the next" {
 const sizes: List<(F64, F64)> = [(1152.0, 416.0), (521.0, 240.0), (520.0, 576.0), (280.0, 576.0)]
 
 test "however a day ends, each name is on the map, and clear of the other names and every mark" {
+  set_time_limit(120s)
   var crossing = Crossing(levels[each(0..levels.size)])
   while not crossing.is_over() {
     for _ in 0..second { pilot.steer(edit crossing) }

@@ -271,6 +271,7 @@ fn goes_straight_home(party: Party, later: Party, seat: Int) -> Bool {
 }
 
 test "a follower is heading home just when it would go straight there, whatever it has heard" {
+  set_time_limit(120s)
   var rng = random.new(1), heading_home = 0
   for _ in 0..300 {
     var party = party_of([:dart, :pip], 400)

@@ -10,28 +10,6 @@ It's written in Stet, whose pages are experimental. It has been tried only in Ch
     stet prove
     stet test           # the page's tests need Chromium
 
-## Questions for the owner
-
-The spec leaves these open. The counts are from 24,000 games of random play on the six crossings.
-
-1. **Should a hole made before a beluga's flag always bring it on again?** One that's turning back
-   hears only a blow within 70 meters of the hole that it's at or bound for, and its flag can be
-   farther off than that. In 610 games a hole on its dashed line went unheard. It could instead come
-   on whenever a new hole extends its way.
-2. **Should flags look ahead?** They go by the holes as they are now, so a flag can move if a gap
-   widens or a hole freezes before its beluga gets there. In 52 games "The way is open" was taken
-   back. An exact forecast is possible, but would do some of the player's judging for them.
-3. **Should a beluga look for every way home?** It takes the farthest hole each time, and in 17
-   games it waited when a way by a nearer hole would have worked. Waiting is safe, and the whale can
-   still bring it through.
-4. **Should a crossing that's abandoned keep its star?** Stars are kept only when the day ends, so
-   "Start again" and "All crossings" drop the one for getting anyone through. "End the day" keeps
-   it.
-5. **Should coming up in a hole that's still open count against par?** It does, and it also renews
-   the hole.
-6. **Should the map show drift?** It's a map of the ice, so it shows each hole on its own piece of
-   ice and not where that drifted to. Its meander from side to side is only decoration.
-
 ## Playing
 
 - **Hold** Space, ↑, the button or anywhere on the sea to rise, and let go to dive. A deeper start
@@ -51,18 +29,34 @@ Your best on each crossing is kept in the browser.
 1. A follower sets out only for a hole that it will reach before it freezes, with a second and a
    half of breath to spare, allowing for drift. It takes the farthest such hole, once it has rested.
 2. Otherwise it waits. After 15 seconds of that it turns back, if the holes will last it all the
-   way to the bay, taking the farthest each time and resting at each. A blow that breaks through
-   within 70 meters of the hole that it's at or bound for starts the 15 seconds afresh, and so
-   brings it on again, unless it has already set out on its last swim home.
-3. A follower keeps its own hole open, until 8 seconds after it leaves. So nobody drowns, and one
+   way to the bay, taking the farthest each time and resting at each. It looks for no other way
+   home, and otherwise goes on waiting.
+3. A follower's flag stands a breath beyond the end of its chain of holes, which starts at the hole
+   that it's at or bound for. Flags go by the holes as they are now, and don't look ahead. A blow
+   moves a flag on if the chain ends at a hole farther seaward just after it than just before, or
+   now reaches the sea. Reopening a frozen hole counts like making a new one.
+4. A blow that breaks through starts a follower's 15 seconds afresh if it moves that follower's own
+   flag on, at any distance, or lands within 70 meters of the hole that it's at or bound for. No
+   other blow does, and nor does a flag that moves by drift. The follower finishes its swim and
+   rests before it comes on. One that has set out on its last swim home is past saving.
+5. A follower keeps its own hole open, until 8 seconds after it leaves. So nobody drowns, and one
    with no way on or back is still waiting at nightfall.
-4. A blow breaks 5 cm of ice for each meter of the rise, up to 150 cm. A lesser blow does nothing.
+6. A blow breaks 5 cm of ice for each meter of the rise, up to 150 cm. A lesser blow does nothing.
    Force that's left over makes the hole last longer.
-5. Holes drift with the ice and freeze over. A blow within 5 meters of an old hole reopens that
+7. Holes drift with the ice and freeze over. A blow within 5 meters of an old hole reopens that
    one, through young ice that's never thicker than what was there before. If it's that near to two,
-   it reopens the last to freeze. Coming up that near to the bay or the sea isn't a blow.
-6. Every follower is always counted as traveling, waiting, returned or through.
-7. At nightfall, those under the ice finish their swims, and nobody else sets out.
+   it reopens the last to freeze. Coming up in a hole that's still open renews it, and counts
+   against par. Coming up that near to the bay or the sea isn't a blow.
+8. Every follower is always counted as traveling, waiting, returned or through.
+9. At nightfall, those under the ice finish their swims, and nobody else sets out.
+10. The star for getting anyone through is kept from the moment that the first follower is through,
+    even if you then start again, go to the menu or close the page. The other two come when the
+    crossing is over. A star that you've won is never lost, and the pilot that plays behind the menu
+    never earns one.
+11. The advice names a follower who's turning back before one who has given up, and among equals,
+    the first in the party.
+12. The map is a map of the ice, so it shows each hole on its own piece of ice, and no drift. Its
+    meander from side to side is only decoration.
 
 The ring marks the piece of ice that the whale will strike, allowing for its drift. It doesn't allow
 for a turn on the way up, for young ice growing by up to 2 cm meanwhile, or for the centimeter or

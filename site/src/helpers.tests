@@ -70,10 +70,26 @@ pub fn Twins.pass(edit self, time: Duration, is_held: Bool = false) {
   if is_held { @tab.key_down("space") }
   wait(time)
   if is_held { @tab.key_up("space") }
-  for _ in 0..time.ms() * second / 1000 { @crossing.advance(is_held) }
+  for _ in 0..ticks_in(time) { @crossing.advance(is_held) }
 }
 
 pub fn Twins.face(edit self, facing: Facing) {
   @tab.press(if facing == :seaward { "right" } else { "left" })
   @crossing.face(facing)
+}
+
+pub fn ticks_in(time: Duration) -> Int { time.ms() * second / 1000 }
+
+// The button is held for two seconds from each of `holds`, and ← is pressed at `turn`.
+pub data Moves { holds: List<Duration>, turn: Duration? = none }
+
+// First Light as it stands at `time`, by the rules alone.
+pub fn Moves.play_until(self, time: Duration) -> Crossing {
+  var crossing = Crossing(levels[0])
+  for tick in 0..ticks_in(time) {
+    if @turn.map(ticks_in) == tick { crossing.face(:bayward) }
+    crossing.advance(@holds.any(from => ticks_in(from) <= tick < ticks_in(from + 2s)))
+  }
+
+  crossing
 }

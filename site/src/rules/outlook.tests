@@ -1,3 +1,5 @@
+import ../helpers { Moves, ticks_in }
+import ./advice { advice_for }
 import ./crossing { Level }
 import ./ice { Weather }
 import ./units { meter, meters_a_second, second }
@@ -37,4 +39,39 @@ test "Pip sets out for a new hole just when it's made within the limit" {
   crossing.advance(false)
   expect (crossing.party.followers[1].status() == :traveling) == is_within
   expect (limits(crossing)[0].from > bay_x + meter) == is_within
+}
+
+// When the last blow broke through, and how many meters from where the bay's edge was at dawn.
+fn last_blow(crossing: Crossing) -> (Int, Int)? {
+  strike = try crossing.strikes.last()
+  if not strike.has_broken() { return none }
+  (strike.time, (strike.x + meter / 2) / meter)
+}
+
+// Where and when each follower's latest swim ended.
+fn arrivals(crossing: Crossing) -> List<(Int, Int)> {
+  crossing.party.followers
+    .filter_map(follower => follower.route.last())
+    .map(swim => (swim.to, swim.arrives_at))
+}
+
+test "a hole before Luma's flag brings her on, though it's 77 meters from the one she's bound for" {
+  moves = Moves { holds: [3s, 7s, 11s, 15s, 34s], turn: 27s }
+  before = moves.play_until(35.72s)
+  expect advice_for(before)?.text == "Luma is turning back. A new hole nearby would change that."
+  expect in_whole_meters(before).any(((beluga, _, to)) => beluga == :luma and to == 146)
+
+  struck = moves.play_until(35.74s)
+  expect last_blow(struck) == (ticks_in(35.74s), 116)
+  expect struck.party.holes[struck.party.followers[0].hole()].x_at(struck.now()) / meter == 39
+  expect not (advice_for(struck)?.text else "").contains("turning back")
+
+  expect moves.play_until(42.72s).party.followers[0].status() == :waiting
+  expect moves.play_until(42.74s).party.followers[0].place is :traveling(swim)
+    and swim.to_x > swim.from_x
+
+  joined = moves.play_until(53.08s)
+  new_hole = joined.party.holes.size - 1
+  expect joined.party.followers.all(follower => follower.place == :waiting(new_hole))
+  expect arrivals(joined)[0] == (new_hole, ticks_in(53.08s))
 }

@@ -1,5 +1,5 @@
 // The belugas, and how one of them judges a swim.
-import ./hole { Hole }
+import ./hole { Hole, sea }
 import ./units { Drift, meter, meters_a_second, second }
 
 // Nobody plans a swim that would use the last second and a half of a breath.
@@ -155,4 +155,30 @@ pub fn Beluga.longest_swim(self, way: Way, holes: [Hole], from: Int, now: Int) -
   }
 
   best
+}
+
+// From any hole between `from` and `end`, there's a way on.
+spec fn is_unbroken(beluga: Beluga, holes: [Hole], from: Int, end: Int, now: Int) -> Bool {
+  gap(holes[from], holes[end], now) >= 0 and every between, hole in holes {
+    if gap(holes[from], hole, now) >= 0 and gap(hole, holes[end], now) > 0 {
+      has_way(beluga, :onward, holes, between, now)
+    }
+  }
+}
+
+// The hole at which its way on from `from` first gives out, or else the sea. It goes by the holes
+// as they are now, and doesn't look ahead.
+pub fn Beluga.end_of_chain(self, holes: [Hole], from: Int, now: Int) -> Int {
+  require 0 <= from < holes.size
+  claim 0 <= result < holes.size and is_unbroken(self, holes, from, result, now)
+  claim result == sea or not has_way(self, :onward, holes, result, now)
+
+  var last = from
+  while last != sea and @longest_swim(:onward, holes, last, now) is some(swim) {
+    invariant 0 <= last < holes.size and is_unbroken(self, holes, from, last, now)
+
+    last = swim.to
+  }
+
+  last
 }

@@ -17,11 +17,7 @@ pub fn limits(crossing: Crossing) -> List<Limit> {
 fn limit_of(crossing: Crossing, follower: Follower) -> Limit? {
   if follower.has_given_up() { return none }
   (beluga, holes, now) = (follower.beluga, crossing.party.holes, crossing.now())
-  var last = follower.hole()
-  while last != sea and beluga.longest_swim(:onward, holes, last, now) is some(swim) {
-    last = swim.to
-  }
-
+  last = beluga.end_of_chain(holes, follower.hole(), now)
   if last == sea { return none }
 
   from = holes[last].x_at(now)

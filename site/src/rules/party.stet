@@ -1,5 +1,5 @@
 // The followers and the holes that they depend on, which have to change together.
-import ./beluga { Beluga, spare_breath }
+import ./beluga { Beluga, has_way, spare_breath }
 import ./follower { Follower, Status, full_patience, is_safe, is_traced, keeps_the_rules }
 import ./hole { Hole, bay, is_same_hole, sea }
 import ./units { Drift, meter, second }
@@ -126,14 +126,31 @@ pub spec fn has_opened(before: Party, after: Party, x: Int, drift: Int, closes_a
     })
 }
 
-// Those whose hole is within 70 meters of `x` will wait another 15 seconds. That's all that
-// changes.
+// Its chain fell short of the sea, and now reaches it or ends farther seaward. One that's on its
+// last swim home has no flag.
+spec fn has_moved_flag(before: Party, after: Party, follower: Follower) -> Bool {
+  if follower.place is :returned { return false }
+  if follower.place is :traveling(swim) and swim.to == bay { return false }
+  old_end = follower.beluga.end_of_chain(before.holes, follower.hole(), before.now)
+  new_end = follower.beluga.end_of_chain(after.holes, follower.hole(), before.now)
+  (was, is_now) = (before.holes[old_end], after.holes[new_end])
+  old_end != sea
+    and (new_end == sea
+      or is_now.origin + is_now.drift * before.now > was.origin + was.drift * before.now)
+}
+
+// Those whose flag has moved on, or whose hole is within 70 meters of `x`, will wait another 15
+// seconds. That's all that changes.
 pub spec fn has_heard(before: Party, after: Party, x: Int) -> Bool {
   after.followers.size == before.followers.size and every i, follower in before.followers {
     spec hole = before.holes[follower.hole()]
     spec is_near = (hole.origin + hole.drift * before.now - x).abs() <= 70 * meter
     after.followers[i]
-      == if is_near { Follower { ..follower, patience: 15 * second } } else { follower }
+      == if is_near or has_moved_flag(before, after, follower) {
+        Follower { ..follower, patience: 15 * second }
+      } else {
+        follower
+      }
   }
 }
 
@@ -146,6 +163,16 @@ pub fn Party.open_hole(edit self, x: Int, drift: Drift, life: Int) {
   claim @now == old @now and @followers.size == old @followers.size
   claim every i, before in old @followers {
     (@followers[i].beluga, @followers[i].place) == (before.beluga, before.place)
+  }
+
+  // A player who mends the gap that a flag shows is always heard, while there's still time.
+  claim every i, before in old @followers {
+    spec end = before.beluga.end_of_chain(old @holes, before.hole(), @now)
+    if end != sea
+        and not before.has_given_up()
+        and has_way(before.beluga, :onward, @holes, end, @now) {
+      @followers[i].patience == 15 * second
+    }
   }
 
   closes_at = @now + life

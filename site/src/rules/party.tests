@@ -292,3 +292,67 @@ test "a follower is heading home just when it would go straight there, whatever 
 
   expect heading_home >= 500
 }
+
+// How far toward the sea any chain of safe swims leads, found by trying each hole and each length
+// of swim. It's none if one leads to the sea.
+fn plain_farthest(beluga: Beluga, holes: [Hole], from: Int, now: Int) -> Int? {
+  var reached: List<Int> = [holes[from].x_at(now)]
+  for to in List.filled_by(holes.size, i => i).sorted_by(i => holes[i].x_at(now)) {
+    is_met = holes[to].x_at(now) > reached[0] and reached.any(start => {
+      for ticks in 1..=min(beluga.lungs - 75, holes[to].closes_at - now - 1) {
+        gap = holes[to].x_at(now + ticks) - start
+        if gap.abs() <= beluga.pace * meter * ticks / second { return true }
+      }
+
+      false
+    })
+
+    if is_met and to == sea { return none }
+    if is_met { reached.push(holes[to].x_at(now)) }
+  }
+
+  reached.max()
+}
+
+fn plain_flag_moves_on(follower: Follower, before: Party, after: Party) -> Bool {
+  if follower.has_finished() or follower.hole() == sea { return false }
+  if follower.place is :traveling(swim) and swim.to == bay { return false }
+  was = plain_farthest(follower.beluga, before.holes, follower.hole(), before.now) else return false
+  (plain_farthest(follower.beluga, after.holes, follower.hole(), after.now) else return true) > was
+}
+
+test "a blow buys 15 seconds for just those it's near or whose flag it moves, by a plain search" {
+  set_time_limit(120s)
+  var rng = random.new(1), from_afar = Set<(Status, Text)>()
+  for _ in 0..150 {
+    (steps, wind) = (rng.between(3, 6), rng.between(-20, 20) * meter / second / 100)
+    var party = party_of(Beluga.all, 30 * steps + rng.between(60, 130))
+
+    // The hole after the last step freezes before anyone can use it.
+    for step in 1..=steps + 1 {
+      life = if step > steps { 1 } else { rng.between(40, 90) }
+      party.open_hole(30 * step * meter, wind + rng.between(-100, 100), life * second)
+    }
+
+    for _ in 0..20 {
+      party.pass(rng.between(1, 5))
+      var struck = copy party
+      x = (30 * steps + rng.between(-40, 60)) * meter
+      struck.open_hole(x, wind + rng.between(-100, 100), rng.between(1, 20) * second)
+      for seat, follower in party.followers {
+        is_near = (party.holes[follower.hole()].x_at(party.now) - x).abs() <= 70 * meter
+        is_heard = is_near or plain_flag_moves_on(follower, party, struck)
+        patience = if is_heard { 15 * second } else { follower.patience }
+        expect struck.followers[seat] == Follower { ..follower, patience }
+        if not is_near and follower.patience < patience {
+          end = plain_farthest(follower.beluga, struck.holes, follower.hole(), party.now)
+          kind = if party.hole_over(x) is none { "new" } else { "old" }
+          from_afar.add((follower.status(), if end is none { "sea" } else { kind }))
+        }
+      }
+    }
+  }
+
+  // From afar, swimmers and resters each heard a new hole, an old one and a way to the sea.
+  expect from_afar.size == 6
+}

@@ -79,8 +79,11 @@ overflowing.
 - It turns back only when its 15 seconds have run out, and only if there's then a chain of safe
   swims to the bay, with time to rest between them. That it does turn back then, and gets home, is
   only tested.
-- A blow that breaks through starts those 15 seconds afresh for just the followers who are at or
-  bound for a hole within 70 meters of it.
+- A blow that breaks through starts those 15 seconds afresh for just the followers whose flag it
+  moves on, and those who are at or bound for a hole within 70 meters of it. The chain that leads to
+  a flag ends at the first hole with no way on, and a blow that gives it one is always heard, unless
+  the follower is on its last swim home. That the flag is drawn a breath past that hole is only
+  tested.
 - The four counts add up to the party. Nobody joins or leaves, and whoever is through or has
   returned stays so. Each route is an unbroken chain of swims from the bay to where its follower is.
 

@@ -67,6 +67,14 @@ pub fn Follower.hole(self) -> Int {
   }
 }
 
+// The hole from which its flag is measured. It has no flag once it has given up, or while its chain
+// reaches the sea.
+pub fn Follower.flag_hole(self, holes: [Hole], now: Int) -> Int? {
+  if @has_given_up() { return none }
+  end = @beluga.end_of_chain(holes, @hole(), now)
+  if end == sea { none } else { end }
+}
+
 // A follower is safe if it's at an open hole, or will get to one with breath to spare.
 pub spec fn is_safe(follower: Follower, holes: [Hole], now: Int) -> Bool {
   follower.breath >= spare_breath and match follower.place {

@@ -15,12 +15,8 @@ pub fn limits(crossing: Crossing) -> List<Limit> {
 }
 
 fn limit_of(crossing: Crossing, follower: Follower) -> Limit? {
-  if follower.has_given_up() { return none }
   (beluga, holes, now) = (follower.beluga, crossing.party.holes, crossing.now())
-  last = beluga.end_of_chain(holes, follower.hole(), now)
-  if last == sea { return none }
-
-  from = holes[last].x_at(now)
+  from = holes[try follower.flag_hole(holes, now)].x_at(now)
   drift = crossing.ice.slab_over(from + beluga.reach(), now)?.drift else holes[sea].drift
   Limit { beluga, from, to: from + beluga.reach(drift) }
 }

@@ -1,6 +1,7 @@
 import ../helpers { Moves, ticks_in }
 import ./advice { advice_for }
 import ./crossing { Level }
+import ./hole { bay }
 import ./ice { Weather }
 import ./units { meter, meters_a_second, second }
 
@@ -74,4 +75,25 @@ test "a hole before Luma's flag brings her on, though it's 77 meters from the on
   new_hole = joined.party.holes.size - 1
   expect joined.party.followers.all(follower => follower.place == :waiting(new_hole))
   expect arrivals(joined)[0] == (new_hole, ticks_in(53.08s))
+}
+
+test "a hole before Luma's flag but past Pip's brings only her on" {
+  moves = Moves { holds: [3s, 7s, 11s, 35s], turn: 27s }
+  crossing = moves.play_until(50.78s)
+  expect last_blow(crossing) == (ticks_in(36.74s), 111)
+  expect arrivals(crossing)
+    == [(crossing.party.holes.size - 1, ticks_in(50.78s)), (bay, ticks_in(49.14s))]
+}
+
+test "a hole past both flags brings nobody on" {
+  crossing = Moves { holds: [3s, 7s, 11s, 35s], turn: 29s }.play_until(55s)
+  expect last_blow(crossing) == (ticks_in(36.74s), 139)
+  expect arrivals(crossing) == [(bay, ticks_in(40.58s)), (bay, ticks_in(49.14s))]
+}
+
+test "a hole that's made just after Luma sets out on her last swim home saves only Pip" {
+  crossing = Moves { holds: [3s, 7s, 11s, 37s], turn: 27s }.play_until(51.46s)
+  expect last_blow(crossing) == (ticks_in(38.74s), 97)
+  expect arrivals(crossing)
+    == [(bay, ticks_in(40.58s)), (crossing.party.holes.size - 1, ticks_in(51.46s))]
 }

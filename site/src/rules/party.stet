@@ -7,7 +7,7 @@ import ./units { Drift, meter, second }
 // Water that a beluga has stirred takes this long to freeze, so a hole never closes on one.
 pub const stirred_life = 8 * second
 
-// A follower takes heart when it hears a hole being made this near.
+// A follower takes heart when it hears a hole being made this near, even one that's no use to it.
 const earshot = 70 * meter
 
 // A time for which a hole was frozen over, before a blow reopened it.
@@ -175,6 +175,7 @@ pub fn Party.open_hole(edit self, x: Int, drift: Drift, life: Int) {
     }
   }
 
+  holes_before = copy @holes
   closes_at = @now + life
   if @hole_over(x) is some(known) {
     if not @holes[known].is_open_at(@now) {
@@ -187,10 +188,18 @@ pub fn Party.open_hole(edit self, x: Int, drift: Drift, life: Int) {
   }
 
   for edit follower in @followers {
-    if (@holes[follower.hole()].x_at(@now) - x).abs() <= earshot {
+    is_near = (@holes[follower.hole()].x_at(@now) - x).abs() <= earshot
+    if is_near or is_way_mended(follower, holes_before, @holes, @now) {
       follower.patience = full_patience
     }
   }
+}
+
+// Its flag has moved on, or has gone since its chain now reaches the sea.
+fn is_way_mended(follower: Follower, before: [Hole], after: [Hole], now: Int) -> Bool {
+  old_end = follower.flag_hole(before, now) else return false
+  new_end = follower.flag_hole(after, now) else return true
+  after[new_end].x_at(now) > before[old_end].x_at(now)
 }
 
 pub fn Party.count(self, status: Status) -> Int {

@@ -84,6 +84,22 @@ test "a hole that's made 70 meters away buys 15 more seconds, and one a hair far
   expect party.followers[0].route[1].left_at == 15 * second + if is_heard { 1001 } else { 335 }
 }
 
+test "a flag that moves by drift alone brings nobody on, even if a blow falls afterward" {
+  var party = party_of([:pip], 300)
+  for meters in [30, 60, 90] { party.open_at(meters, 90) }
+
+  // This hole drifts into reach of the last at 46 seconds, when Pip has turned back.
+  party.open_hole(152 * meter, -meter / second / 2, 90 * second)
+  party.pass(45)
+  expect party.followers[0].is_heading_home()
+  expect party.followers[0].flag_hole(party.holes, party.now) == 4
+  party.pass(2)
+  expect party.followers[0].flag_hole(party.holes, party.now) == 5
+  party.open_at(250, 60)
+  party.pass(10)
+  expect party.statuses() == [:returned]
+}
+
 test "a follower on its last swim home isn't brought on again" {
   var party = party_of([:pip], 90)
   party.open_at(30, 60)

@@ -1,3 +1,4 @@
+import ../helpers { Moves }
 import ./crossing { Level }
 
 // The ice is thin, but for a ridge from 50 to 70 meters.
@@ -54,4 +55,12 @@ test "a follower on its last swim home is still said to have given up after a bl
   advice = crossing.pass(2, is_held: true)
   expect crossing.strikes.map(strike => strike.has_broken()) == [true, true]
   expect advice == "Pip has given up, and is swimming home."
+}
+
+test "Pip, who can still be saved, is named ahead of Luma, who has given up" {
+  moves = Moves { holds: [3s, 7s, 11s] }
+  expect moves.play_until(39s).party.followers[0].has_given_up()
+  expect advice_for(moves.play_until(39s))?.text
+    == "Pip is turning back. A new hole nearby would change that."
+  expect advice_for(moves.play_until(47s))?.text == "Pip has given up, and is swimming home."
 }

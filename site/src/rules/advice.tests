@@ -1,5 +1,8 @@
+import random
 import ../helpers { Moves }
+import ./beluga { Beluga }
 import ./crossing { Level }
+import ./hole { bay }
 
 // The ice is thin, but for a ridge from 50 to 70 meters.
 fn sample(chart: Str = "2222299922222222") -> Crossing {
@@ -63,4 +66,34 @@ test "Pip, who can still be saved, is named ahead of Luma, who has given up" {
   expect advice_for(moves.play_until(39s))?.text
     == "Pip is turning back. A new hole nearby would change that."
   expect advice_for(moves.play_until(47s))?.text == "Pip has given up, and is swimming home."
+}
+
+test "whoever leads the party, the advice names the first who can be saved, or else who can't" {
+  set_time_limit(120s)
+  var rng = random.new(1), rivals = Set<(Int, Int)>()
+  for _ in 0..40 {
+    var belugas = List.filled_by(Beluga.all.size, i => Beluga.all[i])
+    rng.shuffle(edit belugas)
+    var crossing = Crossing(Level { ..sample("2".repeat(40)).level, belugas })
+    for _ in 0..rng.between(1, 5) {
+      _ = crossing.pass(rng.between(2, 4))
+      _ = crossing.pass(2, is_held: true)
+    }
+
+    for _ in 0..60 {
+      advice = crossing.pass(1) else ""
+      leavers = crossing.party.followers.filter(follower => follower.is_heading_home())
+      turning = leavers.filter(leaver => leaver.hole() != bay).map(leaver => leaver.beluga.title)
+      lost = leavers.filter(leaver => leaver.hole() == bay).map(leaver => leaver.beluga.title)
+      rivals.add((min(turning.size, 2), min(lost.size, 2)))
+      match (turning.first(), lost.first()) {
+        (some(name), _) => expect advice.starts_with("{name} is turning back.")
+        (none, some(name)) => expect advice.starts_with("{name} has given up,")
+        (none, none) => expect not advice.contains("turning") and not advice.contains("given up")
+      }
+    }
+  }
+
+  // There were none, one and several of each kind, in every mix.
+  expect rivals.size == 9
 }

@@ -21,12 +21,13 @@ pub fn advice_for(crossing: Crossing) -> Advice? {
 }
 
 fn warning_for(crossing: Crossing) -> Text? {
-  if crossing.party.followers.first_where(follower => follower.is_heading_home()) is some(leaver) {
-    if leaver.has_given_up() {
-      return "{leaver.beluga.title} has given up, and is swimming home."
-    }
-
+  leavers = crossing.party.followers.filter(follower => follower.is_heading_home())
+  if leavers.first_where(leaver => not leaver.has_given_up()) is some(leaver) {
     return "{leaver.beluga.title} is turning back. A new hole nearby would change that."
+  }
+
+  if leavers.first() is some(lost) {
+    return "{lost.beluga.title} has given up, and is swimming home."
   }
 
   if crossing.strikes.last() is some(strike)

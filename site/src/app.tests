@@ -1,5 +1,7 @@
 import test_tabs { BrowserTab, TestColor, css, wait }
-import ./helpers { blows, daylight, dive_and_strike, open_game, open_menu, share, tally }
+import ./helpers {
+  blows, daylight, dive_and_strike, open_game, open_game_on_phone, open_menu, share, tally,
+}
 
 with test_tabs
 
@@ -180,6 +182,28 @@ test "each press of Turn turns the whale once, however it's pressed and whatever
     // The advice depends on which way the whale is facing.
     expect tab.has_text(css(".advice"), if press % 2 == 0 { "Make a hole" } else { "Turn back" })
   }
+}
+
+fn tap_with_second_finger(tab: BrowserTab, button: Str) {
+  tab.finger_down(button, 15.0, 15.0, finger: 2)
+  tab.finger_up(finger: 2)
+}
+
+fn is_muted(tab: BrowserTab) -> Bool { tab.attribute("Mute", "aria-pressed") == "true" }
+
+test "a second finger can mute and pause while the first holds the whale rising" {
+  tab = open_game_on_phone()
+  wait(2.5s)
+  tab.finger_down("Hold to rise", 30.0, 20.0)
+  tap_with_second_finger(tab, "Mute")
+  expect is_muted(tab)
+  tap_with_second_finger(tab, "Mute")
+  expect not is_muted(tab) and tab.count(css(".held")) == 1
+  tap_with_second_finger(tab, "Pause")
+  expect tab.is_visible("Paused")
+  tab.finger_up()
+  wait(3s)
+  expect tab.is_visible("Paused") and daylight(tab) == ["1:58 of light"]
 }
 
 test "the briefing introduces the party, and the day waits for it" {

@@ -20,6 +20,17 @@ pub fn open_game(level: Str = "First Light") -> BrowserTab {
   tab
 }
 
+pub fn open_game_on_phone() -> BrowserTab {
+  tab = open_blank_tab()
+  tab.add_touch_screen()
+  tab.resize(390, 700)
+  tab.set_frame_rate(10)
+  tab.visit("/")
+  tab.tap("Play First Light")
+  tab.tap("Dive")
+  tab
+}
+
 pub fn tally(tab: BrowserTab) -> Text { tab.texts(css(".tally li")).join(", ") }
 
 pub fn blows(tab: BrowserTab) -> List<Text> { tab.texts(css("#blows")) }

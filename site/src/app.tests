@@ -193,7 +193,7 @@ fn is_muted(tab: BrowserTab) -> Bool { tab.attribute("Mute", "aria-pressed") == 
 
 test "a second finger can mute and pause while the first holds the whale rising" {
   tab = open_game_on_phone()
-  wait(2.5s)
+  wait(2s)
   tab.finger_down("Hold to rise", 30.0, 20.0)
   tap_with_second_finger(tab, "Mute")
   expect is_muted(tab)
@@ -204,6 +204,121 @@ test "a second finger can mute and pause while the first holds the whale rising"
   tab.finger_up()
   wait(3s)
   expect tab.is_visible("Paused") and daylight(tab) == ["1:58 of light"]
+}
+
+type Held = nothing | space | enter | mouse | finger_on_sea | finger_on_button
+type Press = finger | mouse | enter | shortcut
+
+fn hold(tab: BrowserTab, held: Held) {
+  match held {
+    :nothing => {}
+    :space => tab.key_down("space")
+    :enter => {
+      tab.focus("Hold to rise")
+      tab.key_down("enter")
+    }
+    :mouse => {
+      tab.point_at(css("#sea"), 200.0, 400.0)
+      tab.pointer_down()
+    }
+    :finger_on_sea => tab.finger_down(css("#sea"), 200.0, 400.0)
+    :finger_on_button => tab.finger_down("Hold to rise", 30.0, 20.0)
+  }
+}
+
+fn let_go(tab: BrowserTab, held: Held) {
+  match held {
+    :nothing => {}
+    :space | :enter => {
+      tab.key_repeat(held.name)
+      tab.key_up(held.name)
+    }
+    :mouse => tab.pointer_up()
+    :finger_on_sea | :finger_on_button => tab.finger_up()
+  }
+}
+
+// A key or a mouse that's held can't press anything else.
+fn presses_beside(held: Held) -> List<Press> { Press.all.filter(press => press.name != held.name) }
+
+fn press_tool(tab: BrowserTab, button: Str, shortcut: Str, press: Press) {
+  match press {
+    :finger => tap_with_second_finger(tab, button)
+    :mouse => tab.click(button)
+    :enter => tab.press_in(button, "enter")
+    :shortcut => tab.press(shortcut)
+  }
+}
+
+// The page drops the rest of a double tap for half a second, which could hide a stray click.
+fn go_on(tab: BrowserTab) {
+  tab.tap("Go on")
+  expect not tab.is_visible("Paused")
+  wait(600ms)
+}
+
+test "each press of Mute acts once, however it's pressed and whatever else is held" {
+  set_time_limit(120s)
+  (tab, held) = (open_game_on_phone(), each(Held.all))
+  hold(tab, held)
+  presses = presses_beside(held).flat_map(press => [Press.finger, press])
+  for count, press in presses {
+    press_tool(tab, "Mute", "m", press)
+    expect is_muted(tab) == (count % 2 == 0)
+  }
+
+  let_go(tab, held)
+  expect not is_muted(tab)
+}
+
+test "Pause holds, however it's pressed and whatever is held and then let go" {
+  set_time_limit(120s)
+  (tab, held) = (open_game_on_phone(), each(Held.all))
+  for press in presses_beside(held) {
+    hold(tab, held)
+    press_tool(tab, "Pause", "p", press)
+    expect (press, tab.is_visible("Paused")) == (press, true)
+    let_go(tab, held)
+    expect (press, tab.is_visible("Paused")) == (press, true)
+    go_on(tab)
+  }
+}
+
+test "a finger that was on the sea presses nothing in the dialog that comes up under it" {
+  set_time_limit(120s)
+  (tab, press) = (open_game_on_phone(), each(Press.finger, :mouse, :shortcut))
+  tab.tap("Pause")
+  for box in tab.bounding_boxes(css("dialog button")) {
+    go_on(tab)
+    tab.finger_down(css("#sea"), box.x + box.width / 2.0, box.y + box.height / 2.0)
+    press_tool(tab, "Pause", "p", press)
+    tab.finger_up()
+    expect tab.is_visible("Paused")
+  }
+}
+
+test "a finger on Turn or Hold to rise presses nothing in a dialog that covers them" {
+  set_time_limit(120s)
+  (tab, button) = (open_game_on_phone(), each("Turn", "Hold to rise"))
+  tab.resize(560, 340)
+  box = tab.bounding_box(button)
+  tab.finger_down(button, 60.0, 10.0)
+  tab.press("p")
+  expect tab.bounding_boxes(css("dialog button")).any(over => {
+    0.0 < box.x + 60.0 - over.x < over.width and 0.0 < box.y + 10.0 - over.y < over.height
+  })
+
+  tab.finger_up()
+  expect tab.is_visible("Paused")
+}
+
+test "the finger on Pause can be the last to lift" {
+  tab = open_game_on_phone()
+  tab.finger_down("Hold to rise", 30.0, 20.0)
+  tab.finger_down("Pause", 15.0, 15.0, finger: 2)
+  tab.finger_up()
+  tab.finger_up(finger: 2)
+  expect tab.is_visible("Paused")
 }
 
 test "the briefing introduces the party, and the day waits for it" {

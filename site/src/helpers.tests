@@ -28,6 +28,7 @@ pub fn open_game_on_phone() -> BrowserTab {
   tab.visit("/")
   tab.tap("Play First Light")
   tab.tap("Dive")
+  wait(600ms)
   tab
 }
 

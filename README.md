@@ -18,8 +18,8 @@ It's written in Stet, whose pages are experimental. It has been tried only in Ch
   that's brighter than the ring gives way. Snow darkens ice without making it stronger.
 - **Mind the flags.** Each shows how far one beluga can get. Make the next hole before the nearest.
 - **Turn** with ← and →, or the button, to close a gap or reopen a hole.
-- P or Escape pauses, R starts again, and M mutes. On a touch screen, Turn works while another
-  finger is down, but Pause and Mute don't.
+- P or Escape pauses, R starts again, and M mutes. On a touch screen, Turn, Pause and Mute work while
+  another finger is down. A dialog's buttons need it lifted.
 
 There's a star for getting anyone through, one for everyone, and one for doing that within par.
 Your best on each crossing is kept in the browser.

@@ -20,6 +20,8 @@ view Page() {
       on.pointerup={game.release(:pointer(event.id))}
       on.pointercancel={game.release(:pointer(event.id))}
       on.contextmenu.prevent={}
+      // A finger's click goes to whatever is under it when it lifts, which may by then be a dialog.
+      on.touchend.prevent={}
     ></canvas>
     if game.phase is :playing | :paused | :ending { <Hud/> }
     match game.phase {

@@ -24,7 +24,7 @@ h1 { margin: 0; font-size: 1.35rem; line-height: 1.2; }
 .overview { padding-top: 0.5rem; }
 
 .tools { display: flex; justify-content: end; }
-.tools button { color: #fff; }
+.tools button { color: #fff; touch-action: none; }
 
 .day p {
   display: flex;

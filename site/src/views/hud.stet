@@ -12,7 +12,8 @@ import ./words { clock }
 pub view Hud() {
   live advice = advice_for(game.crossing)
 
-  <div class="hud">
+  // As on the sea, a finger that lifts mustn't click a dialog that has come up under it.
+  <div class="hud" on.touchend.prevent={}>
     <header>
       <div class="day">
         <h1>{game.crossing.level.title}</h1>
@@ -49,25 +50,25 @@ pub view Hud() {
 
 view Tools() {
   <div class="tools">
-    <button
+    <PlayButton
       class="ghost icon"
       aria-label="Mute"
       aria-pressed={sound.is_muted}
       data-tip="Mute"
       data-tip-keys="M"
-      on.click={sound.toggle()}
+      on.press={sound.toggle()}
     >
       <Icon name={if sound.is_muted { icons.volume_x } else { icons.volume_2 }}/>
-    </button>
-    <button
+    </PlayButton>
+    <PlayButton
       class="ghost icon"
       aria-label="Pause"
       data-tip="Pause"
       data-tip-keys="P"
-      on.click={game.pause()}
+      on.press={game.pause()}
     >
       <Icon name={icons.pause}/>
-    </button>
+    </PlayButton>
   </div>
 }
 
@@ -81,22 +82,28 @@ view Card(follower: Follower) {
   </li>
 }
 
-// A tap gives no click while another finger is down, so a finger turns the whale as it lands, and
-// its click isn't counted. A click from the keyboard has a count of 0.
-view TurnButton() {
+// A tap gives no click while another finger is down, so a finger or a pen presses this as it lands,
+// and any click of its isn't counted. A click from the keyboard has a count of 0.
+view PlayButton(on.press, children: view(), ...button) {
   var was_touched = false
 
   <button
-    class="pad turn"
+    ...
     on.pointerdown={
-      @was_touched = event.touch
-      if event.touch { game.turn() }
+      @was_touched = event.touch or event.pen
+      if @was_touched { on.press() }
     }
-    on.click={if not @was_touched or event.click_count == 0 { game.turn() }}
+    on.click={if not @was_touched or event.click_count == 0 { on.press() }}
   >
+    children()
+  </button>
+}
+
+view TurnButton() {
+  <PlayButton class="pad turn" on.press={game.turn()}>
     <Icon name={icons.arrow_left_right}/>
     "Turn"
-  </button>
+  </PlayButton>
 }
 
 view RiseButton() {

@@ -204,6 +204,7 @@ test "a second finger can mute and pause while the first holds the whale rising"
   tab.finger_up()
   wait(3s)
   expect tab.is_visible("Paused") and daylight(tab) == ["1:58 of light"]
+  expect tab.texts(css(".how li")).has(breath_lesson)
 }
 
 type Held = nothing | space | enter | mouse | finger_on_sea | finger_on_button
@@ -329,6 +330,18 @@ test "the briefing introduces the party, and the day waits for it" {
   wait(2s)
   tab.press("enter")
   expect daylight(tab) == ["2:10 of light"]
+}
+
+const breath_lesson =
+  "Watch their breath. The bar on each beluga's card is the breath that it has left."
+
+test "the briefing and the pause both say what the bar on a card is" {
+  tab = open_menu()
+  tab.click("Play First Light")
+  expect tab.texts(css(".how li")).has(breath_lesson)
+  tab.click("Dive")
+  tab.press("p")
+  expect tab.texts(css(".how li")).has(breath_lesson)
 }
 
 test "a pause stops the day, and lets go of a key that was held" {

@@ -98,6 +98,7 @@ test "the party waits in the bay until the first hole is made, and then sets out
   expect share(tab, ".strip .follower:last-child", ".track").is_near(23.0 / 210.0, 0.005)
   breath = tab.bounding_box(css("li:last-child .breath div")).width
   expect (breath / tab.bounding_box(css("li:last-child .breath")).width).is_near(0.49, 0.02)
+  expect tab.attribute(css("li:last-child .breath"), "aria-valuenow") == "48"
 }
 
 test "a press on the sea or on the button makes the whale rise, wherever it's let go" {
@@ -342,6 +343,16 @@ test "the briefing and the pause both say what the bar on a card is" {
   tab.click("Dive")
   tab.press("p")
   expect tab.texts(css(".how li")).has(breath_lesson)
+}
+
+test "a screen reader finds each bar as its beluga's breath, and no label needs a pointer" {
+  tab = open_game("Snowfall")
+  expect tab.count(css(".hud [title], .hud [data-tip]:not(button)")) == 0
+  for seat, name in ["Dart", "Willow", "Luma", "Bruno", "Nan", "Pip"] {
+    bar = css(".followers li:nth-child({seat + 1}) .breath[role=meter]")
+    expect tab.attribute(bar, "aria-label") == "{name}'s breath"
+    expect tab.attribute(bar, "aria-valuenow") == "100"
+  }
 }
 
 test "a pause stops the day, and lets go of a key that was held" {

@@ -17,6 +17,7 @@ It's written in Stet, whose pages are experimental. It has been tried only in Ch
 - **Read the light.** A ring shows where you'd strike, and how many centimeters you'd break. Ice
   that's brighter than the ring gives way. Snow darkens ice without making it stronger.
 - **Mind the flags.** Each shows how far one beluga can get. Make the next hole before the nearest.
+- **Watch their breath.** The bar on each beluga's card is the breath that it has left.
 - **Turn** with ← and →, or the button, to close a gap or reopen a hole.
 - P or Escape pauses, R starts again, and M mutes. On a touch screen, Turn, Pause and Mute work while
   another finger is down. A dialog's buttons need it lifted.

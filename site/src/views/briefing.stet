@@ -63,5 +63,9 @@ view HowToPlay() {
       <KeyCaps keys="right"/>
       " or Turn."
     </li>
+    <li>
+      <b>"Watch their breath."</b>
+      " The bar on each beluga's card is the breath that it has left."
+    </li>
   </ul>
 }

@@ -73,11 +73,13 @@ view Tools() {
 }
 
 view Card(follower: Follower) {
+  live percent = 100 * follower.breath / follower.beluga.lungs
+
   <li style.color={tag_color(follower.beluga)}>
     <b>{follower.beluga.title}</b>
     <small>{follower.status().label}</small>
-    <div class="breath" title="Breath">
-      <div style.width="{100 * follower.breath / follower.beluga.lungs}%"></div>
+    <div class="breath" role="meter" aria-label="{follower.beluga.title}'s breath" aria-valuenow={@percent}>
+      <div style.width="{@percent}%"></div>
     </div>
   </li>
 }

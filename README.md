@@ -105,13 +105,15 @@ overflowing.
 **The result**
 
 - A crossing is over just when everyone has finished, or it's dark and nobody is under the ice.
-- The stars are awarded as described above, and noting a result never lowers those that were kept,
-  or changes another crossing's.
+- The stars are awarded as described above. The first is never taken back as the day goes on, and
+  the other two come only once it's over. Noting a result never lowers the stars that were kept, or
+  changes another crossing's.
 
 The proofs stop at `Crossing`, and take each beluga's speed and breath from its table as given. No
 claim covers the page. So these are only tested:
 
 - That keys, touches and time reach the rules, and that the counts, the table and the stars show.
+- That the first star is saved as soon as it's won, and that the pilot saves none.
 - How the whale dives and turns, the flags, the advice, and saving. Who's said to be turning back is
   compared with where they then go, over 300 drawn days.
 - That ice brighter than the ring gives way. The shades are compared for every blow and thickness.

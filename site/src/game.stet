@@ -129,8 +129,12 @@ fn demonstrate_tick() {
 }
 
 fn play_tick() {
+  had_star = @crossing.stars() > 0
   @crossing.advance(@is_held)
   sound.play_news(@crossing)
+
+  // The first star is kept at once, since the player may not stay for the end.
+  if not had_star and @crossing.stars() > 0 { progress.note(@crossing) }
   if @phase == :playing and @crossing.is_over() {
     progress.note(@crossing)
     enter(:ending)

@@ -127,6 +127,9 @@ pub fn Crossing.advance(edit self, is_held: Bool) {
     }
   }
 
+  // The first star is kept as soon as it's won, so the rest of the day mustn't take it back.
+  claim if (old self).stars() >= 1 { @stars() >= 1 }
+
   claim @party.now == old @party.now + 1 and @nightfall == old @nightfall
   claim identical(@ice, old @ice) and identical(@level, old @level)
   claim @party.followers.size == old @party.followers.size
@@ -219,6 +222,7 @@ pub fn Crossing.stars(self) -> Stars {
     and every follower in @party.followers { follower.place == :through }
   claim (result >= 1) == has_anyone and (result >= 2) == has_everyone
   claim (result == 3) == (has_everyone and @strikes.size <= @level.par)
+  claim if result >= 2 { @is_over() }
 
   through = @party.count(:through)
   if through == 0 { return 0 }

@@ -19,8 +19,8 @@ It's written in Stet, whose pages are experimental. It has been tried only in Ch
 - **Mind the flags.** Each shows how far one beluga can get. Make the next hole before the nearest.
 - **Watch their breath.** The bar on each beluga's card is the breath that it has left.
 - **Turn** with ← and →, or the button, to close a gap or reopen a hole.
-- P or Escape pauses, R starts again, and M mutes. On a touch screen, Turn, Pause and Mute work while
-  another finger is down. A dialog's buttons need it lifted.
+- P or Escape pauses, R starts again, and M mutes. On a touch screen, Turn, Pause and Mute work
+  while another finger is down. A dialog's buttons need it lifted.
 
 There's a star for getting anyone through, one for everyone, and one for doing that within par.
 Your best on each crossing is kept in the browser.
@@ -81,10 +81,10 @@ overflowing.
   swims to the bay, with time to rest between them. That it does turn back then, and gets home, is
   only tested.
 - A blow that breaks through starts those 15 seconds afresh for just the followers whose flag it
-  moves on, and those who are at or bound for a hole within 70 meters of it. The chain that leads to
-  a flag ends at the first hole with no way on, and a blow that gives it one is always heard, unless
-  the follower is on its last swim home. That the flag is drawn a breath past that hole is only
-  tested.
+  moves on, and those who are at or bound for a hole within 70 meters of it. A chain that falls
+  short of the sea ends at the first hole with no way on, and a blow that gives that hole one is
+  always heard, unless the follower is on its last swim home. That the flag is drawn a breath past
+  that hole is only tested.
 - The four counts add up to the party. Nobody joins or leaves, and whoever is through or has
   returned stays so. Each route is an unbroken chain of swims from the bay to where its follower is.
 
@@ -113,9 +113,11 @@ The proofs stop at `Crossing`, and take each beluga's speed and breath from its 
 claim covers the page. So these are only tested:
 
 - That keys, touches and time reach the rules, and that the counts, the table and the stars show.
+  Mute and Pause are pressed in each way beside each kind of hold. No test has a pen.
 - That the first star is saved as soon as it's won, and that the pilot saves none.
 - How the whale dives and turns, the flags, the advice, and saving. Who's said to be turning back is
-  compared with where they then go, over 300 drawn days.
+  compared with where they then go, over 300 drawn days, and whom the advice names is checked with
+  the party in 40 orders.
 - That ice brighter than the ring gives way. The shades are compared for every blow and thickness.
   The ring is read back at four depths, and the ice every half meter across one screen of five
   crossings, including young ice where two holes overlap. The ring's place is compared with the ice

@@ -147,6 +147,26 @@ test "the whale turns back by the button or the arrow key" {
   expect share(tab, ".strip .whale", ".track") < far - 0.08
 }
 
+test "the page says that Luma is turning back until a hole moves her flag on, and she then comes" {
+  set_time_limit(120s)
+  tab = open_game()
+  tab.resize(400, 600)
+  tab.set_frame_rate(4)
+  for dive in [3s, 2s, 2s, 2s] { dive_and_strike(tab, dive, 2s) }
+  wait(10s)
+  tab.press("left")
+  wait(7s)
+  tab.key_down("space")
+  wait(1.5s)
+  expect tab.texts(css(".advice p"))
+    == ["Luma is turning back. A new hole nearby would change that."]
+  wait(500ms)
+  tab.key_up("space")
+  expect not tab.has_text(css(".advice"), "turning back")
+  wait(18s)
+  expect tally(tab) == "0 traveling, 2 waiting, 0 returned, 0 through"
+}
+
 test "one thumb can turn the whale while the other holds it rising" {
   set_time_limit(120s)
   tab = open_game()

@@ -78,7 +78,12 @@ view Card(follower: Follower) {
   <li style.color={tag_color(follower.beluga)}>
     <b>{follower.beluga.title}</b>
     <small>{follower.status().label}</small>
-    <div class="breath" role="meter" aria-label="{follower.beluga.title}'s breath" aria-valuenow={@percent}>
+    <div
+      class="breath"
+      role="meter"
+      aria-label="{follower.beluga.title}'s breath"
+      aria-valuenow={@percent}
+    >
       <div style.width="{@percent}%"></div>
     </div>
   </li>

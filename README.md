@@ -18,9 +18,13 @@ It's written in Stet, whose pages are experimental. It has been tried only in Ch
   that's brighter than the ring gives way. Snow darkens ice without making it stronger.
 - **Mind the flags.** Each shows how far one beluga can get. Make the next hole before the nearest.
 - **Watch their breath.** The bar on each beluga's card is the breath that it has left.
+- **Look ahead.** Each card also says how that beluga's day will end if no more blows land. A hole
+  that will freeze too soon is marked in red, so go and renew it.
+- **Hurry** with F, or the button, once everyone who's out will get through.
 - **Turn** with ← and →, or the button, to close a gap or reopen a hole.
 - P or Escape pauses, R starts again, and M mutes. On a touch screen, Turn, Pause and Mute work
   while another finger is down. A dialog's buttons need it lifted.
+- A screen that's 520 pixels high or less has no cards, and its instructions leave them out.
 
 There's a star for getting anyone through, one for everyone, and one for doing that within par.
 Your best on each crossing is kept in the browser.
@@ -54,10 +58,31 @@ Your best on each crossing is kept in the browser.
     even if you then start again, go to the menu or close the page. The other two come when the
     crossing is over. A star that you've won is never lost, and the pilot that plays behind the menu
     never earns one.
-11. The advice names a follower who's turning back before one who has given up, and among equals,
-    the first in the party.
+11. By day, "The way is open." comes before all other advice, and is said just while somebody is out
+    and everyone who's out will get through. Then come a follower who's turning back, one who has
+    given up, ice that held, and a hole at risk. That names the follower whose hole will freeze
+    first, allowing for those who will keep it open. Among equals, it's the first in the party. If
+    there's no flag and no warning, it names the first who's out and won't get through.
 12. The map is a map of the ice, so it shows each hole on its own piece of ice, and no drift. Its
     meander from side to side is only decoration.
+13. The forecast is how each follower's day would end if no more blows landed. A rise counts only
+    once it lands. Unless another blow breaks through or you end the day, it comes true: the
+    outcome, the time and the reason. A follower is *out* until it's through or has returned.
+14. A follower that doesn't get through has one reason, which is judged in the last tick that it
+    counts down its 15 seconds: when they run out, or in the last tick of light.
+    - *Frozen:* a hole ahead is within its breath, but is frozen, or would be before it arrived. Of
+      several, the last to freeze is to blame, and of those that freeze together, the first made.
+    - *Gap:* there's no such hole. The table says how far the nearest open hole ahead, or the sea,
+      lay beyond its reach, allowing for drift, in meters rounded up.
+    - *Out of light:* it never counts, or sets out seaward afterwards.
+15. A card's seconds run to the follower's arrival or to that last tick, rounded up.
+16. A hole is at risk while it's open, and to blame for a Frozen that's still to come. It's marked
+    on the sea and the strip. While its middle is out of sight, the edge of the screen shows its
+    direction and the seconds on its clock.
+17. Hurry is offered while somebody is out and everyone who's out will get through, and runs the day
+    four times as fast. Pressing it again, holding to rise, pausing or starting again ends that, and
+    it can't start during a hold.
+18. Looking ahead and hurrying change nothing that happens.
 
 The ring marks the piece of ice that the whale will strike, allowing for its drift. It doesn't allow
 for a turn on the way up, for young ice growing by up to 2 cm meanwhile, or for the centimeter or

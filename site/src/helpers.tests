@@ -105,3 +105,9 @@ pub fn Moves.play_until(self, time: Duration) -> Crossing {
 
   crossing
 }
+
+// Days on First Light that several tests look at.
+pub const three_holes = Moves { holds: [3s, 7s, 11s] }
+pub const open_way = Moves { holds: [4s, 9s, 14s, 19s, 24s, 29s] }
+pub const stranding = Moves { holds: [5s, 14s, 18s, 23s, 27s, 46s], turn: 29s }
+pub const late_start = Moves { holds: [92s, 97s, 102s, 107s, 112s, 117s] }

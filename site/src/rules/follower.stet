@@ -1,6 +1,7 @@
 // One beluga on its way: when it sets out, when it waits, and when it turns back.
 import ./beluga { Beluga, Swim, ends_in_air, has_way, is_longest, is_safe_swim, spare_breath }
 import ./hole { Hole, bay, sea }
+import ./setback { Setback, obstacle_for }
 import ./units { second }
 
 // How long a follower waits with no hole in reach before it thinks of home.
@@ -19,13 +20,15 @@ pub table Status | label: Str {
 }
 
 // `breath` is how many more ticks it could stay under, and `route` has each swim that it has
-// finished.
+// finished. `setback` is from the last tick in which it counted down, unless it has since set out
+// seaward.
 pub data Follower {
   beluga: Beluga,
   breath: Int,
   place: Place = :waiting(bay),
   patience: Int = full_patience,
   route: List<Swim> = [],
+  setback: Setback? = none,
 }
 
 pub fn Follower.new(beluga: Beluga) -> Follower { Follower { beluga, breath: beluga.lungs } }
@@ -215,8 +218,10 @@ fn Follower.decide(edit self, holes: [Hole], from: Int, now: Int) {
   } else if @beluga.longest_swim(:onward, holes, from, now) is some(swim) {
     @place = :traveling(swim)
     @patience = full_patience
-  } else {
-    @patience = max(@patience - 1, 0)
+    @setback = none
+  } else if @patience > 0 {
+    @patience -= 1
+    @setback = Setback { obstacle: obstacle_for(@beluga, holes, from, now), time: now }
   }
 }
 

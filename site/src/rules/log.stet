@@ -3,10 +3,18 @@ import fields
 import ./beluga { Beluga }
 import ./follower { Follower }
 import ./hole { bay }
-import ./units { in_meters, in_seconds }
+import ./units { in_meters, in_seconds, meter }
 
 // `least_breath` is in seconds, and is how much was left at the end of the longest swim.
-pub data Entry { beluga: Beluga, outcome: Text, swims: Int, meters: Int, least_breath: F64 }
+pub data Entry {
+  beluga: Beluga,
+  outcome: Text,
+  reason: Text?,
+  swims: Int,
+  meters: Int,
+  least_breath: F64,
+}
+
 pub Entry is fields.Fields
 
 pub fn entry_for(follower: Follower) -> Entry {
@@ -14,6 +22,7 @@ pub fn entry_for(follower: Follower) -> Entry {
   Entry {
     beluga: follower.beluga,
     outcome: outcome_of(follower),
+    reason: reason_of(follower),
     swims: follower.route.size,
     meters: whole_meters(follower.route.sum(swim => (swim.to_x - swim.from_x).abs())),
     least_breath: in_seconds(follower.beluga.lungs - longest),
@@ -27,6 +36,15 @@ fn outcome_of(follower: Follower) -> Text {
     :waiting(hole) if hole == bay => "Waiting in the bay"
     :waiting(_) => "Waiting at a hole"
     :traveling(_) => "Traveling"
+  }
+}
+
+fn reason_of(follower: Follower) -> Text? {
+  if follower.place == :through { return none }
+  match follower.setback?.obstacle {
+    some(:frozen(_)) => "The next hole froze too soon"
+    some(:gap(excess)) => "The next air was {excess.ceil_div(meter)} m too far"
+    none => "The light ran out"
   }
 }
 

@@ -1,4 +1,5 @@
 import random
+import ./setback { Obstacle, Setback }
 
 fn party_of(belugas: [Beluga], sea_meters: Int) -> Party {
   Party(belugas, Hole { origin: 0, drift: 0 }, Hole { origin: sea_meters * meter, drift: 0 })
@@ -371,4 +372,51 @@ test "a blow buys 15 seconds for just those it's near or whose flag it moves, by
 
   // From afar, swimmers and resters each heard a new hole, an old one and a way to the sea.
   expect from_afar.size == 6
+}
+
+fn Party.obstacle(self) -> Obstacle? { @followers[0].setback?.obstacle }
+
+test "a frozen hole is to blame if it's within a breath, and a hair farther is a gap" {
+  is_within = each(true, false)
+  var party = party_of([:pip], 100)
+  party.open_hole(36 * meter + if is_within { 0 } else { 1 }, 0, second)
+  party.pass(2)
+  expect party.obstacle() == if is_within { Obstacle.frozen(2) } else { :gap(64 * meter) }
+}
+
+test "of several holes ahead that freeze too soon, the last to freeze is to blame" {
+  (lives, blamed) = each(([1, 3, 2], 3), ([1, 2, 4], 4), ([1, 2, 2], 3))
+  var party = party_of([:pip], 100)
+  for i, life in lives { party.open_at(12 * (i + 1), life) }
+
+  // It's the same while they're still open, and once they've frozen.
+  party.advance(true)
+  expect party.obstacle() == :frozen(blamed)
+  party.pass(10)
+  expect party.obstacle() == :frozen(blamed)
+}
+
+test "a gap runs to the nearest open hole ahead, allowing for its drift" {
+  var party = party_of([:pip], 200)
+  party.open_at(90, 60)
+  party.open_at(40, 1)
+  party.open_hole(50 * meter, meter / second, 60 * second)
+  party.pass(30)
+
+  // After 15 seconds that hole is at 65 meters, and it takes 6 of Pip's 36 by drifting on.
+  expect party.followers[0].setback == Setback { obstacle: :gap(35 * meter), time: 15 * second }
+}
+
+test "a setback stands through the way home and a blow, and goes once it sets out seaward" {
+  var party = party_of([:pip], 200)
+  party.open_at(30, 60)
+  party.open_at(60, 60)
+  party.pass(30)
+  setback = party.followers[0].setback
+  expect party.followers[0].is_heading_home() and party.obstacle() == :gap(104 * meter)
+  party.open_at(90, 60)
+  party.pass(1)
+  expect party.followers[0].setback == setback
+  party.pass(6)
+  expect party.followers[0].hole() == 3 and party.obstacle() is none
 }

@@ -18,12 +18,20 @@ pub view LogTable(entries: List<Entry>, edit chosen: Beluga?) {
     view cell(entry, field) {
       match field {
         "beluga" => <Name beluga={entry.beluga} chosen={edit @chosen}/>
+        "outcome" => <Outcome entry={entry}/>
         "meters" => "{entry.meters} m"
         "least_breath" => "{entry.least_breath.to_fixed(1)} s"
         else => "{@table.cell_text(entry, field)}"
       }
     }
   </Table>
+}
+
+view Outcome(entry: Entry) {
+  <div>
+    <div>{entry.outcome}</div>
+    if entry.reason is some(reason) { <small class="reason muted">{reason}</small> }
+  </div>
 }
 
 view Name(beluga: Beluga, edit chosen: Beluga?) {

@@ -37,8 +37,16 @@ test "holes 40 meters apart take Luma through and send Pip home, as the map show
 
   // Luma's longest swim is 40 meters at 9 a second, and Pip's is 28 at 6. Each has 7.5 seconds.
   expect tab.texts(css("tbody td")) == [
-    "Luma", "Through to open water", "6", "208 m", "3.1 s",
-    "Pip", "Returned to the bay", "2", "56 m", "2.8 s",
+    "Luma",
+    "Through to open water",
+    "6",
+    "208 m",
+    "3.1 s",
+    "Pip",
+    "Returned to the bay The next air was 4 m too far",
+    "2",
+    "56 m",
+    "2.8 s",
   ]
 
   tab.click("Pip")

@@ -147,6 +147,7 @@ pub fn Beluga.longest_swim(self, way: Way, holes: [Hole], from: Int, now: Int) -
       }
     }
 
+    if not target.is_open_at(now) { continue }
     ahead = target.x_at(now) - holes[from].x_at(now)
     gain = if way == :onward { ahead } else { -ahead }
     if gain > best_gain and @plan(holes, from, to, now) is some(swim) {

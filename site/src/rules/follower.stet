@@ -219,9 +219,12 @@ fn Follower.decide(edit self, holes: [Hole], from: Int, now: Int) {
     @place = :traveling(swim)
     @patience = full_patience
     @setback = none
-  } else if @patience > 0 {
-    @patience -= 1
-    @setback = Setback { obstacle: obstacle_for(@beluga, holes, from, now), time: now }
+  } else {
+    if @patience > 0 {
+      @setback = Setback { obstacle: obstacle_for(@beluga, holes, from, now), time: now }
+    }
+
+    @patience = max(@patience - 1, 0)
   }
 }
 

@@ -5,6 +5,7 @@ import ./draw/pen { Pen, fit }
 import ./draw/picture
 import ./progress
 import ./rules/crossing { Crossing, Level }
+import ./rules/forecast { Forecast }
 import ./rules/levels { levels }
 import ./rules/pilot
 import ./rules/units { second }
@@ -22,6 +23,10 @@ pub type Grip = key(Text) | pointer(Int)
 
 pub var phase = Phase.menu
 pub var crossing = demonstration()
+
+// This isn't kept up behind the menu, where nothing shows it.
+pub var forecast = Forecast(@crossing)
+
 var cast = Cast(@crossing)
 var grips = Set<Grip>()
 
@@ -39,6 +44,7 @@ fn demonstration() -> Crossing {
 
 fn load(take next: Crossing, next_phase: Phase) {
   @cast = Cast(next)
+  @forecast = Forecast(next)
   @crossing = next
   @ahead = 0.0
   enter(next_phase)
@@ -67,6 +73,7 @@ pub fn pause() {
 
 pub fn end_day() {
   @crossing.end_day()
+  @forecast = Forecast(@crossing)
   play()
 }
 
@@ -131,6 +138,7 @@ fn demonstrate_tick() {
 fn play_tick() {
   had_star = @crossing.stars() > 0
   @crossing.advance(@is_held)
+  @forecast.revise(@crossing)
   sound.play_news(@crossing)
 
   // The first star is kept at once, since the player may not stay for the end.

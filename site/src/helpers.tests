@@ -92,22 +92,60 @@ pub fn Twins.face(edit self, facing: Facing) {
 
 pub fn ticks_in(time: Duration) -> Int { time.ms() * second / 1000 }
 
-// The button is held for two seconds from each of `holds`, and ← is pressed at `turn`.
-pub data Moves { holds: List<Duration>, turn: Duration? = none }
+// The button is held for two seconds from each of `holds`. ← is pressed at `turn`, and → at
+// `turn_again`. The crossing is First Light, unless `level` gives another's number.
+pub data Moves {
+  holds: List<Duration>,
+  turn: Duration? = none,
+  turn_again: Duration? = none,
+  level: Int = 0,
+}
 
-// First Light as it stands at `time`, by the rules alone.
+// The crossing as it stands at `time`, by the rules alone.
 pub fn Moves.play_until(self, time: Duration) -> Crossing {
-  var crossing = Crossing(levels[0])
+  var crossing = Crossing(levels[@level])
   for tick in 0..ticks_in(time) {
     if @turn.map(ticks_in) == tick { crossing.face(:bayward) }
+    if @turn_again.map(ticks_in) == tick { crossing.face(:seaward) }
     crossing.advance(@holds.any(from => ticks_in(from) <= tick < ticks_in(from + 2s)))
   }
 
   crossing
 }
 
-// Days on First Light that several tests look at.
+// The same moves on the page. `now` is how far the day has got.
+pub data Replay { tab: BrowserTab, moves: Moves, now: Duration = 0s }
+
+// A small window and few frames make it quick, and it's just high enough for the cards.
+pub fn Replay.new(moves: Moves) -> Replay {
+  tab = open_game(levels[moves.level].title)
+  tab.resize(390, 540)
+  tab.set_frame_rate(4)
+  Replay { tab, moves }
+}
+
+// `time` and the moves have to be in whole seconds.
+pub fn Replay.play_until(edit self, time: Duration) {
+  while @now < time {
+    if @moves.turn == @now { @tab.press("left") }
+    if @moves.turn_again == @now { @tab.press("right") }
+    if @moves.holds.has(@now) { @tab.key_down("space") }
+    wait(1s)
+    @now += 1s
+    if @moves.holds.has(@now - 2s) { @tab.key_up("space") }
+  }
+}
+
+// What the cards forecast at `time`.
+pub fn Replay.cards_at(edit self, time: Duration) -> List<Text> {
+  @play_until(time)
+  @tab.texts(css(".forecast"))
+}
+
+// Days that several tests look at.
 pub const three_holes = Moves { holds: [3s, 7s, 11s] }
 pub const open_way = Moves { holds: [4s, 9s, 14s, 19s, 24s, 29s] }
+pub const renewal = Moves { holds: [7s, 12s, 17s, 22s, 41s, 49s], turn: 24s, turn_again: 43s }
 pub const stranding = Moves { holds: [5s, 14s, 18s, 23s, 27s, 46s], turn: 29s }
 pub const late_start = Moves { holds: [92s, 97s, 102s, 107s, 112s, 117s] }
+pub const relay = Moves { holds: [6s, 11s, 18s], turn: 13s, level: 5 }

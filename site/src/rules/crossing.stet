@@ -73,8 +73,7 @@ pub fn Crossing.is_over(self) -> Bool {
       or (follower.place is :waiting(_) and @party.now >= @nightfall)
   }
 
-  @party.followers.all(follower => follower.has_finished())
-    or (not @is_light() and @party.count(:traveling) == 0)
+  @party.is_done(@nightfall)
 }
 
 pub fn Crossing.face(edit self, facing: Facing) {

@@ -44,6 +44,15 @@ pub fn Follower.status(self) -> Status {
 
 pub fn Follower.has_finished(self) -> Bool { @place is :returned | :through }
 
+// How a follower's day ended.
+pub type Fate = through(time: Int) | stopped(Setback) | out_of_light
+
+// This is only settled once the crossing is over.
+pub fn Follower.fate(self) -> Fate {
+  if @place == :through { return :through(@route[@route.size - 1].arrives_at) }
+  :stopped(@setback else return :out_of_light)
+}
+
 // This is true through the rests on its way back too, unless it takes heart before its last swim.
 pub fn Follower.is_heading_home(self) -> Bool {
   match @place {

@@ -40,11 +40,13 @@ fn outcome_of(follower: Follower) -> Text {
 }
 
 fn reason_of(follower: Follower) -> Text? {
-  if follower.place == :through { return none }
-  match follower.setback?.obstacle {
-    some(:frozen(_)) => "The next hole froze too soon"
-    some(:gap(excess)) => "The next air was {excess.ceil_div(meter)} m too far"
-    none => "The light ran out"
+  match follower.fate() {
+    :through(_) => none
+    :stopped(setback) => match setback.obstacle {
+      :frozen(_) => "The next hole froze too soon"
+      :gap(excess) => "The next air was {excess.ceil_div(meter)} m too far"
+    }
+    :out_of_light => "The light ran out"
   }
 }
 

@@ -213,6 +213,12 @@ pub fn Party.count(self, status: Status) -> Int {
   @followers.count(follower => follower.status() == status)
 }
 
+// Everyone has finished, or it's dark and nobody is under the ice.
+pub fn Party.is_done(self, nightfall: Int) -> Bool {
+  @followers.all(follower => follower.has_finished())
+    or (@now >= nightfall and @count(:traveling) == 0)
+}
+
 pub proof fn everyone_is_counted_once(party: Party) {
   claim party.count(:traveling)
       + party.count(:waiting)

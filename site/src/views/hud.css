@@ -70,7 +70,7 @@ footer {
 
 .followers li {
   display: grid;
-  flex: 0 1 5.6rem;
+  flex: 0 1 7.4rem;
   min-width: 0;
   margin: 0;
   padding: 0.35rem 0.55rem 0.5rem;
@@ -81,6 +81,19 @@ footer {
 }
 
 .followers small { color: #d5e8f5; font-size: 0.85em; }
+
+/* It keeps its height whatever it says, so that the cards don't jump. */
+.forecast {
+  min-height: 1.25em;
+  margin: 0;
+  color: #ffd9a8;
+  font-size: 0.85em;
+  font-variant-numeric: tabular-nums;
+  white-space: nowrap;
+}
+
+.forecast.safe { color: #a8f3ee; }
+
 .breath { height: 4px; margin-top: 0.3rem; border-radius: 2px; background: rgb(255 255 255 / 0.15); }
 .breath div { height: 100%; border-radius: inherit; background: currentColor; }
 
@@ -98,6 +111,12 @@ footer {
 .turn { grid-area: turn; }
 .rise { grid-area: rise; background: #a8f3ee; color: #08203a; }
 .rise.held { background: #fff; box-shadow: 0 0 28px #7becff; }
+
+@media (max-width: 1160px) {
+  .followers li { flex-basis: 5.6rem; }
+  .forecast { min-height: 2.5em; }
+  .forecast span { display: block; }
+}
 
 @media (max-width: 820px) and (orientation: portrait) {
   .hud { padding: 0.7rem; }

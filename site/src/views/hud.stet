@@ -3,11 +3,11 @@ import icons { Icon }
 import ../draw/color { tag_color }
 import ../game
 import ../rules/advice { advice_for }
-import ../rules/follower { Follower }
+import ../rules/follower { Fate, Follower }
 import ../sound
 import ./strip { Strip }
 import ./tally { Tally }
-import ./words { clock }
+import ./words { clock, foretell }
 
 pub view Hud() {
   live advice = advice_for(game.crossing)
@@ -38,7 +38,7 @@ pub view Hud() {
       <div class="party">
         <ul class="followers" aria-label="The party">
           for seat, follower in game.crossing.party.followers key seat {
-            <Card follower={follower}/>
+            <Card follower={follower} fate={game.forecast.fate_of(seat)}/>
           }
         </ul>
         <Tally party={game.crossing.party}/>
@@ -72,12 +72,17 @@ view Tools() {
   </div>
 }
 
-view Card(follower: Follower) {
+view Card(follower: Follower, fate: Fate) {
   live percent = 100 * follower.breath / follower.beluga.lungs
 
   <li style.color={tag_color(follower.beluga)}>
     <b>{follower.beluga.title}</b>
     <small>{follower.status().label}</small>
+    <p class="forecast" class.safe={fate is :through(_)}>
+      if not follower.has_finished() {
+        for i, part in foretell(fate, game.crossing.now()) key i { <span>{part}</span> " " }
+      }
+    </p>
     <div
       class="breath"
       role="meter"

@@ -1,0 +1,54 @@
+import test_tabs { BrowserTab, css, wait }
+import ../helpers {
+  Replay, late_start, open_way, relay, renewal, stranding, three_holes, wait_for_map,
+}
+
+with test_tabs
+
+fn outcomes(tab: BrowserTab) -> List<Text> { tab.texts(css("tbody td:nth-child(2)")) }
+
+test "the cards count down to a gap, and the table then says how wide it was" {
+  set_time_limit(120s)
+  var day = Replay(three_holes)
+  expect day.cards_at(0s) == ["Gap, 15 s left", "Gap, 15 s left"]
+  expect day.cards_at(14s) == ["Gap, 17 s left", "Gap, 21 s left"]
+  expect day.cards_at(32s) == ["Gap", "Gap, 3 s left"]
+  wait_for_map(day.tab)
+  expect outcomes(day.tab) == [
+    "Returned to the bay The next air was 87 m too far",
+    "Returned to the bay The next air was 105 m too far",
+  ]
+}
+
+test "ending the day changes the forecast, and starting again brings back the dawn's" {
+  set_time_limit(120s)
+  var day = Replay(open_way)
+  expect day.cards_at(37s) == ["", "Through in 14 s"]
+  day.tab.press("p")
+  day.tab.click("End the day")
+  expect day.cards_at(37s) == ["", "Out of light"]
+  day.tab.press("r")
+  expect day.cards_at(37s) == ["Gap, 15 s left", "Gap, 15 s left"]
+}
+
+test "the cards allow for a hole that will freeze, and for its being renewed" {
+  set_time_limit(120s)
+  var day = Replay(renewal)
+  expect day.cards_at(44s) == ["Gap, 2 s left", "Frozen, 25 s left"]
+  expect day.cards_at(52s) == ["Gap, 14 s left", "Frozen, 24 s left"]
+}
+
+test "the cards allow for nightfall" {
+  set_time_limit(120s)
+  var day = Replay(late_start)
+  expect day.cards_at(110s) == ["Gap, 10 s left", "Out of light"]
+  expect day.cards_at(119s) == ["Out of light", "Out of light"]
+  wait_for_map(day.tab)
+  expect day.tab.texts(css(".reason")) == ["The light ran out", "The light ran out"]
+}
+
+test "the cards allow for the others keeping a hole open" {
+  set_time_limit(120s)
+  var day = Replay(relay)
+  expect day.cards_at(21s)[5] == "Gap, 30 s left"
+}

@@ -1,5 +1,7 @@
 import test_tabs { BrowserTab, TestColor, becomes_true, css, open_blank_tab, wait }
+import ./rules/advice { advice_for }
 import ./rules/crossing { Crossing }
+import ./rules/forecast { Forecast }
 import ./rules/levels { levels }
 import ./rules/units { second }
 import ./rules/whale { Facing }
@@ -112,6 +114,8 @@ pub fn Moves.play_until(self, time: Duration) -> Crossing {
 
   crossing
 }
+
+pub fn advised(crossing: Crossing) -> Text? { advice_for(crossing, Forecast(crossing))?.text }
 
 // The same moves on the page. `now` is how far the day has got.
 pub data Replay { tab: BrowserTab, moves: Moves, now: Duration = 0s }

@@ -1,5 +1,6 @@
 // The one sentence that the player most needs just now.
 import ./crossing { Crossing }
+import ./forecast { Forecast }
 import ./outlook { limits }
 import ./units { meter, second }
 
@@ -11,16 +12,17 @@ const overshoot = 2 * meter
 
 pub data Advice { text: Text, is_warning: Bool = false }
 
-pub fn advice_for(crossing: Crossing) -> Advice? {
+pub fn advice_for(crossing: Crossing, forecast: Forecast) -> Advice? {
   if not crossing.is_light() {
     return Advice { text: "The day is over. Those under the ice are finishing their swims." }
   }
 
-  if warning_for(crossing) is some(text) { return Advice { text, is_warning: true } }
-  Advice { text: try hint_for(crossing) }
+  if forecast.is_way_open(crossing) { return Advice { text: "The way is open." } }
+  if warning_for(crossing, forecast) is some(text) { return Advice { text, is_warning: true } }
+  Advice { text: try hint_for(crossing, forecast) }
 }
 
-fn warning_for(crossing: Crossing) -> Text? {
+fn warning_for(crossing: Crossing, forecast: Forecast) -> Text? {
   leavers = crossing.party.followers.filter(follower => follower.is_heading_home())
   if leavers.first_where(leaver => not leaver.has_given_up()) is some(leaver) {
     return "{leaver.beluga.title} is turning back. A new hole nearby would change that."
@@ -36,6 +38,10 @@ fn warning_for(crossing: Crossing) -> Text? {
     return "The ice held. Dive deeper, or aim for brighter ice."
   }
 
+  if forecast.risks(crossing).first() is some(risk) {
+    return "A hole will freeze before {risk.beluga.title} gets there. Go and renew it."
+  }
+
   limit = try limits(crossing).first()
   if crossing.whale.x <= limit.to + overshoot { return none }
   if crossing.whale.facing == :bayward {
@@ -45,9 +51,9 @@ fn warning_for(crossing: Crossing) -> Text? {
   "{limit.beluga.title} can't get this far. Turn back and close the gap."
 }
 
-fn hint_for(crossing: Crossing) -> Text? {
-  if crossing.party.followers.all(follower => follower.has_finished()) { return none }
-  limit = limits(crossing).first() else return "The way is open. Stay near, in case a hole freezes."
+fn hint_for(crossing: Crossing, forecast: Forecast) -> Text? {
+  failing = try forecast.first_to_fail(crossing)
+  limit = limits(crossing).first() else return "{failing.title} won't get through as things stand."
   if crossing.whale.stroke == :surfaced { return "Let go to dive again." }
   match crossing.strikes.size {
     0 => "Hold to rise before the ring passes {limit.beluga.title}'s limit."

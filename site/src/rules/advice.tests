@@ -1,8 +1,9 @@
 import random
-import ../helpers { Moves }
+import ../helpers { Moves, advised, late_start, open_way, renewal, stranding }
 import ./beluga { Beluga }
 import ./crossing { Level }
 import ./hole { bay }
+import ./levels { levels }
 
 // The ice is thin, but for a ridge from 50 to 70 meters.
 fn sample(chart: Str = "2222299922222222") -> Crossing {
@@ -11,7 +12,7 @@ fn sample(chart: Str = "2222299922222222") -> Crossing {
 
 fn Crossing.pass(edit self, seconds: Int, is_held: Bool = false) -> Text? {
   for _ in 0..seconds * second { @advance(is_held) }
-  advice_for(self)?.text
+  advised(self)
 }
 
 test "the advice follows a first attempt, from its first hole to a follower who gives up" {
@@ -33,7 +34,7 @@ test "the advice follows a first attempt, from its first hole to a follower who 
 
 test "a way to the sea is announced" {
   var crossing = sample("2222")
-  expect crossing.pass(1) == "The way is open. Stay near, in case a hole freezes."
+  expect crossing.pass(1) == "The way is open."
 }
 
 test "a follower is said to be turning back only while a new hole could still change that" {
@@ -63,9 +64,9 @@ test "a follower on its last swim home is still said to have given up after a bl
 test "Pip, who can still be saved, is named ahead of Luma, who has given up" {
   moves = Moves { holds: [3s, 7s, 11s] }
   expect moves.play_until(39s).party.followers[0].has_given_up()
-  expect advice_for(moves.play_until(39s))?.text
+  expect advised(moves.play_until(39s))
     == "Pip is turning back. A new hole nearby would change that."
-  expect advice_for(moves.play_until(47s))?.text == "Pip has given up, and is swimming home."
+  expect advised(moves.play_until(47s)) == "Pip has given up, and is swimming home."
 }
 
 test "whoever leads the party, the advice names the first who can be saved, or else who can't" {
@@ -96,4 +97,50 @@ test "whoever leads the party, the advice names the first who can be saved, or e
 
   // There were none, one and several of each kind, in every mix.
   expect rivals.size == 9
+}
+
+const renew_for_pip = "A hole will freeze before Pip gets there. Go and renew it."
+
+test "the way is open only once everyone who's out will get through" {
+  expect advised(open_way.play_until(27s)) != "The way is open."
+  expect advised(open_way.play_until(32s)) == "The way is open."
+  expect advised(open_way.play_until(50.62s)) == "The way is open."
+  expect advised(open_way.play_until(50.64s)) is none
+}
+
+test "an open way comes before ice that held" {
+  var crossing = sample("9999")
+  _ = crossing.pass(3)
+  expect crossing.pass(2, is_held: true) == "The way is open."
+  expect crossing.strikes.map(strike => strike.has_broken()) == [false]
+}
+
+test "a hole at risk comes just after ice that held, and before a whale that has gone too far" {
+  expect advised(renewal.play_until(44s)) == renew_for_pip
+
+  // A short dive gives too light a blow.
+  var crossing = renewal.play_until(43s)
+  _ = crossing.pass(1)
+  expect crossing.pass(1, is_held: true) == "The ice held. Dive deeper, or aim for brighter ice."
+  expect crossing.pass(3) == renew_for_pip
+}
+
+test "with no flag left, the advice warns of a hole until it freezes" {
+  expect limits(stranding.play_until(49s)).is_empty()
+  expect advised(stranding.play_until(49s)) == renew_for_pip
+  expect advised(stranding.play_until(55s)) != renew_for_pip
+}
+
+test "with no flag left and too little light, the advice names the first who's out" {
+  expect advised(late_start.play_until(119s)) == "Luma won't get through as things stand."
+
+  // Luma would be through with two seconds to spare.
+  var crossing = Crossing(Level { ..levels[0], daylight: 38 * second })
+  for dive in [4, 3, 3, 3, 3, 3] {
+    _ = crossing.pass(dive)
+    _ = crossing.pass(2, is_held: true)
+  }
+
+  expect crossing.pass(1) == "Pip won't get through as things stand."
+  expect crossing.pass(5) == "Pip won't get through as things stand."
 }

@@ -1,7 +1,6 @@
 import random
-import ./beluga { Beluga }
+import ../helpers { advised, relay, renewal, stranding, ticks_in }
 import ./crossing { Level }
-import ./follower { Follower }
 import ./hole { Hole }
 import ./levels { levels }
 import ./pilot
@@ -112,4 +111,91 @@ test "a rise changes the forecast only once it lands" {
   dawn = fates(forecast)
   forecast.revise(crossing)
   expect fates(forecast) != dawn
+}
+
+// Each hole at risk, by how many meters it is from where the bay's edge was at dawn.
+fn places_at_risk(crossing: Crossing) -> List<Int> {
+  Forecast(crossing).risks(crossing).map(risk => meters_to(crossing, risk.hole))
+}
+
+fn meters_to(crossing: Crossing, hole: Int) -> Int {
+  (crossing.party.holes[hole].x_at(crossing.now()) + meter / 2) / meter
+}
+
+test "a hole is at risk until it's renewed, or freezes" {
+  expect places_at_risk(renewal.play_until(44s)) == [76]
+  expect places_at_risk(renewal.play_until(52s)) == [108]
+  expect places_at_risk(stranding.play_until(49s)) == [114]
+  expect places_at_risk(stranding.play_until(55s)) == []
+}
+
+test "a hole that the others will keep open isn't at risk" {
+  crossing = relay.play_until(21s)
+  hole = crossing.party.holes.find_where(
+    hole => (hole.x_at(crossing.now()) + meter / 2) / meter == 73
+  ) else panic("no hole")
+  expect (crossing.party.holes[hole].closes_at - crossing.now()).ceil_div(second) == 12
+  expect Forecast(crossing).ending.followers[5].route
+    .any(swim => swim.to == hole and swim.arrives_at == ticks_in(33.54s))
+  expect places_at_risk(crossing) == []
+}
+
+// Who has a hole at risk, in the order that those holes are then seen to freeze.
+fn plain_risks(take crossing: Crossing, seen: [Fate]) -> List<Risk> {
+  var open = List<Risk>(), frozen = List<Risk>()
+  for seat, fate in seen {
+    if fate is :stopped(setback)
+        and setback.obstacle is :frozen(hole)
+        and setback.time > crossing.now()
+        and crossing.party.holes[hole].closes_at > crossing.now() {
+      open.push(Risk { beluga: crossing.level.belugas[seat], hole })
+    }
+  }
+
+  while not open.is_empty() and crossing.now() < crossing.nightfall + 30 * second {
+    crossing.advance(false)
+    frozen += open.filter(risk => crossing.party.holes[risk.hole].closes_at == crossing.now())
+    open.retain(risk => not frozen.has(risk))
+  }
+
+  frozen + open
+}
+
+test "holes at risk are listed as they'll freeze, and among equals, in the party's order" {
+  set_time_limit(120s)
+  var kinds = Set<Text>()
+
+  // It's rare for the hole with less on its clock to be kept open for longer, as it is on day 2240.
+  for day in 2000..2300 {
+    var rng = random.new(day)
+    var belugas = List.filled_by(Beluga.all.size, i => Beluga.all[i])
+    rng.shuffle(edit belugas)
+    var crossing =
+      Crossing(Level { ..levels[5], chart: "2".repeat(40), belugas, daylight: 90 * second })
+
+    // The whale leaves holes farther out, and then comes back to make the first.
+    for _ in 0..rng.between(8, 12) * second { crossing.advance(false) }
+    for blow in 0..rng.between(5, 8) {
+      if blow == 3 { crossing.face(:bayward) }
+      for _ in 0..rng.between(2 * second, 4 * second) { crossing.advance(false) }
+      while crossing.whale.stroke != :surfaced { crossing.advance(true) }
+
+      forecast = Forecast(crossing)
+      risks = forecast.risks(crossing)
+      expect risks == plain_risks(crossing, fates(forecast))
+      [first, next, ..] = risks else continue
+      clocks = [first, next].map(risk => crossing.party.holes[risk.hole].closes_at)
+      kinds.add(
+        if first.hole == next.hole {
+          "same"
+        } else if clocks[0] < clocks[1] {
+          "by the clocks"
+        } else {
+          "kept open"
+        }
+      )
+    }
+  }
+
+  expect kinds.size == 3
 }

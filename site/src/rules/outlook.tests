@@ -1,5 +1,4 @@
-import ../helpers { Moves, ticks_in }
-import ./advice { advice_for }
+import ../helpers { Moves, advised, ticks_in }
 import ./crossing { Level }
 import ./hole { bay }
 import ./ice { Weather }
@@ -59,13 +58,13 @@ fn arrivals(crossing: Crossing) -> List<(Int, Int)> {
 test "a hole before Luma's flag brings her on, though it's 77 meters from the one she's bound for" {
   moves = Moves { holds: [3s, 7s, 11s, 15s, 34s], turn: 27s }
   before = moves.play_until(35.72s)
-  expect advice_for(before)?.text == "Luma is turning back. A new hole nearby would change that."
+  expect advised(before) == "Luma is turning back. A new hole nearby would change that."
   expect in_whole_meters(before).any(((beluga, _, to)) => beluga == :luma and to == 146)
 
   struck = moves.play_until(35.74s)
   expect last_blow(struck) == (ticks_in(35.74s), 116)
   expect struck.party.holes[struck.party.followers[0].hole()].x_at(struck.now()) / meter == 39
-  expect not (advice_for(struck)?.text else "").contains("turning back")
+  expect not (advised(struck) else "").contains("turning back")
 
   expect moves.play_until(42.72s).party.followers[0].status() == :waiting
   expect moves.play_until(42.74s).party.followers[0].place is :traveling(swim)

@@ -10,7 +10,7 @@ import ./tally { Tally }
 import ./words { clock, foretell }
 
 pub view Hud() {
-  live advice = advice_for(game.crossing)
+  live advice = advice_for(game.crossing, game.forecast)
 
   // As on the sea, a finger that lifts mustn't click a dialog that has come up under it.
   <div class="hud" on.touchend.prevent={}>

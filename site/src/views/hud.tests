@@ -5,6 +5,8 @@ import ../helpers {
 
 with test_tabs
 
+fn advice(tab: BrowserTab) -> List<Text> { tab.texts(css(".advice p")) }
+
 fn outcomes(tab: BrowserTab) -> List<Text> { tab.texts(css("tbody td:nth-child(2)")) }
 
 test "the cards count down to a gap, and the table then says how wide it was" {
@@ -35,6 +37,7 @@ test "the cards allow for a hole that will freeze, and for its being renewed" {
   set_time_limit(120s)
   var day = Replay(renewal)
   expect day.cards_at(44s) == ["Gap, 2 s left", "Frozen, 25 s left"]
+  expect advice(day.tab) == ["A hole will freeze before Pip gets there. Go and renew it."]
   expect day.cards_at(52s) == ["Gap, 14 s left", "Frozen, 24 s left"]
 }
 
@@ -43,6 +46,7 @@ test "the cards allow for nightfall" {
   var day = Replay(late_start)
   expect day.cards_at(110s) == ["Gap, 10 s left", "Out of light"]
   expect day.cards_at(119s) == ["Out of light", "Out of light"]
+  expect advice(day.tab) == ["Luma won't get through as things stand."]
   wait_for_map(day.tab)
   expect day.tab.texts(css(".reason")) == ["The light ran out", "The light ran out"]
 }

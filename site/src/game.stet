@@ -118,7 +118,7 @@ pub fn run(pen: Pen) {
     moved = if @phase is :briefing | :paused { 0.0 } else { seconds }
     pass(moved)
     scene = @cast.stage(@crossing, @ahead, moved, fit(pen))
-    picture.draw(pen, scene, @crossing, @cast, @phase is :playing | :paused)
+    picture.draw(pen, scene, @crossing, @forecast, @cast, @phase is :playing | :paused)
   }
 }
 

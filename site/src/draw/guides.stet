@@ -2,9 +2,11 @@
 import browser
 import ../rules/aim { path_to_ice }
 import ../rules/crossing { Crossing }
+import ../rules/forecast { Forecast }
 import ../rules/ice { light_through }
 import ../rules/outlook { Limit, limits }
-import ../rules/units { in_meters, second }
+import ../rules/units { in_meters }
+import ./alarms
 import ./cast { Cast }
 import ./color { ice_shade, tag_color }
 import ./pack
@@ -17,12 +19,14 @@ const ring_radius = 17.0
 // A hole's tag turns to a warning when it has fewer seconds left than this.
 const few_seconds = 8
 
-pub fn draw(pen: Pen, scene: Scene, crossing: Crossing, cast: Cast) {
+pub fn draw(pen: Pen, scene: Scene, crossing: Crossing, forecast: Forecast, cast: Cast) {
   draw_times_left(pen, scene, crossing)
   for rank, limit in reverse limits(crossing) {
     if rank == 0 { draw_pressing_limit(pen, scene, limit) } else { draw_pennant(pen, scene, limit) }
   }
 
+  at_risk = forecast.holes_at_risk(crossing).map(hole => crossing.party.holes[hole])
+  alarms.draw(pen, scene, at_risk, crossing.now())
   draw_dots(pen, scene, crossing, cast)
   if crossing.is_light() { draw_aim(pen, scene, crossing, cast) }
 }
@@ -40,7 +44,7 @@ fn draw_dots(pen: Pen, scene: Scene, crossing: Crossing, cast: Cast) {
 fn draw_times_left(pen: Pen, scene: Scene, crossing: Crossing) {
   for hole in pack.holes_in_view(scene, crossing) {
     if not hole.is_open_at(crossing.now()) { continue }
-    seconds = (hole.closes_at - crossing.now()).ceil_div(second)
+    seconds = hole.seconds_left(crossing.now())
     paper = if seconds < few_seconds { "#b8402c" } else { "rgb(8 32 58 / 0.72)" }
     y = scene.surface() - 2.6 * scene.scale() - 12.0
     draw_tag(pen, "{seconds} s", scene.x(scene.place_of_hole(hole)), y, paper, "#fff")

@@ -1,6 +1,7 @@
 // Paints a whole frame, from the back to the front.
 import browser
 import ../rules/crossing { Crossing }
+import ../rules/forecast { Forecast }
 import ./animals
 import ./cast { Cast }
 import ./effects
@@ -12,7 +13,14 @@ import ./scene { Scene }
 import ./sky
 import ./water
 
-pub fn draw(pen: Pen, scene: Scene, crossing: Crossing, cast: Cast, has_guides: Bool) {
+pub fn draw(
+  pen: Pen,
+  scene: Scene,
+  crossing: Crossing,
+  forecast: Forecast,
+  cast: Cast,
+  has_guides: Bool,
+) {
   sky.draw(pen, scene)
   water.draw(pen, scene, crossing)
 
@@ -33,7 +41,7 @@ pub fn draw(pen: Pen, scene: Scene, crossing: Crossing, cast: Cast, has_guides: 
   pen.restore()
 
   if has_guides {
-    guides.draw(pen, scene, crossing, cast)
+    guides.draw(pen, scene, crossing, forecast, cast)
     effects.draw_verdict(pen, scene, crossing)
   }
 }

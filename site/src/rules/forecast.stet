@@ -57,3 +57,7 @@ fn risk_to(ended: Follower, crossing: Crossing) -> Risk? {
   if now >= setback.time or not crossing.party.holes[hole].is_open_at(now) { return none }
   Risk { beluga: ended.beluga, hole }
 }
+
+pub fn Forecast.holes_at_risk(self, crossing: Crossing) -> Set<Int> {
+  Set.of(@risks(crossing).map(risk => risk.hole))
+}

@@ -23,6 +23,9 @@ pub fn Hole.x_at(self, time: Int) -> Int { @origin + @drift * time }
 
 pub fn Hole.is_open_at(self, time: Int) -> Bool { time < @closes_at }
 
+// What its clock shows.
+pub fn Hole.seconds_left(self, time: Int) -> Int { (@closes_at - time).ceil_div(second) }
+
 pub fn Hole.covers(self, x: Int, time: Int) -> Bool {
   claim result == (x - 5 * meter <= @origin + @drift * time <= x + 5 * meter)
 

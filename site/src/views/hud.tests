@@ -1,6 +1,6 @@
 import test_tabs { BrowserTab, css, wait }
 import ../helpers {
-  Replay, late_start, open_way, relay, renewal, stranding, three_holes, wait_for_map,
+  Replay, late_start, open_way, relay, renewal, three_holes, wait_for_map,
 }
 
 with test_tabs
@@ -54,5 +54,5 @@ test "the cards allow for nightfall" {
 test "the cards allow for the others keeping a hole open" {
   set_time_limit(120s)
   var day = Replay(relay)
-  expect day.cards_at(21s)[5] == "Gap, 30 s left"
+  expect day.cards_at(21s)[5] == "Gap, 30 s left" and day.tab.count(css(".at-risk")) == 0
 }

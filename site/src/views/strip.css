@@ -29,5 +29,19 @@ i {
 
 .hole { top: 2px; width: 8px; height: 8px; background: #0d4f86; }
 .hole.frozen { background: #a9c4da; }
+
+.hole.at-risk {
+  z-index: 1;
+  top: -3px;
+  width: 16px;
+  height: 16px;
+  background: #e0143c;
+  outline: 2px solid #fff;
+  font: 800 12px / 16px system-ui, sans-serif;
+  text-align: center;
+}
+
+.hole.at-risk::after { content: "!"; }
+
 .whale { top: 14px; width: 24px; height: 11px; background: #101a29; outline: 1px solid #bfe9ff; }
 .follower { width: 9px; height: 9px; outline: 1px solid #08203a; }

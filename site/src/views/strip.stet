@@ -5,6 +5,8 @@ import ../rules/follower { Follower }
 import ../rules/hole { bay, sea }
 
 pub view Strip() {
+  live at_risk = game.forecast.holes_at_risk(game.crossing)
+
   <div class="strip" role="img" aria-label="The party's progress from the bay to the open sea">
     <span>"Bay"</span>
     <div class="track">
@@ -12,6 +14,7 @@ pub view Strip() {
         <i
           class="hole"
           class.frozen={not hole.is_open_at(game.crossing.now())}
+          class.at-risk={@at_risk.has(i + 2)}
           style.left="{percent(hole.x_at(game.crossing.now()))}%"
         ></i>
       }

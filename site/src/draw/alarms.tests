@@ -1,0 +1,72 @@
+import test_tabs { BrowserTab, TestColor, css }
+import ../helpers { Replay, renewal, share, stranding }
+import ../rules/forecast { Forecast }
+import ../rules/units { meter, second }
+import ./cast { Cast }
+
+test "each hole that's out of sight has a tag at its own edge, with its seconds rounded up" {
+  // The screen shows from 62 to 138 meters.
+  scene = Scene { width: 390.0, height: 700.0, center: 100.0, time: 0.0, dusk: 0.0 }
+  holes = [(140, 1), (20, 50), (100, 100), (137, 151), (63, 600)].map(
+    ((meters, closes_at)) => Hole { origin: meters * meter, drift: 0, closes_at }
+  )
+
+  expect edge_tags(scene, holes, 0)
+    == [(62.0, ["← Renew, 1 s", "← Renew, 12 s"]), (328.0, ["Renew, 1 s →", "Renew, 4 s →"])]
+}
+
+test "on a phone, the right edge shows the hole at 114 meters with 6 seconds" {
+  crossing = stranding.play_until(49s)
+  var cast = Cast(crossing)
+  scene = cast.stage(crossing, 0.0, 10.0, (390.0, 700.0))
+  holes = Forecast(crossing).holes_at_risk(crossing).map(hole => crossing.party.holes[hole])
+  expect edge_tags(scene, holes, 49 * second) == [(62.0, []), (328.0, ["Renew, 6 s →"])]
+}
+
+// The columns, three pixels apart, at which a row of the picture has the marks' red.
+fn red_along(tab: BrowserTab, y: F64) -> List<F64> {
+  width = tab.bounding_box(css("#sea")).width.to_int_clamped()
+  List
+    .filled_by(width / 3, i => F64(3 * i))
+    .filter(x => tab.color_at(css("#sea"), x, y) == TestColor { r: 224, g: 20, b: 60, a: 255 })
+}
+
+// How many meters the strip's one mark is from the bay's edge.
+fn marked_on_strip(tab: BrowserTab) -> F64 { 210.0 * share(tab, ".strip .at-risk", ".track") }
+
+test "only the hole at risk is marked, on the sea and the strip, and renewing it moves the mark"
+    with test_tabs {
+  set_time_limit(120s)
+  var day = Replay(renewal)
+  day.play_until(44s)
+
+  // The bay's edge has drifted back by 4.4 meters, and at 52 seconds by 5.2.
+  expect marked_on_strip(day.tab).is_near(76.0 + 4.4, 1.0)
+  day.tab.resize(1280, 700)
+  day.play_until(48s)
+
+  // A meter is ten pixels, the camera is 2 meters ahead of the whale, and the frame is 11 wide.
+  crossing = renewal.play_until(48s)
+  middle = 640.0 + 10.0 * (75.6 - in_meters(crossing.whale.x) - 2.0)
+  frame = red_along(day.tab, 203.0)
+  expect frame[0].is_near(middle - 50.0, 10.0)
+    and frame[frame.size - 1].is_near(middle + 50.0, 10.0)
+  day.play_until(52s)
+  expect marked_on_strip(day.tab).is_near(108.0 + 5.2, 1.0)
+}
+
+test "a hole that's out of sight is shown at the screen's edge until it freezes" with test_tabs {
+  set_time_limit(120s)
+  var day = Replay(stranding)
+  day.play_until(48s)
+  day.tab.resize(390, 700)
+  expect day.cards_at(49s) == ["", "Frozen, 28 s left"]
+  expect marked_on_strip(day.tab).is_near(114.0 + 4.9, 1.0)
+  tag = red_along(day.tab, 245.0)
+  expect tag.size > 20 and tag[0] > 270.0
+  expect day.tab.has_text(css(".advice"), "A hole will freeze before Pip gets there.")
+
+  expect day.cards_at(55s) == ["", "Frozen, 22 s left"]
+  expect red_along(day.tab, 245.0).is_empty() and day.tab.count(css(".at-risk")) == 0
+  expect not day.tab.has_text(css(".advice"), "will freeze")
+}

@@ -15,6 +15,8 @@ import ./sound
 // A hidden tab gets no frames, so a longer gap than this counts as this much.
 const longest_frame_seconds = 0.25
 
+const hurried_speed = 4.0
+
 // Behind the menu, the pilot plays. `ending` is a moment to watch the last arrival.
 pub type Phase = menu | briefing | playing | paused | ending | finished
 
@@ -29,11 +31,13 @@ pub var forecast = Forecast(@crossing)
 
 var cast = Cast(@crossing)
 var grips = Set<Grip>()
+pub var is_hurrying = false
 
 // The part of a tick that has passed, but hasn't been played yet.
 var ahead = 0.0
 
 pub live is_held = @grips.size > 0
+pub live is_hurry_offered = @forecast.is_way_open(@crossing)
 
 // It's already under way, so that the first screen has the party in it.
 fn demonstration() -> Crossing {
@@ -54,6 +58,7 @@ fn load(take next: Crossing, next_phase: Phase) {
 fn enter(next_phase: Phase) {
   @phase = next_phase
   @grips = Set<Grip>()
+  @is_hurrying = false
 }
 
 pub fn show_menu() { load(demonstration(), :menu) }
@@ -78,7 +83,14 @@ pub fn end_day() {
 }
 
 pub fn hold(grip: Grip) {
-  if @phase == :playing { @grips.add(grip) }
+  if @phase != :playing { return }
+  @grips.add(grip)
+  @is_hurrying = false
+}
+
+// Only a blow or the end of the day can close the way, and a hold or a pause comes before those.
+pub fn toggle_hurry() {
+  if @phase == :playing and @is_hurry_offered and not @is_held { @is_hurrying = not @is_hurrying }
 }
 
 // Only the main button counts, since a menu can swallow the release of another.
@@ -115,7 +127,8 @@ pub fn run(pen: Pen) {
     seconds = min((now - last_frame) / 1000.0, longest_frame_seconds)
     last_frame = now
     if @phase == :finished { continue }
-    moved = if @phase is :briefing | :paused { 0.0 } else { seconds }
+    speed = if @is_hurrying { hurried_speed } else { 1.0 }
+    moved = if @phase is :briefing | :paused { 0.0 } else { speed * seconds }
     pass(moved)
     scene = @cast.stage(@crossing, @ahead, moved, fit(pen))
     picture.draw(pen, scene, @crossing, @forecast, @cast, @phase is :playing | :paused)

@@ -3,13 +3,14 @@ import widgets/shortcuts { Command }
 import ./game
 import ./sound
 
-type Order = rise | turn_back | turn_on | pause | restart | mute
+type Order = rise | turn_back | turn_on | hurry | pause | restart | mute
 
 const commands: List<Command<Order>> = [
   Command { id: :rise, label: "Hold to rise", keys: "space" },
   Command { id: :rise, label: "Hold to rise", keys: "up" },
   Command { id: :turn_back, label: "Turn to the bay", keys: "left" },
   Command { id: :turn_on, label: "Turn to the sea", keys: "right" },
+  Command { id: :hurry, label: "Hurry", keys: "f" },
   Command { id: :pause, label: "Pause", keys: "p" },
   Command { id: :pause, label: "Pause", keys: "escape" },
   Command { id: :restart, label: "Start again", keys: "r" },
@@ -21,11 +22,12 @@ var listener = shortcuts.Listener()
 pub fn press(event: KeyEvent) {
   if game.phase != :playing { return }
   order = @listener.press(event, commands) else return
-  if event.repeat and order is :pause | :restart | :mute { return }
+  if event.repeat and order is :hurry | :pause | :restart | :mute { return }
   match order {
     :rise => game.hold(:key(event.code))
     :turn_back => game.face(:bayward)
     :turn_on => game.face(:seaward)
+    :hurry => game.toggle_hurry()
     :pause => game.pause()
     :restart => game.restart()
     :mute => sound.toggle()

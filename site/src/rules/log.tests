@@ -42,6 +42,8 @@ test "after three holes both return, and each is told how far off the sea was" {
 }
 
 test "those who get through have no reason" {
+  expect open_way.play_until(51s).party.followers.map(follower => follower.fate())
+    == [:through(ticks_in(35.90s)), :through(ticks_in(50.64s))]
   expect endings(open_way.play_until(51s))
     == [("Through to open water", none), ("Through to open water", none)]
 }

@@ -50,6 +50,7 @@ h1 { margin: 0; font-size: 1.35rem; line-height: 1.2; }
 .advice .urgent { background: #ffd9a8; color: #4a2104; }
 
 footer {
+  position: relative;
   display: grid;
   grid-template: "turn party rise" / auto minmax(0, 1fr) auto;
   align-items: end;
@@ -111,6 +112,11 @@ footer {
 .turn { grid-area: turn; }
 .rise { grid-area: rise; background: #a8f3ee; color: #08203a; }
 .rise.held { background: #fff; box-shadow: 0 0 28px #7becff; }
+
+/* It floats over the footer, so that nothing moves when it comes and goes. */
+.hurry { position: absolute; inset: auto 0 calc(100% + 0.6rem) auto; height: 3rem; }
+.hurry[aria-pressed="true"] { background: #fff; color: #08203a; box-shadow: 0 0 28px #7becff; }
+.hurry[aria-pressed="true"]::after { content: "×4" / ""; font-weight: 700; }
 
 @media (max-width: 1160px) {
   .followers li { flex-basis: 5.6rem; }

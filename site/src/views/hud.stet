@@ -44,6 +44,7 @@ pub view Hud() {
         <Tally party={game.crossing.party}/>
       </div>
       <RiseButton/>
+      if game.is_hurry_offered { <HurryButton/> }
     </footer>
   </div>
 }
@@ -115,6 +116,19 @@ view TurnButton() {
   <PlayButton class="pad turn" on.press={game.turn()}>
     <Icon name={icons.arrow_left_right}/>
     "Turn"
+  </PlayButton>
+}
+
+view HurryButton() {
+  <PlayButton
+    class="pad hurry"
+    aria-pressed={game.is_hurrying}
+    aria-disabled={game.is_held}
+    aria-keyshortcuts="F"
+    on.press={game.toggle_hurry()}
+  >
+    <Icon name={icons.fast_forward}/>
+    "Hurry"
   </PlayButton>
 }
 

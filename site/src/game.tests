@@ -1,0 +1,124 @@
+import test_tabs { BrowserTab, css, wait }
+import ./helpers { Replay, daylight, open_way, stranding, tally, wait_for_map }
+
+with test_tabs
+
+fn is_lit(tab: BrowserTab) -> Bool { tab.attribute("Hurry", "aria-pressed") == "true" }
+
+fn seconds_of_light(tab: BrowserTab) -> Int {
+  (minutes, some(rest)) = daylight(tab)[0].cut(':') else panic("there's no clock")
+  60 * (minutes.to_int() else panic("no minutes"))
+    + (rest.cut(' ').0.to_int() else panic("no seconds"))
+}
+
+// How many seconds of the day go by in the next real one.
+fn speed(tab: BrowserTab) -> Int {
+  before = seconds_of_light(tab)
+  wait(1s)
+  before - seconds_of_light(tab)
+}
+
+// It's 32 seconds into a day on which both will get through.
+fn open_the_way() -> BrowserTab {
+  var day = Replay(open_way)
+  day.play_until(32s)
+  day.tab
+}
+
+test "Hurry is offered once the way is open, and the day ends as it would have, four times as soon" {
+  set_time_limit(120s)
+  var day = Replay(open_way)
+  expect day.cards_at(27s) == ["Through in 9 s", "Gap, 29 s left"]
+  expect not day.tab.is_visible("Hurry")
+  day.tab.press("f")
+  expect day.cards_at(32s) == ["Through in 4 s", "Through in 19 s"]
+  tab = day.tab
+  expect tab.texts(css(".advice p")) == ["The way is open."] and not is_lit(tab)
+
+  // A frame is now a second of the day. Luma is due at 35.90, and Pip at 50.64.
+  tab.press("f")
+  expect is_lit(tab)
+  wait(750ms)
+  expect tally(tab).ends_with("0 through")
+  wait(250ms)
+  expect tally(tab).ends_with("1 through")
+  wait(3.5s)
+  expect tally(tab).ends_with("1 through")
+  wait(250ms)
+  expect tally(tab).ends_with("2 through") and not tab.is_visible("Hurry")
+
+  wait_for_map(tab)
+  expect tab.count(css("hgroup .won")) == 3
+  expect tab.texts(css("tbody td:nth-child(2)"))
+    == ["Through to open water", "Through to open water"]
+}
+
+test "a pause ends a hurry, and ending the day then leaves Pip out of light" {
+  set_time_limit(120s)
+  tab = open_the_way()
+  tab.press("f")
+  expect speed(tab) == 4
+  tab.press("p")
+  tab.click("Go on")
+  expect speed(tab) == 1 and not is_lit(tab)
+  tab.press("p")
+  tab.click("End the day")
+  expect not tab.is_visible("Hurry")
+  wait_for_map(tab)
+  expect tab.texts(css("tbody td:nth-child(2)"))
+    == ["Through to open water", "Waiting at a hole The light ran out"]
+}
+
+fn press_hurry(tab: BrowserTab, way: Str) {
+  match way {
+    "mouse" => tab.click("Hurry")
+    "finger" => {
+      tab.finger_down("Hurry", 30.0, 20.0, finger: 2)
+      tab.finger_up(finger: 2)
+    }
+    else => {
+      if way == "enter" { tab.focus("Hurry") }
+      tab.key_down(way)
+      tab.key_repeat(way)
+      tab.key_up(way)
+    }
+  }
+}
+
+test "each press of Hurry acts once, and none does during a hold, which also ends a hurry" {
+  set_time_limit(120s)
+  tab = open_the_way()
+  for way in ["f", "mouse", "enter", "finger"] {
+    for is_on in [true, false, true] {
+      press_hurry(tab, way)
+      expect (way, is_lit(tab)) == (way, is_on)
+    }
+
+    tab.key_down("space")
+    expect (way, is_lit(tab)) == (way, false)
+    tab.press("f")
+    press_hurry(tab, "finger")
+    tab.key_up("space")
+    expect (way, is_lit(tab), speed(tab)) == (way, false, 1)
+  }
+
+  tab.press("f")
+  tab.finger_down(css("#sea"), 100.0, 250.0)
+  tab.finger_up()
+  expect speed(tab) == 1
+  tab.press("f")
+  expect speed(tab) == 4
+  tab.press("r")
+  expect speed(tab) == 1 and not tab.is_visible("Hurry")
+}
+
+test "Hurry isn't offered while a hole will freeze ahead of Pip, who is then told so at nightfall" {
+  set_time_limit(120s)
+  var day = Replay(stranding)
+  day.play_until(49s)
+  day.tab.press("f")
+  expect not day.tab.is_visible("Hurry") and speed(day.tab) == 1
+  wait_for_map(day.tab)
+  expect day.tab.texts(css(".reason"))
+    == ["The next air was 7 m too far", "The next hole froze too soon"]
+}

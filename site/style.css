@@ -41,6 +41,7 @@ main {
 main dialog {
   width: min(36rem, 100vw - 1.5rem);
   max-width: none;
+  padding-bottom: 0;
   border: 1px solid rgb(190 235 255 / 0.2);
   background: #0c2947;
 }

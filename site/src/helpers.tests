@@ -1,4 +1,4 @@
-import test_tabs { BrowserTab, TestColor, becomes_true, css, open_blank_tab, wait }
+import test_tabs { BoundingBox, BrowserTab, TestColor, becomes_true, css, open_blank_tab, wait }
 import ./rules/advice { advice_for }
 import ./rules/crossing { Crossing }
 import ./rules/forecast { Forecast }
@@ -44,6 +44,13 @@ pub fn daylight(tab: BrowserTab) -> List<Text> { tab.texts(css("#daylight")) }
 pub fn share(tab: BrowserTab, part: Str, whole: Str) -> F64 {
   (inner, outer) = (tab.bounding_box(css(part)), tab.bounding_box(css(whole)))
   (inner.x + inner.width / 2.0 - outer.x) / outer.width
+}
+
+pub fn is_within(inner: BoundingBox, outer: BoundingBox) -> Bool {
+  outer.x <= inner.x
+    and inner.x + inner.width <= outer.x + outer.width
+    and outer.y <= inner.y
+    and inner.y + inner.height <= outer.y + outer.height
 }
 
 // Lets the whale dive for a while, and then holds Space until it has struck.

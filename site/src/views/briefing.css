@@ -9,6 +9,24 @@ li { margin: 0; }
 .how { gap: 0.6rem; color: #cfe4f3; }
 .how b { color: #fff; }
 
-footer { display: flex; flex-wrap: wrap; justify-content: end; gap: 0.5rem; margin-top: 1.25rem; }
+/* hud.css hides the cards on these screens. */
+@media (max-height: 520px) {
+  .about-cards { display: none; }
+}
+
+/* The buttons stay in view, so that giving one the focus doesn't scroll the dialog. */
+footer {
+  position: sticky;
+  bottom: 0;
+  display: flex;
+  flex-wrap: wrap;
+  justify-content: end;
+  gap: 0.5rem;
+  margin-top: 0.75rem;
+  padding-block: 0.75rem 1rem;
+  border-top: 1px solid rgb(190 235 255 / 0.2);
+  background: inherit;
+}
+
 footer .ghost { margin-right: auto; }
 footer .primary { min-width: 6rem; }

@@ -64,6 +64,15 @@ view HowToPlay() {
       " or Turn."
     </li>
     <li>
+      <b>"Look ahead."</b>
+      " The forecast is how each beluga's day will end if no more blows land."
+      <span class="about-cards">" It's on their cards."</span>
+      " Renew a hole that's framed in red, or it will freeze too soon."
+      " Once everyone will get through, Hurry with "
+      <KeyCaps keys="f"/>
+      " or the button."
+    </li>
+    <li class="about-cards">
       <b>"Watch their breath."</b>
       " The bar on each beluga's card is the breath that it has left."
     </li>

@@ -130,6 +130,10 @@ footer {
   .overview { grid-area: 2 / 1 / 3 / 3; padding-top: 0; }
   h1 { font-size: 1.1rem; }
   .advice p { margin-top: 0; font-size: 0.9rem; }
+}
+
+/* There's no room for six cards between the buttons. */
+@media (max-width: 820px) and (orientation: portrait), (max-width: 820px) and (min-height: 521px) {
   footer { grid-template: "party party" "turn rise" / 2fr 3fr; }
   .followers { gap: 0.2rem; }
   .followers li { padding-inline: 0.3rem; font-size: 0.75rem; }

@@ -1,6 +1,6 @@
 import test_tabs { BrowserTab, css, wait }
 import ../helpers {
-  Replay, late_start, open_way, relay, renewal, three_holes, wait_for_map,
+  Replay, is_within, late_start, open_way, relay, renewal, three_holes, wait_for_map,
 }
 
 with test_tabs
@@ -55,4 +55,30 @@ test "the cards allow for the others keeping a hole open" {
   set_time_limit(120s)
   var day = Replay(relay)
   expect day.cards_at(21s)[5] == "Gap, 30 s left" and day.tab.count(css(".at-risk")) == 0
+}
+
+test "all six cards show their forecasts, with nothing cut off or overlapping, on any screen" {
+  set_time_limit(120s)
+  var day = Replay(relay)
+  day.play_until(21s)
+  tab = day.tab
+  for (width, height) in [(390, 700), (340, 640), (700, 560), (821, 700), (1161, 700)] {
+    tab.resize(width, height)
+    expect tab.texts(css(".forecast")).count(text => text.ends_with(" s left")) == 6
+    parts = tab.bounding_boxes(css(".followers li, .tally, .pad"))
+    for i, part in parts {
+      expect is_within(part, tab.bounding_box(css("#sea")))
+        and not parts[..i].any(other => other.overlaps(part))
+    }
+
+    for seat in 1..=6 {
+      card = ".followers li:nth-child({seat})"
+      expect (width, tab.overflows_horizontally(css(card))) == (width, false)
+      lines = tab.bounding_boxes(css("{card} > *"))
+      for i, line in lines {
+        expect is_within(line, tab.bounding_box(css(card)))
+          and not lines[..i].any(other => other.overlaps(line))
+      }
+    }
+  }
 }

@@ -150,8 +150,7 @@ fn demonstrate_tick() {
 
 fn play_tick() {
   had_star = @crossing.stars() > 0
-  @crossing.advance(@is_held)
-  @forecast.revise(@crossing)
+  @forecast.follow(edit @crossing, @is_held)
   sound.play_news(@crossing)
 
   // The first star is kept at once, since the player may not stay for the end.

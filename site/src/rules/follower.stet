@@ -1,7 +1,7 @@
 // One beluga on its way: when it sets out, when it waits, and when it turns back.
 import ./beluga { Beluga, Swim, ends_in_air, has_way, is_longest, is_safe_swim, spare_breath }
 import ./hole { Hole, bay, sea }
-import ./setback { Setback, obstacle_for }
+import ./setback { Setback, is_to_blame, obstacle_for }
 import ./units { second }
 
 // How long a follower waits with no hole in reach before it thinks of home.
@@ -178,6 +178,23 @@ spec fn chooses_well(
   }
 }
 
+// A setback is noted in each tick that it counts down, and stands until it sets out seaward.
+pub spec fn notes_setbacks(before: Follower, after: Follower, holes: [Hole], now: Int) -> Bool {
+  if before.place is :waiting(from) {
+    if after.patience < before.patience and after.place == before.place {
+      return after.setback is some(setback)
+        and setback.time == now
+        and is_to_blame(setback.obstacle, before.beluga, holes, holes[from], now)
+    }
+
+    if after.place is :traveling(swim) and is_longest(swim, before.beluga, :onward, holes) {
+      return after.setback is none
+    }
+  }
+
+  after.setback == before.setback
+}
+
 // Lives through the tick that ends at `now`. Nobody sets out after dark.
 pub fn Follower.advance(edit self, holes: [Hole], now: Int, is_light: Bool) {
   proved require is_safe(self, holes, now - 1)
@@ -185,6 +202,7 @@ pub fn Follower.advance(edit self, holes: [Hole], now: Int, is_light: Bool) {
   claim is_safe(self, holes, now)
   claim if is_traced(old self) { is_traced(self) }
   claim keeps_the_rules(old self, self, holes, now, is_light)
+  claim notes_setbacks(old self, self, holes, now)
   claim @beluga == old @beluga
   claim if (old self).has_finished() { @place == old @place }
 

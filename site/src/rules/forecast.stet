@@ -7,20 +7,73 @@ import ./party { Party }
 // `ending` is the party as it would be once the crossing is over.
 pub type Forecast { ending: Party }
 
+// The party a tick later. It's only used in claims, where none stands for a panic.
+fn moved(party: Party, nightfall: Int) -> Party? {
+  var next = copy party
+  next.advance(party.now + 1 < nightfall)
+  next
+}
+
+// Left to itself, the party is just so when the crossing is over.
+spec fn ends_as(party: Party, ending: Party, nightfall: Int) -> Bool {
+  decreases max(ending.now - party.now, 0)
+
+  if party.is_done(nightfall) { return identical(party, ending) }
+  next = moved(party, nightfall) else return false
+  party.now < next.now <= ending.now and ends_as(next, ending, nightfall)
+}
+
+pub spec fn is_true_of(forecast: Forecast, crossing: Crossing) -> Bool {
+  ends_as(crossing.party, forecast.ending, crossing.nightfall)
+}
+
 // This plays the rest of the day by the party's own rules, which is too slow for every frame.
 pub fn Forecast.new(crossing: Crossing) -> Forecast {
+  claim is_true_of(result, crossing)
+
   var party = copy crossing.party
-  while not party.is_done(crossing.nightfall) { party.advance(party.now + 1 < crossing.nightfall) }
+  while not party.is_done(crossing.nightfall) {
+    invariant every ending: Party {
+      if ends_as(party, ending, crossing.nightfall) {
+        ends_as(crossing.party, ending, crossing.nightfall)
+      }
+    }
+
+    party.advance(party.now + 1 < crossing.nightfall)
+  }
+
   Forecast { ending: party }
 }
 
-// Call this after each tick of the crossing.
-pub fn Forecast.revise(edit self, crossing: Crossing) {
-  if crossing.strikes.last() is some(strike)
-      and strike.time == crossing.now()
-      and strike.has_broken() {
-    self = Forecast(crossing)
+// Moves the crossing on by a tick, and keeps up with it.
+pub fn Forecast.follow(edit self, edit crossing: Crossing, is_held: Bool) {
+  claim if is_true_of(old self, old crossing) and not (old crossing).is_over() {
+    is_true_of(self, crossing)
   }
+
+  // Looking ahead changes nothing that happens, and only a blow that breaks through changes it.
+  claim identical(crossing, advanced(old crossing, is_held))
+  claim has_just_broken(crossing) or identical(@ending, old @ending)
+
+  crossing.advance(is_held)
+  if has_just_broken(crossing) { self = Forecast(crossing) }
+}
+
+// The crossing a tick later, with no forecast. It's only used in claims.
+fn advanced(crossing: Crossing, is_held: Bool) -> Crossing {
+  var next = copy crossing
+  next.advance(is_held)
+  next
+}
+
+fn has_just_broken(crossing: Crossing) -> Bool {
+  crossing.strikes.last() is some(strike) and strike.time == crossing.now() and strike.has_broken()
+}
+
+// So every outcome, route, time and reason is as it was forecast.
+pub proof fn comes_true(forecast: Forecast, crossing: Crossing) {
+  require is_true_of(forecast, crossing) and crossing.is_over()
+  claim identical(forecast.ending, crossing.party)
 }
 
 pub fn Forecast.fate_of(self, seat: Int) -> Fate { @ending.followers[seat].fate() }
@@ -36,6 +89,13 @@ pub fn Forecast.first_to_fail(self, crossing: Crossing) -> Beluga? {
 
 // Somebody is out, and everyone who's out will get through.
 pub fn Forecast.is_way_open(self, crossing: Crossing) -> Bool {
+  spec followers = crossing.party.followers
+  claim result
+    == ((any follower in followers { follower.place is :waiting(_) | :traveling(_) })
+      and every seat, follower in followers {
+        follower.place is :returned | :through or @ending.followers.get(seat)?.place == :through
+      })
+
   crossing.party.followers.any(follower => not follower.has_finished())
     and @first_to_fail(crossing) is none
 }

@@ -35,20 +35,22 @@ fn fates(forecast: Forecast) -> List<Fate> {
 
 // Plays on with no more blows, and returns how each follower's day was seen to end.
 fn watch_to_the_end(take crossing: Crossing, take seen: List<Fate>) -> List<Fate> {
-  while not crossing.is_over() { watch_tick(edit crossing, edit seen, false) }
+  while not crossing.is_over() {
+    watch_tick(crossing, edit seen)
+    crossing.advance(false)
+  }
+
   expect crossing.party.followers.map(follower => follower.fate()) == seen
   seen
 }
 
-fn watch_tick(edit crossing: Crossing, edit seen: List<Fate>, is_held: Bool) {
+fn watch_tick(crossing: Crossing, edit seen: List<Fate>) {
   // The onlooker looks between the party's move and the whale's, which can start a count afresh.
   var moved = copy crossing.party
   moved.advance(crossing.now() + 1 < crossing.nightfall)
   for seat, before in crossing.party.followers {
     seen[seat] = witness(seen[seat], before, moved, seat)
   }
-
-  crossing.advance(is_held)
 }
 
 fn kind_of(fate: Fate, crossing: Crossing) -> Text {
@@ -81,8 +83,8 @@ test "the forecast is what an onlooker then sees, on days that are played well a
 
       controls = whim else pilot.controls(crossing)
       crossing.face(controls.facing)
-      watch_tick(edit crossing, edit seen, controls.is_held)
-      forecast.revise(crossing)
+      watch_tick(crossing, edit seen)
+      forecast.follow(edit crossing, controls.is_held)
       if rng.below(15 * second) == 0 or crossing.is_over() {
         expect fates(forecast) == watch_to_the_end(crossing, seen)
         for fate in fates(forecast) { kinds.add(kind_of(fate, crossing)) }
@@ -102,14 +104,13 @@ test "the forecast is what an onlooker then sees, on days that are played well a
 
 test "a rise changes the forecast only once it lands" {
   var crossing = Crossing(levels[0]), forecast = Forecast(crossing)
-  for _ in 0..4 * second { crossing.advance(false) }
+  for _ in 0..4 * second { forecast.follow(edit crossing, false) }
+  dawn = fates(forecast)
   while crossing.strikes.is_empty() {
-    expect fates(Forecast(crossing)) == fates(forecast)
-    crossing.advance(true)
+    expect fates(forecast) == dawn and fates(Forecast(crossing)) == dawn
+    forecast.follow(edit crossing, true)
   }
 
-  dawn = fates(forecast)
-  forecast.revise(crossing)
   expect fates(forecast) != dawn
 }
 

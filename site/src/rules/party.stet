@@ -1,6 +1,8 @@
 // The followers and the holes that they depend on, which have to change together.
 import ./beluga { Beluga, has_way, spare_breath }
-import ./follower { Follower, Status, full_patience, is_safe, is_traced, keeps_the_rules }
+import ./follower {
+  Follower, Status, full_patience, is_safe, is_traced, keeps_the_rules, notes_setbacks,
+}
 import ./hole { Hole, bay, is_same_hole, sea }
 import ./units { Drift, meter, second }
 
@@ -64,6 +66,7 @@ pub fn Party.advance(edit self, is_light: Bool) {
 
   claim every i, before in old @followers {
     keeps_the_rules(before, @followers[i], @holes, @now, is_light)
+      and notes_setbacks(before, @followers[i], @holes, @now)
   }
 
   // A hole lasts until 8 seconds after a follower was last in it, and no other hole changes.

@@ -3,46 +3,27 @@ import ./beluga { Beluga }
 import ./crossing { Crossing }
 import ./follower { Fate, Follower }
 import ./party { Party }
+import ./playout { Playout, ends_as }
+import ./units { second }
+import ./whale { Facing }
+
+// How many ticks a draft is played on in each tick of a rise.
+const stride = 10 * second
+
+// The day that would follow the whale's rise, if it went on facing this way.
+data Draft { facing: Facing, playout: Playout }
 
 // `ending` is the party as it would be once the crossing is over.
-pub type Forecast { ending: Party }
-
-// The party a tick later. It's only used in claims, where none stands for a panic.
-fn moved(party: Party, nightfall: Int) -> Party? {
-  var next = copy party
-  next.advance(party.now + 1 < nightfall)
-  next
-}
-
-// Left to itself, the party is just so when the crossing is over.
-spec fn ends_as(party: Party, ending: Party, nightfall: Int) -> Bool {
-  decreases max(ending.now - party.now, 0)
-
-  if party.is_done(nightfall) { return identical(party, ending) }
-  next = moved(party, nightfall) else return false
-  party.now < next.now <= ending.now and ends_as(next, ending, nightfall)
-}
+pub type Forecast { ending: Party, draft: Draft? = none }
 
 pub spec fn is_true_of(forecast: Forecast, crossing: Crossing) -> Bool {
   ends_as(crossing.party, forecast.ending, crossing.nightfall)
 }
 
-// This plays the rest of the day by the party's own rules, which is too slow for every frame.
 pub fn Forecast.new(crossing: Crossing) -> Forecast {
   claim is_true_of(result, crossing)
 
-  var party = copy crossing.party
-  while not party.is_done(crossing.nightfall) {
-    invariant every ending: Party {
-      if ends_as(party, ending, crossing.nightfall) {
-        ends_as(crossing.party, ending, crossing.nightfall)
-      }
-    }
-
-    party.advance(party.now + 1 < crossing.nightfall)
-  }
-
-  Forecast { ending: party }
+  Forecast { ending: Playout(crossing).finish() }
 }
 
 // Moves the crossing on by a tick, and keeps up with it.
@@ -56,7 +37,32 @@ pub fn Forecast.follow(edit self, edit crossing: Crossing, is_held: Bool) {
   claim has_just_broken(crossing) or identical(@ending, old @ending)
 
   crossing.advance(is_held)
-  if has_just_broken(crossing) { self = Forecast(crossing) }
+  if has_just_broken(crossing) {
+    @ending = if @draft.take() is some(draft) and draft.playout.starts_at(crossing) {
+      draft.playout.finish()
+    } else {
+      Playout(crossing).finish()
+    }
+  }
+
+  @prepare(crossing)
+}
+
+// Playing out a whole day would hold up the frame in which a blow lands. So it's done a little at a
+// time during the rise, from where the blow will land unless the whale turns.
+fn Forecast.prepare(edit self, crossing: Crossing) {
+  if crossing.whale.stroke is not :rising(_) {
+    @draft = none
+    return
+  }
+
+  if @draft?.facing != crossing.whale.facing {
+    var landed = copy crossing
+    while landed.whale.stroke is :rising(_) { landed.advance(true) }
+    @draft = Draft { facing: crossing.whale.facing, playout: Playout(landed) }
+  }
+
+  if edit @draft is some(draft) { draft.playout.play(stride) }
 }
 
 // The crossing a tick later, with no forecast. It's only used in claims.

@@ -5,8 +5,7 @@ import ./hole { Hole }
 import ./levels { levels }
 import ./pilot
 import ./setback { Obstacle, Setback }
-import ./units { meter, second }
-import ./whale { Facing }
+import ./units { meter }
 
 // What's in a beluga's way, found by swimming for a whole breath and seeing what it has passed.
 fn plain_obstacle(beluga: Beluga, holes: [Hole], from: Int, now: Int) -> Obstacle {
@@ -199,4 +198,36 @@ test "holes at risk are listed as they'll freeze, and among equals, in the party
   }
 
   expect kinds.size == 3
+}
+
+test "a long day is played out during the rise, even if the whale turns on the way up" {
+  turns_at = each(none, some(1), some(40))
+  var crossing = Crossing(Level { ..levels[5], chart: "2".repeat(54) })
+  var forecast = Forecast(crossing)
+
+  // The hole will be out of everyone's reach, so they'll wait until nightfall.
+  for _ in 0..15 * second { forecast.follow(edit crossing, false) }
+  var ticks = 0, draft: Draft? = none
+  while crossing.strikes.is_empty() {
+    if turns_at == ticks { crossing.face(:bayward) }
+    draft = forecast.draft
+    forecast.follow(edit crossing, true)
+    ticks += 1
+  }
+
+  expect draft is some(last) and last.playout.starts_at(crossing) and last.playout.is_done()
+  expect forecast == Forecast(crossing) and forecast.ending.now == crossing.nightfall
+}
+
+test "the forecast is right after a turn too late to play the day out, or a rise that's given up" {
+  var crossing = Crossing(levels[5]), forecast = Forecast(crossing)
+  for _ in 0..3 * second { forecast.follow(edit crossing, false) }
+  for tick in 0..30 { forecast.follow(edit crossing, tick < 20) }
+  turns_before = each(1..4)
+  while crossing.strikes.is_empty() {
+    if crossing.whale.path_up().size == turns_before { crossing.face(:bayward) }
+    forecast.follow(edit crossing, true)
+  }
+
+  expect crossing.strikes[0].has_broken() and forecast == Forecast(crossing)
 }

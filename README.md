@@ -127,6 +127,18 @@ overflowing.
 - The rules remember rightly whether each hole was open at each tick since it was made. That the map
   draws this is only tested.
 
+**The forecast**
+
+- A forecast is how the party would end the day if left alone. It stays true from tick to tick, and
+  only a blow that breaks through changes it. Once the crossing is over, every follower's place,
+  route, times and reason are just as it said. Keeping it up changes nothing in the crossing.
+- In each tick that a follower counts down, and in no other, what's in its way is noted: the last to
+  freeze of the holes ahead within its breath, or else how far the nearest air is beyond its reach.
+  That stands until it counts again or sets out seaward. While the sea is ahead of it, a hole that
+  would outlast a whole breath is never blamed, and a gap is always more than nothing.
+- The way counts as open just while somebody is out, and everyone who's out is forecast to get
+  through.
+
 **The result**
 
 - A crossing is over just when everyone has finished, or it's dark and nobody is under the ice.
@@ -134,11 +146,18 @@ overflowing.
   the other two come only once it's over. Noting a result never lowers the stars that were kept, or
   changes another crossing's.
 
-The proofs stop at `Crossing`, and take each beluga's speed and breath from its table as given. No
-claim covers the page. So these are only tested:
+The proofs stop at `Crossing` and `Forecast`, and take each beluga's speed and breath from its table
+as given. No claim covers the page. So these are only tested:
 
 - That keys, touches and time reach the rules, and that the counts, the table and the stars show.
   Mute and Pause are pressed in each way beside each kind of hold. No test has a pen.
+- That the page makes a new forecast when a day starts or is ended early, and how the cards and the
+  table word it and round it. Each outcome, time and reason is compared with what an onlooker then
+  sees, over 120 drawn days.
+- Which holes are at risk, and in what order, over 300 drawn days, and their marks. The marks' red
+  is read back from the picture, but the words at the screen's edge only from the code behind them.
+- Hurry: its speed, each way to press it and to end it, and that a hurried day ends as forecast.
+- That the dialogs open at the top on four sizes of screen, and that six cards fit on five.
 - That the first star is saved as soon as it's won, and that the pilot saves none.
 - How the whale dives and turns, the flags, the advice, and saving. Who's said to be turning back is
   compared with where they then go, over 300 drawn days, and whom the advice names is checked with
@@ -160,7 +179,7 @@ The sound runs in the tests, but nobody has listened to it.
 
 | In site/src | |
 |-|-|
-| rules/ | The game, with no vars or views. Start with party.stet and follower.stet. |
+| rules/ | The game, with no vars or views. Start with party.stet and follower.stet. forecast.stet looks ahead. |
 | draw/ | The two canvases: picture.stet paints the sea, and map.stet the final map. |
 | views/ | The menu, the dialogs, the overlay and the results. |
 | game.stet, keys.stet, sound.stet, progress.stet | The frame loop, the keyboard, sound and saving. |

@@ -65,7 +65,6 @@ pub fn obstacle_for(beluga: Beluga, holes: [Hole], from: Int, now: Int) -> Obsta
   start = holes[from].x_at(now)
   var blamed: Int? = none, air = sea
   for index, hole in holes {
-    invariant 0 <= air < holes.size
     invariant air == sea or (is_ahead(holes[from], holes[air], now) and holes[air].is_open_at(now))
     invariant if blamed is some(known) {
       0 <= known < holes.size and is_within_breath(beluga, holes[from], holes[known], now)

@@ -77,8 +77,8 @@ Your best on each crossing is kept in the browser.
     - *Out of light:* it never counts, or sets out seaward afterwards.
 15. A card's seconds run to the follower's arrival or to that last tick, rounded up.
 16. A hole is at risk while it's open, and to blame for a Frozen that's still to come. It's marked
-    on the sea and the strip. While it or its clock is out of sight, the edge of the screen shows its
-    direction and the seconds on its clock.
+    on the sea and the strip. While it or its clock is out of sight, the edge of the screen shows
+    its direction and the seconds on its clock.
 17. Hurry is offered while somebody is out and everyone who's out will get through, and runs the day
     four times as fast. Pressing it again, holding to rise, pausing or starting again ends that, and
     it can't start during a hold.

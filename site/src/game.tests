@@ -25,7 +25,7 @@ fn open_the_way() -> BrowserTab {
   day.tab
 }
 
-test "Hurry is offered once the way is open, and the day ends as it would have, four times as soon" {
+test "Hurry is offered once the way is open, and brings the same ending four times as soon" {
   set_time_limit(120s)
   var day = Replay(open_way)
   expect day.cards_at(27s) == ["Through in 9 s", "Gap, 29 s left"]

@@ -67,10 +67,9 @@ view HowToPlay() {
       <b>"Look ahead."</b>
       " The forecast is how each beluga's day will end if no more blows land."
       <span class="about-cards">" It's on their cards."</span>
-      " Renew a hole that's framed in red, or it will freeze too soon."
-      " Once everyone will get through, Hurry with "
+      " A hole framed in red will freeze too soon. Once all will get through, Hurry with "
       <KeyCaps keys="f"/>
-      " or the button."
+      "."
     </li>
     <li class="about-cards">
       <b>"Watch their breath."</b>

@@ -1,11 +1,15 @@
-import test_tabs { BoundingBox, BrowserTab, css, wait }
-import ../helpers { is_within, open_menu }
+import test_tabs { BoundingBox, BrowserTab, css, open_blank_tab, wait }
+import ../helpers { is_within }
 
 with test_tabs
 
+// A touch screen has larger text and buttons.
 fn open_deep_cold(width: Int, height: Int) -> BrowserTab {
-  tab = open_menu()
+  tab = open_blank_tab()
+  if width < 1000 { tab.add_touch_screen() }
   tab.resize(width, height)
+  tab.set_frame_rate(4)
+  tab.visit("/")
   tab.click(css(".level b", text: "The Deep Cold"))
   wait(500ms)
   tab

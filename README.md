@@ -25,6 +25,8 @@ It's written in Stet, whose pages are experimental. It has been tried only in Ch
 - P or Escape pauses, R starts again, and M mutes. On a touch screen, Turn, Pause and Mute work
   while another finger is down. A dialog's buttons need it lifted.
 - A screen that's 520 pixels high or less has no cards, and its instructions leave them out.
+- On a short phone held upright, the ice is drawn lower. That leaves the advice room in the sky,
+  clear of the holes' clocks, the flags, the ring and the warning marks.
 
 There's a star for getting anyone through, one for everyone, and one for doing that within par.
 Your best on each crossing is kept in the browser.
@@ -42,8 +44,17 @@ Your best on each crossing is kept in the browser.
    now reaches the sea. Reopening a frozen hole counts like making a new one.
 4. A blow that breaks through starts a follower's 15 seconds afresh if it moves that follower's own
    flag on, at any distance, or lands within 70 meters of the hole that it's at or bound for. No
-   other blow does, and nor does a flag that moves by drift. The follower finishes its swim and
-   rests before it comes on. One that has set out on its last swim home is past saving.
+   other blow does, and nor does a flag that moves by drift. One that has set out on its last swim
+   home is past saving.
+   - If it's swimming back toward the bay, it then turns round on the spot. It swims at its usual
+     speed to the hole that it just left, rests, and goes on as usual. What it hears is judged
+     before it turns, and from the turn it's bound for that hole. One that's swimming seaward keeps
+     its course.
+   - **It doesn't turn round if it has gone too far to get back safely,** which is with a second and
+     a half of breath to spare and before the hole freezes. It then finishes its swim, and rests
+     before it comes on. The owner's ticket made no such exception, but without it a beluga that
+     turned late in a swim would drown.
+   - The way out and back is one swim, on one breath, and the table counts the meters of both.
 5. A follower keeps its own hole open, until 8 seconds after it leaves. So nobody drowns, and one
    with no way on or back is still waiting at nightfall.
 6. A blow breaks 5 cm of ice for each meter of the rise, up to 150 cm. A lesser blow does nothing.
@@ -64,7 +75,8 @@ Your best on each crossing is kept in the browser.
     first, allowing for those who will keep it open. Among equals, it's the first in the party. If
     there's no flag and no warning, it names the first who's out and won't get through.
 12. The map is a map of the ice, so it shows each hole on its own piece of ice, and no drift. Its
-    meander from side to side is only decoration.
+    meander from side to side is only decoration. A swim on which a follower turned round is a dotted
+    spur from its hole, as far as it got.
 13. The forecast is how each follower's day would end if no more blows landed. A rise counts only
     once it lands. Unless another blow breaks through or you end the day, it comes true: the
     outcome, the time and the reason. A follower is *out* until it's through or has returned.
@@ -74,7 +86,7 @@ Your best on each crossing is kept in the browser.
       several, the last to freeze is to blame, and of those that freeze together, the first made.
     - *Gap:* there's no such hole. The table says how far the nearest open hole ahead, or the sea,
       lay beyond its reach, allowing for drift, in meters rounded up.
-    - *Out of light:* it never counts, or sets out seaward afterwards.
+    - *Out of light:* it never counts, or sets out seaward afterwards. Turning round counts as that.
 15. A card's seconds run to the follower's arrival or to that last tick, rounded up.
 16. A hole is at risk while it's open, and to blame for a Frozen that's still to come. It's marked
     on the sea and the strip. While it or its clock is out of sight, the edge of the screen shows

@@ -160,3 +160,11 @@ pub const renewal = Moves { holds: [7s, 12s, 17s, 22s, 41s, 49s], turn: 24s, tur
 pub const stranding = Moves { holds: [5s, 14s, 18s, 23s, 27s, 46s], turn: 29s }
 pub const late_start = Moves { holds: [92s, 97s, 102s, 107s, 112s, 117s] }
 pub const relay = Moves { holds: [6s, 11s, 18s], turn: 13s, level: 5 }
+pub const recall = Moves { holds: [5s, 10s, 15s, 20s, 46s, 51s], turn: 28s, turn_again: 39s }
+
+pub const windy_recall = Moves {
+  holds: [4s, 10s, 14s, 20s, 36s],
+  turn: 22s,
+  turn_again: 32s,
+  level: 3,
+}

@@ -24,10 +24,33 @@ pub fn Beluga.speed(self) -> Int {
 // The widest gap that it will cross toward the sea, to a hole with this drift.
 pub fn Beluga.reach(self, drift: Drift = 0) -> Int { (@speed() - drift) * (@lungs - spare_breath) }
 
-// A swim between two holes, which `from` and `to` give by their numbers.
-pub data Swim { from: Int, to: Int, from_x: Int, to_x: Int, left_at: Int, arrives_at: Int }
+// A swim between two holes, which `from` and `to` give by their numbers. One with a `turn` ends at
+// the hole where it started.
+pub data Swim {
+  from: Int,
+  to: Int,
+  from_x: Int,
+  to_x: Int,
+  left_at: Int,
+  arrives_at: Int,
+  turn: Turn? = none,
+}
+
+// A beluga turned round at `x` and `time`. The other fields say how its swim was to have ended.
+pub data Turn { x: Int, time: Int, to: Int, to_x: Int, arrives_at: Int }
 
 pub fn Swim.ticks(self) -> Int { @arrives_at - @left_at }
+
+pub fn Swim.length(self) -> Int {
+  turn = @turn else return (@to_x - @from_x).abs()
+  (turn.x - @from_x).abs() + (@to_x - turn.x).abs()
+}
+
+// Where the beluga is at a time during the swim, which mustn't be before any turn.
+pub fn Swim.x_at(self, time: Int) -> Int {
+  (x, since) = if @turn is some(turn) { (turn.x, turn.time) } else { (@from_x, @left_at) }
+  x + (@to_x - x) * (time - since) / (@arrives_at - since)
+}
 
 // The swim ends where the hole will have drifted to, before it freezes, and needs no more speed
 // than the beluga has.
@@ -87,6 +110,45 @@ fn Beluga.ticks_to_meet(self, gap: Int, drift: Drift) -> Int {
 
   closing_speed = if gap >= 0 { @speed() - drift } else { @speed() + drift }
   max(gap.abs().ceil_div(closing_speed), 1)
+}
+
+// From `x`, it could be at the hole after this many ticks, wherever that has drifted to.
+pub spec fn gets_to(beluga: Beluga, x: Int, hole: Hole, now: Int, ticks: Int) -> Bool {
+  (hole.origin + hole.drift * (now + ticks) - x).abs() <= beluga.speed() * ticks
+}
+
+// It could get back to the hole that it left before that freezes, with a second and a half left of
+// the breath that it has now.
+pub spec fn can_get_back(beluga: Beluga, swim: Swim, breath: Int, holes: [Hole], now: Int) -> Bool {
+  any ticks in 1..=breath - 3 * second / 2 {
+    now + ticks < holes[swim.from].closes_at
+      and gets_to(beluga, swim.x_at(now), holes[swim.from], now, ticks)
+  }
+}
+
+// `turned` is the same swim up to now. From there it goes back to the hole that it left, as soon as
+// the beluga's speed allows.
+pub spec fn is_turned(turned: Swim, swim: Swim, beluga: Beluga, holes: [Hole], now: Int) -> Bool {
+  (x, hole, ticks) = (swim.x_at(now), holes[swim.from], turned.arrives_at - now)
+  turned.turn == Turn { x, time: now, to: swim.to, to_x: swim.to_x, arrives_at: swim.arrives_at }
+    and (turned.from, turned.from_x, turned.left_at) == (swim.from, swim.from_x, swim.left_at)
+    and turned.to == swim.from
+    and ticks > 0
+    and gets_to(beluga, x, hole, now, ticks)
+    and every sooner in 1..ticks { not gets_to(beluga, x, hole, now, sooner) }
+}
+
+// The swim as it would be if it turned round now, or none if it doesn't expect to get back safely.
+pub fn Beluga.turn_round(self, swim: Swim, breath: Int, holes: [Hole], now: Int) -> Swim? {
+  require 0 <= swim.from < holes.size
+  claim (result is not none) == can_get_back(self, swim, breath, holes, now)
+  claim if result is some(turned) { is_turned(turned, swim, self, holes, now) }
+
+  (x, hole) = (swim.x_at(now), holes[swim.from])
+  arrives_at = now + @ticks_to_meet(hole.x_at(now) - x, hole.drift)
+  if arrives_at - now > breath - spare_breath or not hole.is_open_at(arrives_at) { return none }
+  turn = Turn { x, time: now, to: swim.to, to_x: swim.to_x, arrives_at: swim.arrives_at }
+  Swim { ..swim, to: swim.from, to_x: hole.x_at(arrives_at), arrives_at, turn }
 }
 
 // A beluga doesn't refuse a hole that's within its reach and will stay open for a whole breath.

@@ -1,5 +1,8 @@
 // One beluga on its way: when it sets out, when it waits, and when it turns back.
-import ./beluga { Beluga, Swim, ends_in_air, has_way, is_longest, is_safe_swim, spare_breath }
+import ./beluga {
+  Beluga, Swim, can_get_back, ends_in_air, has_way, is_longest, is_safe_swim, is_turned,
+  spare_breath,
+}
 import ./hole { Hole, bay, sea }
 import ./setback { Setback, is_to_blame, obstacle_for }
 import ./units { second }
@@ -21,7 +24,7 @@ pub table Status | label: Str {
 
 // `breath` is how many more ticks it could stay under, and `route` has each swim that it has
 // finished. `setback` is from the last tick in which it counted down, unless it has since set out
-// seaward.
+// seaward or turned round.
 pub data Follower {
   beluga: Beluga,
   breath: Int,
@@ -77,6 +80,10 @@ pub fn Follower.hole(self) -> Int {
     :returned => bay
     :through => sea
   }
+}
+
+pub fn Follower.x_at(self, holes: [Hole], now: Int) -> Int {
+  if @place is :traveling(swim) { swim.x_at(now) } else { holes[@hole()].x_at(now) }
 }
 
 // The hole from which its flag is measured. It has no flag once it has given up, or while its chain
@@ -135,7 +142,7 @@ pub spec fn keeps_the_rules(
   }
 }
 
-// A swim is never broken off. At its end it joins the route, and the follower is where it led.
+// Only a blow changes a swim. At its end it joins the route, and the follower is where it led.
 spec fn swims_on(before: Follower, after: Follower, swim: Swim, now: Int) -> Bool {
   after.breath == before.breath - 1
     and after.patience == before.patience
@@ -253,6 +260,36 @@ fn Follower.decide(edit self, holes: [Hole], from: Int, now: Int) {
 
     @patience = max(@patience - 1, 0)
   }
+}
+
+// It's swimming back toward the bay, and this isn't its last swim home.
+spec fn is_on_its_way_back(swim: Swim, holes: [Hole]) -> Bool {
+  swim.to != bay and holes[swim.to].origin + holes[swim.to].drift * swim.left_at < swim.from_x
+}
+
+// It will wait another 15 seconds. If it's on its way back and can safely do so, it turns round,
+// which counts as setting out seaward. That's all that changes.
+pub spec fn has_taken_heart(before: Follower, after: Follower, holes: [Hole], now: Int) -> Bool {
+  if before.place is :traveling(swim)
+      and is_on_its_way_back(swim, holes)
+      and can_get_back(before.beluga, swim, before.breath, holes, now) {
+    return after.place is :traveling(turned)
+      and is_turned(turned, swim, before.beluga, holes, now)
+      and after == Follower { ..before, patience: 15 * second, place: after.place, setback: none }
+  }
+
+  after == Follower { ..before, patience: 15 * second }
+}
+
+// It has heard a blow break through.
+pub fn Follower.take_heart(edit self, holes: [Hole], now: Int) {
+  claim has_taken_heart(old self, self, holes, now)
+
+  @patience = full_patience
+  :traveling(swim) = @place else return
+  if @has_given_up() or holes[swim.to].x_at(swim.left_at) >= swim.from_x { return }
+  @place = :traveling(@beluga.turn_round(swim, @breath, holes, now) else return)
+  @setback = none
 }
 
 // Safe swims join up from `first` to the bay, each after a rest a third as long as the one before.

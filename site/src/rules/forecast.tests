@@ -23,6 +23,7 @@ fn witness(so_far: Fate, before: Follower, party: Party, seat: Int) -> Fate {
   (after, now) = (party.followers[seat], party.now)
   if after.place == :through and before.place != :through { return :through(now) }
   if after.place is :traveling(swim) and swim.to_x > swim.from_x { return :out_of_light }
+  if before.place is :traveling(swim) and swim.to == swim.from { return :out_of_light }
   if after.patience >= before.patience { return so_far }
   obstacle = plain_obstacle(after.beluga, party.holes, after.hole(), now)
   :stopped(Setback { obstacle, time: now })
@@ -63,7 +64,7 @@ fn kind_of(fate: Fate, crossing: Crossing) -> Text {
 
 test "the forecast is what an onlooker then sees, on days that are played well and badly" {
   set_time_limit(120s)
-  var rng = random.new(1), kinds = Set<Text>()
+  var rng = random.new(1), kinds = Set<Text>(), turns = 0
   for day in 0..120 {
     level = Level { ..levels[day % levels.size], daylight: rng.between(30, 110) * second }
     var crossing = Crossing(level), forecast = Forecast(crossing)
@@ -95,10 +96,12 @@ test "the forecast is what an onlooker then sees, on days that are played well a
         for fate in last_word { kinds.add(kind_of(fate, cut_short)) }
       }
     }
+
+    turns += crossing.party.followers.sum(it => it.route.count(swim => swim.turn is not none))
   }
 
-  // Every kind of ending came up.
-  expect kinds.size == 7
+  // Every kind of ending came up, and so did turning round.
+  expect kinds.size == 7 and turns >= 10
 }
 
 test "a rise changes the forecast only once it lands" {

@@ -24,7 +24,7 @@ pub fn entry_for(follower: Follower) -> Entry {
     outcome: outcome_of(follower),
     reason: reason_of(follower),
     swims: follower.route.size,
-    meters: whole_meters(follower.route.sum(swim => (swim.to_x - swim.from_x).abs())),
+    meters: whole_meters(follower.route.sum(swim => swim.length())),
     least_breath: in_seconds(follower.beluga.lungs - longest),
   }
 }

@@ -63,17 +63,18 @@ test "a hole before Luma's flag brings her on, though it's 77 meters from the on
 
   struck = moves.play_until(35.74s)
   expect last_blow(struck) == (ticks_in(35.74s), 116)
-  expect struck.party.holes[struck.party.followers[0].hole()].x_at(struck.now()) / meter == 39
+  expect struck.party.holes[before.party.followers[0].hole()].x_at(struck.now()) / meter == 39
   expect not (advised(struck) else "").contains("turning back")
 
-  expect moves.play_until(42.72s).party.followers[0].status() == :waiting
-  expect moves.play_until(42.74s).party.followers[0].place is :traveling(swim)
+  // She left 0.82 seconds ago, so she's back at 36.56, and rests for a third of the 1.64.
+  expect moves.play_until(37.10s).party.followers[0].status() == :waiting
+  expect moves.play_until(37.12s).party.followers[0].place is :traveling(swim)
     and swim.to_x > swim.from_x
 
-  joined = moves.play_until(53.08s)
+  joined = moves.play_until(39.82s)
   new_hole = joined.party.holes.size - 1
   expect joined.party.followers.all(follower => follower.place == :waiting(new_hole))
-  expect arrivals(joined)[0] == (new_hole, ticks_in(53.08s))
+  expect arrivals(joined)[0] == (new_hole, ticks_in(39.82s))
 }
 
 test "a hole before Luma's flag but past Pip's brings only her on" {

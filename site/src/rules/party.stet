@@ -1,7 +1,7 @@
 // The followers and the holes that they depend on, which have to change together.
 import ./beluga { Beluga, has_way, spare_breath }
 import ./follower {
-  Follower, Status, full_patience, is_safe, is_traced, keeps_the_rules, notes_setbacks,
+  Follower, Status, has_taken_heart, is_safe, is_traced, keeps_the_rules, notes_setbacks,
 }
 import ./hole { Hole, bay, is_same_hole, sea }
 import ./units { Drift, meter, second }
@@ -142,18 +142,17 @@ spec fn has_moved_flag(before: Party, after: Party, follower: Follower) -> Bool 
       or is_now.origin + is_now.drift * before.now > was.origin + was.drift * before.now)
 }
 
-// Those whose flag has moved on, or whose hole is within 70 meters of `x`, will wait another 15
-// seconds. That's all that changes.
+// Those whose flag has moved on, or whose hole is within 70 meters of `x`, take heart. That's
+// judged by the hole that each was bound for before the blow, and nobody else changes.
 pub spec fn has_heard(before: Party, after: Party, x: Int) -> Bool {
   after.followers.size == before.followers.size and every i, follower in before.followers {
     spec hole = before.holes[follower.hole()]
     spec is_near = (hole.origin + hole.drift * before.now - x).abs() <= 70 * meter
-    after.followers[i]
-      == if is_near or has_moved_flag(before, after, follower) {
-        Follower { ..follower, patience: 15 * second }
-      } else {
-        follower
-      }
+    if is_near or has_moved_flag(before, after, follower) {
+      has_taken_heart(follower, after.followers[i], after.holes, before.now)
+    } else {
+      after.followers[i] == follower
+    }
   }
 }
 
@@ -165,7 +164,8 @@ pub fn Party.open_hole(edit self, x: Int, drift: Drift, life: Int) {
   claim keeps_the_past(old self, self, @now)
   claim @now == old @now and @followers.size == old @followers.size
   claim every i, before in old @followers {
-    (@followers[i].beluga, @followers[i].place) == (before.beluga, before.place)
+    (@followers[i].beluga, @followers[i].status()) == (before.beluga, before.status())
+      and (before.place is :traveling(_) or @followers[i].place == before.place)
   }
 
   // A player who mends the gap that a flag shows is always heard, while there's still time.
@@ -193,7 +193,7 @@ pub fn Party.open_hole(edit self, x: Int, drift: Drift, life: Int) {
   for edit follower in @followers {
     is_near = (@holes[follower.hole()].x_at(@now) - x).abs() <= earshot
     if is_near or is_way_mended(follower, holes_before, @holes, @now) {
-      follower.patience = full_patience
+      follower.take_heart(@holes, @now)
     }
   }
 }

@@ -1,4 +1,5 @@
 import random
+import ./beluga { Swim, Turn }
 import ./setback { Obstacle, Setback }
 
 fn party_of(belugas: [Beluga], sea_meters: Int) -> Party {
@@ -55,14 +56,17 @@ test "a follower who runs out of patience goes home, and stays there" {
 }
 
 test "a follower who has turned back comes on again when the ice breaks nearby" {
+  // Pip leaves at 28.38 seconds, so by 32 it has gone too far to turn round.
+  is_in_time = each(true, false)
   var party = party_of([:pip], 120)
   party.open_at(30, 60)
   party.open_at(60, 60)
-  party.pass(30)
+  party.pass(if is_in_time { 30 } else { 32 })
   expect party.followers[0].hole() == 2
   party.open_at(90, 60)
   party.pass(30)
-  expect party.followers[0].route.map(swim => swim.to) == [2, 3, 2, 3, 4, sea]
+  expect party.followers[0].route.map(swim => swim.to)
+    == if is_in_time { [2, 3, 3, 4, sea] } else { [2, 3, 2, 3, 4, sea] }
 }
 
 test "a follower turns back after exactly 15 seconds with no way on" {
@@ -112,15 +116,16 @@ test "a follower on its last swim home isn't brought on again" {
 }
 
 test "a follower who turned back, took heart and was then cut off isn't heading home" {
+  (seconds, last_stop) = each((36, 4), (39, 3))
   var party = party_of([:pip], 200)
   party.open_at(30, 50)
   party.open_at(60, 60)
   party.open_at(90, 20)
-  party.pass(36)
+  party.pass(seconds)
   expect party.followers[0].is_heading_home()
   party.open_at(120, 1)
   party.pass(60)
-  expect party.followers[0].route.map(swim => swim.to) == [2, 3, 4, 3]
+  expect party.followers[0].route.map(swim => swim.to) == [2, 3, 4, last_stop]
   expect not party.followers[0].is_heading_home()
 }
 
@@ -338,9 +343,28 @@ fn plain_flag_moves_on(follower: Follower, before: Party, after: Party) -> Bool 
   (plain_farthest(follower.beluga, after.holes, follower.hole(), after.now) else return true) > was
 }
 
-test "a blow buys 15 seconds for just those it's near or whose flag it moves, by a plain search" {
+// A follower just after it has heard a blow. Any way back is found by trying each length of swim.
+fn plain_hearing(follower: Follower, holes: [Hole], now: Int) -> Follower {
+  heartened = Follower { ..follower, patience: 15 * second }
+  :traveling(swim) = follower.place else return heartened
+  if swim.to == bay or swim.to == swim.from or swim.to_x > swim.from_x { return heartened }
+  x = swim.from_x - (swim.from_x - swim.to_x) * (now - swim.left_at) / swim.ticks()
+  for arrives_at in now + 1..=swim.left_at + follower.beluga.lungs - 75 {
+    to_x = holes[swim.from].x_at(arrives_at)
+    is_met = (to_x - x).abs() <= follower.beluga.pace * meter * (arrives_at - now) / second
+    if is_met and arrives_at < holes[swim.from].closes_at {
+      turn = Turn { x, time: now, to: swim.to, to_x: swim.to_x, arrives_at: swim.arrives_at }
+      turned = Swim { ..swim, to: swim.from, to_x, arrives_at, turn }
+      return Follower { ..heartened, place: :traveling(turned), setback: none }
+    }
+  }
+
+  heartened
+}
+
+test "a blow is heard by just those it's near or whose flag it moves, by a plain search" {
   set_time_limit(120s)
-  var rng = random.new(1), from_afar = Set<(Status, Text)>()
+  var rng = random.new(1), from_afar = Set<(Status, Text)>(), turned = 0, swam_on = 0
   for _ in 0..150 {
     (steps, wind) = (rng.between(3, 6), rng.between(-20, 20) * meter / second / 100)
     var party = party_of(Beluga.all, 30 * steps + rng.between(60, 130))
@@ -359,9 +383,19 @@ test "a blow buys 15 seconds for just those it's near or whose flag it moves, by
       for seat, follower in party.followers {
         is_near = (party.holes[follower.hole()].x_at(party.now) - x).abs() <= 70 * meter
         is_heard = is_near or plain_flag_moves_on(follower, party, struck)
-        patience = if is_heard { 15 * second } else { follower.patience }
-        expect struck.followers[seat] == Follower { ..follower, patience }
-        if not is_near and follower.patience < patience {
+        expected = if is_heard {
+          plain_hearing(follower, struck.holes, party.now)
+        } else {
+          follower
+        }
+
+        expect struck.followers[seat] == expected
+        if is_heard and follower.status() == :traveling and follower.is_heading_home() {
+          if expected.place != follower.place { turned += 1 }
+          if expected.hole() == follower.hole() and follower.hole() != bay { swam_on += 1 }
+        }
+
+        if not is_near and follower.patience < expected.patience {
           end = plain_farthest(follower.beluga, struck.holes, follower.hole(), party.now)
           kind = if party.hole_over(x) is none { "new" } else { "old" }
           from_afar.add((follower.status(), if end is none { "sea" } else { kind }))
@@ -372,6 +406,7 @@ test "a blow buys 15 seconds for just those it's near or whose flag it moves, by
 
   // From afar, swimmers and resters each heard a new hole, an old one and a way to the sea.
   expect from_afar.size == 6
+  expect turned >= 100 and swam_on >= 100
 }
 
 fn Party.obstacle(self) -> Obstacle? { @followers[0].setback?.obstacle }
@@ -407,11 +442,11 @@ test "a gap runs to the nearest open hole ahead, allowing for its drift" {
   expect party.followers[0].setback == Setback { obstacle: :gap(35 * meter), time: 15 * second }
 }
 
-test "a setback stands through the way home and a blow, and goes once it sets out seaward" {
+test "a setback stands through the way home and a late blow, and goes once it sets out seaward" {
   var party = party_of([:pip], 200)
   party.open_at(30, 60)
   party.open_at(60, 60)
-  party.pass(30)
+  party.pass(32)
   setback = party.followers[0].setback
   expect party.followers[0].is_heading_home() and party.obstacle() == :gap(104 * meter)
   party.open_at(90, 60)
@@ -419,4 +454,66 @@ test "a setback stands through the way home and a blow, and goes once it sets ou
   expect party.followers[0].setback == setback
   party.pass(6)
   expect party.followers[0].hole() == 3 and party.obstacle() is none
+}
+
+// It has been swimming back for this many ticks, from the hole at 60 meters to that at 30.
+fn on_its_way_back(beluga: Beluga, ticks: Int) -> Party {
+  var party = party_of([beluga], 200)
+  party.open_at(30, 60)
+  party.pass(6)
+  party.open_at(60, 10)
+  while not party.followers[0].is_heading_home() { party.advance(true) }
+  for _ in 0..ticks { party.advance(true) }
+  party
+}
+
+fn Party.has_turned(self) -> Bool {
+  @followers[0].place is :traveling(swim) and swim.turn is not none
+}
+
+test "Pip turns round up to half of its six seconds out, and a tick later swims on" {
+  ticks = each(0, 1, 150, 151, 249)
+  var party = on_its_way_back(:pip, ticks)
+  party.open_at(90, 60)
+  expect party.has_turned() == (ticks <= 150)
+  expect party.followers[0].hole() == if ticks <= 150 { 3 } else { 2 }
+  expect (party.obstacle() is none) == (ticks <= 150)
+  party.pass(6)
+  swim = party.followers[0].route[2]
+  expect (swim.ticks(), swim.length())
+    == if ticks <= 150 {
+      (max(2 * ticks, 1), 12 * meter * ticks / second)
+    } else {
+      (250, 30 * meter)
+    }
+}
+
+test "Bruno has the breath to get back just as his hole freezes, and doesn't try" {
+  ticks = each(199, 200)
+  var party = party_of([:bruno], 300)
+  party.open_at(48, 60)
+  party.pass(7)
+  party.open_at(96, 10)
+  while not party.followers[0].is_heading_home() { party.advance(true) }
+  for _ in 0..ticks { party.advance(true) }
+
+  // A blow that renews the hole gives him the time.
+  is_renewed = each(false, true)
+  party.open_at(if is_renewed { 96 } else { 110 }, 60)
+  expect party.has_turned() == (ticks == 199 or is_renewed)
+}
+
+test "one that has turned round keeps its course through another blow, and can turn again later" {
+  var party = on_its_way_back(:pip, 100)
+  party.open_at(10, 1)
+  turned = party.followers[0].place
+  party.pass(1)
+  party.open_at(10, 1)
+  expect party.followers[0].place == turned and not party.followers[0].is_heading_home()
+
+  // It's back after a second, rests for a second and a third, and waits 15 more.
+  party.pass(18)
+  party.open_at(10, 1)
+  party.pass(2)
+  expect party.followers[0].route.map(swim => swim.to) == [2, 3, 3, 3]
 }

@@ -33,9 +33,7 @@ pub view Strip() {
 }
 
 fn place_of(follower: Follower) -> Int {
-  now = game.crossing.now()
-  :traveling(swim) = follower.place else return game.crossing.party.holes[follower.hole()].x_at(now)
-  swim.from_x + (swim.to_x - swim.from_x) * (now - swim.left_at) / swim.ticks()
+  follower.x_at(game.crossing.party.holes, game.crossing.now())
 }
 
 fn percent(x: Int) -> F64 {

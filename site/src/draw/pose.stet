@@ -7,6 +7,7 @@ import ../rules/hole { bay, sea }
 import ../rules/units { in_meters }
 import ../rules/whale { cruise_speed }
 import ./color { lerp }
+import ./course
 import ./scene { Scene }
 
 const lunge_ticks = 35
@@ -83,7 +84,15 @@ pub fn of_follower(scene: Scene, crossing: Crossing, follower: Follower, seat: I
 }
 
 fn swimming(scene: Scene, swim: Swim, seat: Int) -> Pose {
-  progress = ((scene.time - F64(swim.left_at)) / F64(swim.ticks())).clamp(0.0, 1.0)
+  pose = on_course(course.planned(swim), seat, course.progress(swim, scene.time))
+  if swim.turn is none { return pose }
+
+  // Its hole has drifted since it left.
+  drift = in_meters(swim.to_x - swim.from_x) * course.retraced(swim, scene.time)
+  Pose { ..pose, x: pose.x + drift, pitch: -pose.pitch, heading: -pose.heading }
+}
+
+fn on_course(swim: Swim, seat: Int, progress: F64) -> Pose {
   (from, to) =
     (in_meters(swim.from_x) + berth(swim.from, seat), in_meters(swim.to_x) + berth(swim.to, seat))
   dip = 7.0 + 1.3 * F64(seat)

@@ -1,6 +1,6 @@
 import test_tabs { BrowserTab, css, wait }
 import ../helpers {
-  Replay, is_within, late_start, open_way, relay, renewal, three_holes, wait_for_map,
+  Replay, is_within, late_start, open_way, recall, relay, renewal, share, three_holes, wait_for_map,
 }
 
 with test_tabs
@@ -81,4 +81,31 @@ test "all six cards show their forecasts, with nothing cut off or overlapping, o
       }
     }
   }
+}
+
+// How many meters Luma's dot on the strip is from the bay's edge at `time`.
+fn lumas_dot(edit day: Replay, time: Duration) -> F64 {
+  day.play_until(time)
+  210.0 * share(day.tab, ".strip .follower:nth-last-child(2)", ".track")
+}
+
+test "Luma turns round on the strip, her card looks ahead from there, and it counts as one swim" {
+  set_time_limit(120s)
+  var day = Replay(recall)
+
+  // Her hole is at 99.3 meters. She leaves at 46.22 seconds and turns at 47.74, at 9 a second.
+  expect lumas_dot(edit day, 46s).is_near(99.3, 0.3)
+  expect lumas_dot(edit day, 47s).is_near(92.3, 0.3)
+  expect advice(day.tab) == ["Luma is turning back. A new hole nearby would change that."]
+  expect lumas_dot(edit day, 48s).is_near(88.2, 0.3)
+  expect day.tab.texts(css(".followers small"))[0] == "Traveling"
+  expect day.cards_at(48s)[0] == "Through in 17 s"
+  expect not day.tab.has_text(css(".advice"), "turning back")
+  expect lumas_dot(edit day, 49s).is_near(97.3, 0.3)
+
+  day.play_until(54s)
+  wait_for_map(day.tab)
+  expect day.tab.count(css("hgroup .won")) == 3
+  expect day.tab.texts(css("tbody td:nth-child(3), tbody td:nth-child(4)"))
+    == ["9", "301 m", "7", "207 m"]
 }

@@ -1,12 +1,13 @@
 // The final map, which traces each follower's route over the ice as seen from above.
 import browser
-import ../rules/beluga { Beluga }
+import ../rules/beluga { Beluga, Swim }
 import ../rules/crossing { Crossing }
 import ../rules/follower { Follower }
 import ../rules/hole { bay, sea }
 import ../rules/ice { light_through }
 import ../rules/units { in_meters }
 import ./color { ice_shade, rgb, tag_color }
+import ./course
 import ./pen { Pen, Point, draw_tag, fill_disc, fill_shape, fit, set_font, trace_lines }
 import ./scene { scatter }
 import ./sheet { Sheet }
@@ -96,13 +97,15 @@ fn draw_route(
   pen.line_width = 2.5
   pen.line_cap = :round
   for swim in follower.route {
-    done = min(F64(time - swim.left_at) / F64(swim.ticks()), 1.0)
-    if done <= 0.0 { break }
-    if swim.to_x < swim.from_x { pen.set_line_dash([2.0, 6.0]) }
-    trace_lines(
-      pen,
-      List.filled_by(21, step => sheet.on_swim(crossing, swim, seat, done * F64(step) / 20.0)),
-    )
+    if time <= swim.left_at { break }
+    (planned, done) = (course.planned(swim), course.farthest(swim, F64(time)))
+    if planned.to_x < planned.from_x { pen.set_line_dash([2.0, 6.0]) }
+    var points =
+      List.filled_by(21, step => sheet.on_swim(crossing, planned, seat, done * F64(step) / 20.0))
+
+    // A spur is drawn from its tip, so that there's a dot just where the follower turned.
+    if swim.turn is not none { points.reverse() }
+    trace_lines(pen, points)
     pen.stroke()
     pen.set_line_dash(List<F64>())
   }
@@ -139,8 +142,7 @@ fn draw_name(pen: Pen, sheet: Sheet, crossing: Crossing, seat: Int, place: Point
   follower = crossing.party.followers[seat]
   color = tag_color(follower.beluga)
   if follower.route.first_where(swim => swim.arrives_at > time) is some(swim) {
-    (x, y) =
-      sheet.on_swim(crossing, swim, seat, max(F64(time - swim.left_at) / F64(swim.ticks()), 0.0))
+    (x, y) = dot_place(sheet, crossing, swim, seat, time)
     pen.fill_style = color
     fill_disc(pen, x, y, 5.0)
     return
@@ -157,6 +159,10 @@ fn draw_name(pen: Pen, sheet: Sheet, crossing: Crossing, seat: Int, place: Point
   }
 
   draw_tag(pen, follower.beluga.title, x, y, color, water)
+}
+
+fn dot_place(sheet: Sheet, crossing: Crossing, swim: Swim, seat: Int, time: Int) -> Point {
+  sheet.on_swim(crossing, course.planned(swim), seat, course.progress(swim, F64(time)))
 }
 
 fn is_at_hole(follower: Follower) -> Bool { follower.hole() != bay and follower.hole() != sea }

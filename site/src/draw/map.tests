@@ -1,3 +1,4 @@
+import ../helpers { recall, windy_recall }
 import ../rules/levels { levels }
 import ../rules/pilot
 import ../rules/units { second }
@@ -49,6 +50,26 @@ test "however a day ends, each name is on the map, and clear of the other names 
         // Two tags may share their last row of pixels, and a mark is 14 pixels across.
         expect names[..i].all(other => are_apart(name, other, 60.0, 18.5))
         expect marks.all(mark => are_apart(name, mark, 37.0, 17.0))
+      }
+    }
+  }
+}
+
+test "as the map is traced, each dot goes out along its spur and back, and never jumps" {
+  crossing = ended(each(recall.play_until(60s), windy_recall.play_until(45s)))
+  sheet = sheet_for(crossing, 1152.0, 416.0)
+  expect crossing.party.followers[0].route.any(swim => swim.turn is not none)
+  for seat, follower in crossing.party.followers {
+    var last = dot_place(sheet, crossing, follower.route[0], seat, 0)
+    for swim in follower.route {
+      expect not are_apart(dot_place(sheet, crossing, swim, seat, swim.left_at), last, 0.001, 0.001)
+      for time in swim.left_at + 1..=swim.arrives_at {
+        dot = dot_place(sheet, crossing, swim, seat, time)
+        if swim.turn is some(turn) {
+          expect not are_apart(dot, last, 2.0, 2.0) and (dot.0 < last.0) == (time <= turn.time)
+        }
+
+        last = dot
       }
     }
   }

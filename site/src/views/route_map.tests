@@ -1,6 +1,6 @@
 // The final map is read back against the same crossing as the rules play it, wide and tall.
 import test_tabs { BrowserTab, TestColor, becomes_true, css, wait }
-import ../helpers { Twins }
+import ../helpers { Replay, Twins, recall }
 import ../rules/follower { Follower }
 import ../rules/hole { bay, sea }
 import ../rules/whale { Facing }
@@ -241,4 +241,24 @@ test "the tracing shows a hole open, freeze over and open again" {
   }
 
   expect looks == ["not made", "open", "frozen", "open"]
+}
+
+test "the map shows Luma's turn as a dotted spur, 13 or 14 meters back from the third hole" {
+  set_time_limit(120s)
+  var day = Replay(recall)
+  day.tab.set_reduced_motion(true)
+  day.play_until(54s)
+  expect becomes_true(20s, () => day.tab.is_visible("Try again"))
+  twins = Twins { tab: day.tab, crossing: recall.play_until(65s) }
+  for is_tall in [false, true] {
+    shown = show_map(twins, is_tall)
+    (hole, a_meter) = (shown.place_of_hole(4), (shown.length - 172.0) / 210.0)
+
+    // Her way out is one solid line, so the spur is wherever there's a second.
+    pixels = (20.0 * a_meter).to_int_clamped()
+    lines = List.filled_by(pixels, back => lines_in(shown.cut(hole - F64(back)), color_of(:luma)))
+    tip = lines.find_last_where(count => count == 2) else panic("there's no spur")
+    expect 13.0 <= F64(tip) / a_meter <= 14.5
+    expect lines[tip - 8..tip].has(1) and lines[tip - 12..tip - 4].has(2)
+  }
 }

@@ -22,14 +22,19 @@ pub fn open_game(level: Str = "First Light") -> BrowserTab {
   tab
 }
 
-pub fn open_game_on_phone() -> BrowserTab {
+pub fn dive_on_phone(width: Int, height: Int, frame_rate: Int) -> BrowserTab {
   tab = open_blank_tab()
   tab.add_touch_screen()
-  tab.resize(390, 700)
-  tab.set_frame_rate(10)
+  tab.resize(width, height)
+  tab.set_frame_rate(frame_rate)
   tab.visit("/")
   tab.tap("Play First Light")
   tab.tap("Dive")
+  tab
+}
+
+pub fn open_game_on_phone() -> BrowserTab {
+  tab = dive_on_phone(390, 700, 10)
   wait(600ms)
   tab
 }

@@ -64,7 +64,9 @@ fn draw_span(pen: Pen, scene: Scene, limit: Limit) {
 
 // Its name stays at the edge of the screen when the flag itself is out of sight.
 fn draw_pressing_limit(pen: Pen, scene: Scene, limit: Limit) {
-  (x, top) = (scene.x(in_meters(limit.to)), scene.surface() - 40.0)
+  // On an upright phone the pole is long enough to hold the name above the holes' clocks.
+  pole = if scene.is_upright() { 47.0 } else { 40.0 }
+  (x, top) = (scene.x(in_meters(limit.to)), scene.surface() - pole)
   (name, color) = ("{limit.beluga.title}'s limit", tag_color(limit.beluga))
   draw_span(pen, scene, limit)
   draw_pole(pen, scene, x, top)

@@ -8,14 +8,25 @@ import ./color { Color, rgb }
 // The ice is drawn this thick everywhere, so that only its light gives it away.
 pub const drawn_thickness = 3.0
 
+// On an upright screen, hud.css puts the header and two lines of advice in the top 150 pixels. The
+// flags and the holes' clocks need 60 more between those and the ice.
+const headroom = 210.0
+
 // `time` is in ticks, and has a fraction. `dusk` runs from 0 at dawn to 1 at nightfall.
 pub data Scene { width: F64, height: F64, center: F64, time: F64, dusk: F64 }
 
 // Pixels to a meter.
 pub fn Scene.scale(self) -> F64 { min(@width / 76.0, @height / 70.0) }
 
-pub fn Scene.horizon(self) -> F64 { @height * 0.225 }
-pub fn Scene.surface(self) -> F64 { @height * 0.3 }
+pub fn Scene.is_upright(self) -> Bool { @height >= @width }
+
+pub fn Scene.horizon(self) -> F64 { @surface() * 0.75 }
+
+// However small the window is, half of it is water.
+pub fn Scene.surface(self) -> F64 {
+  if @is_upright() { headroom.clamp(@height * 0.3, @height * 0.5) } else { @height * 0.3 }
+}
+
 pub fn Scene.ceiling(self) -> F64 { @surface() + drawn_thickness * @scale() }
 
 pub fn Scene.x(self, meters: F64) -> F64 { @width / 2.0 + (meters - @center) * @scale() }

@@ -124,12 +124,13 @@ footer {
   .forecast span { display: block; }
 }
 
+/* The ice is drawn low enough for this to fit in the sky. See `headroom` in scene.stet. */
 @media (max-width: 820px) and (orientation: portrait) {
-  .hud { padding: 0.7rem; }
+  .hud { gap: 0.25rem; padding: 0.7rem; }
   header { grid-template-columns: 1fr auto; }
   .overview { grid-area: 2 / 1 / 3 / 3; padding-top: 0; }
   h1 { font-size: 1.1rem; }
-  .advice p { margin-top: 0; font-size: 0.9rem; }
+  .advice p { margin-top: 0; padding-block: 0.25rem; font-size: 0.9rem; }
 }
 
 /* There's no room for six cards between the buttons. */
@@ -142,8 +143,11 @@ footer {
 @media (max-height: 520px) {
   .hud { gap: 0; padding: 0.4rem 0.8rem; }
   h1 { font-size: 1rem; }
-  .advice { position: absolute; inset: auto 11rem 1.9rem; }
   .advice p { padding-block: 0.15rem; font-size: 0.8rem; }
   .followers { display: none; }
   .pad { height: 3rem; }
+}
+
+@media (max-height: 520px) and (orientation: landscape) {
+  .advice { position: absolute; inset: auto 11rem 1.9rem; }
 }

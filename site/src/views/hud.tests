@@ -1,6 +1,7 @@
-import test_tabs { BrowserTab, css, wait }
+import test_tabs { BrowserTab, TestColor, css, wait }
 import ../helpers {
-  Replay, is_within, late_start, open_way, recall, relay, renewal, share, three_holes, wait_for_map,
+  Moves, Replay, dive_on_phone, is_within, late_start, open_way, recall, relay, renewal, share,
+  three_holes, wait_for_map,
 }
 
 with test_tabs
@@ -108,4 +109,60 @@ test "Luma turns round on the strip, her card looks ahead from there, and it cou
   expect day.tab.count(css("hgroup .won")) == 3
   expect day.tab.texts(css("tbody td:nth-child(3), tbody td:nth-child(4)"))
     == ["9", "301 m", "7", "207 m"]
+}
+
+const marks_red = TestColor { r: 224, g: 20, b: 60, a: 255 }
+const pips_yellow = TestColor { r: 255, g: 212, b: 94, a: 255 }
+
+// The rows of one column of the picture, between 90 and 340 pixels down, that have such a color.
+fn rows_of(tab: BrowserTab, x: F64, matches: fn(TestColor) -> Bool) -> List<F64> {
+  List.filled_by(250, y => F64(90 + y)).filter(y => matches(tab.color_at(css("#sea"), x, y)))
+}
+
+fn advice_bottom(tab: BrowserTab) -> F64 {
+  box = tab.bounding_box(css(".advice p"))
+  expect is_within(box, tab.bounding_box(css("#sea")))
+    and not tab.bounding_boxes(css("header, footer")).any(part => part.overlaps(box))
+  box.y + box.height
+}
+
+test "on a short phone, the warning, Pip's flag, the hole's clock and its mark are all apart" {
+  set_time_limit(120s)
+  (width, height) = each((375, 553), (360, 640))
+  var day = Replay { tab: dive_on_phone(width, height, 4), moves: renewal }
+  day.play_until(52s)
+  tab = day.tab
+  expect advice(tab) == ["A hole will freeze before Pip gets there. Go and renew it."]
+
+  // The mark's stem is under the middle of its hole. A flag's name and a clock are 20 pixels high.
+  stem = List
+      .filled_by(width / 2, x => F64(width - 1 - x))
+      .first_where(x => tab.color_at(css("#sea"), x, 250.0) == marks_red)
+    else panic("no mark")
+  flag = rows_of(tab, stem, color => color == pips_yellow)
+  clock = rows_of(tab, stem, color => color.r < 90 and color.b < 120)
+    .filter(y => flag[flag.size - 1] < y < 205.0)
+  mark = rows_of(tab, stem, color => color == marks_red)
+  expect advice_bottom(tab) <= flag[0] and flag[flag.size - 1] - flag[0] >= 19.0
+  expect clock[clock.size - 1] - clock[0] >= 18.0 and clock[clock.size - 1] < mark[0]
+  expect mark[mark.size - 1] < tab.bounding_box(css("footer")).y
+}
+
+// The flag's name is the highest of the guides. The clocks, the ring and the marks are all below
+// it.
+test "on any upright phone, the longest advice is above the flag's name" {
+  set_time_limit(120s)
+  var day = Replay { tab: dive_on_phone(375, 553, 4), moves: Moves { holds: [4s] } }
+  day.play_until(7s)
+  tab = day.tab
+  tab.press("p")
+  expect advice(tab) == ["Deeper starts hit harder. Ice that's brighter than the ring will break."]
+  for (width, height) in [(320, 454), (375, 520), (320, 521), (375, 667), (390, 700), (412, 840)] {
+    tab.resize(width, height)
+    wait(250ms)
+    flag = List
+      .filled_by(3, i => F64(width - 20 - 30 * i))
+      .flat_map(x => rows_of(tab, x, color => color == pips_yellow))
+    expect (height, flag.min() is some(top) and advice_bottom(tab) <= top) == (height, true)
+  }
 }

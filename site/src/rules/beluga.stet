@@ -46,8 +46,19 @@ pub fn Swim.length(self) -> Int {
   (turn.x - @from_x).abs() + (@to_x - turn.x).abs()
 }
 
+// A beluga swims at an even pace to the end of its swim, from the start or from where it turned.
+pub spec fn x_on(swim: Swim, time: Int) -> Int {
+  turn = swim.turn
+    else return swim.from_x
+      + (swim.to_x - swim.from_x) * (time - swim.left_at) / (swim.arrives_at - swim.left_at)
+
+  turn.x + (swim.to_x - turn.x) * (time - turn.time) / (swim.arrives_at - turn.time)
+}
+
 // Where the beluga is at a time during the swim, which mustn't be before any turn.
 pub fn Swim.x_at(self, time: Int) -> Int {
+  claim result == x_on(self, time)
+
   (x, since) = if @turn is some(turn) { (turn.x, turn.time) } else { (@from_x, @left_at) }
   x + (@to_x - x) * (time - since) / (@arrives_at - since)
 }
@@ -62,9 +73,26 @@ pub spec fn ends_in_air(swim: Swim, beluga: Beluga, holes: [Hole]) -> Bool {
     and swim.to_x - swim.from_x <= beluga.speed() * (swim.arrives_at - swim.left_at)
 }
 
+// If it has turned round, that was by now, and neither the way out nor the way back needs more
+// speed than the beluga has.
+pub spec fn keeps_its_pace(swim: Swim, beluga: Beluga, now: Int) -> Bool {
+  turn = swim.turn else return swim.left_at <= now
+  swim.left_at <= turn.time <= now
+    and (turn.x - swim.from_x).abs() <= beluga.speed() * (turn.time - swim.left_at)
+    and (swim.to_x - turn.x).abs() <= beluga.speed() * (swim.arrives_at - turn.time)
+}
+
+// Rounding to whole lengths never takes a swimmer past its speed, in one tick or since the start.
+pub proof fn paces_evenly(length: Int, ticks: Int, speed: Int, done: Int) {
+  require ticks > 0 and done >= 0 and length.abs() <= speed * ticks
+  claim (length * done / ticks).abs() <= speed * done
+  claim (length * (done + 1) / ticks - length * done / ticks).abs() <= speed
+}
+
 // The swim starts at a hole, and ends in air with a second and a half left of a full breath.
 pub spec fn is_safe_swim(swim: Swim, beluga: Beluga, holes: [Hole]) -> Bool {
   0 <= swim.from < holes.size
+    and swim.turn is none
     and swim.from_x == holes[swim.from].origin + holes[swim.from].drift * swim.left_at
     and 0 < swim.arrives_at - swim.left_at <= beluga.lungs - 3 * second / 2
     and ends_in_air(swim, beluga, holes)
@@ -122,15 +150,17 @@ pub spec fn gets_to(beluga: Beluga, x: Int, hole: Hole, now: Int, ticks: Int) ->
 pub spec fn can_get_back(beluga: Beluga, swim: Swim, breath: Int, holes: [Hole], now: Int) -> Bool {
   any ticks in 1..=breath - 3 * second / 2 {
     now + ticks < holes[swim.from].closes_at
-      and gets_to(beluga, swim.x_at(now), holes[swim.from], now, ticks)
+      and gets_to(beluga, x_on(swim, now), holes[swim.from], now, ticks)
   }
 }
 
 // `turned` is the same swim up to now. From there it goes back to the hole that it left, as soon as
 // the beluga's speed allows.
 pub spec fn is_turned(turned: Swim, swim: Swim, beluga: Beluga, holes: [Hole], now: Int) -> Bool {
-  (x, hole, ticks) = (swim.x_at(now), holes[swim.from], turned.arrives_at - now)
-  turned.turn == Turn { x, time: now, to: swim.to, to_x: swim.to_x, arrives_at: swim.arrives_at }
+  (x, hole, ticks) = (x_on(swim, now), holes[swim.from], turned.arrives_at - now)
+  turn = turned.turn else return false
+  (turn.x, turn.time) == (x, now)
+    and (turn.to, turn.to_x, turn.arrives_at) == (swim.to, swim.to_x, swim.arrives_at)
     and (turned.from, turned.from_x, turned.left_at) == (swim.from, swim.from_x, swim.left_at)
     and turned.to == swim.from
     and ticks > 0
@@ -147,6 +177,7 @@ pub fn Beluga.turn_round(self, swim: Swim, breath: Int, holes: [Hole], now: Int)
   (x, hole) = (swim.x_at(now), holes[swim.from])
   arrives_at = now + @ticks_to_meet(hole.x_at(now) - x, hole.drift)
   if arrives_at - now > breath - spare_breath or not hole.is_open_at(arrives_at) { return none }
+  prove gets_to(self, x, hole, now, arrives_at - now)
   turn = Turn { x, time: now, to: swim.to, to_x: swim.to_x, arrives_at: swim.arrives_at }
   Swim { ..swim, to: swim.from, to_x: hole.x_at(arrives_at), arrives_at, turn }
 }

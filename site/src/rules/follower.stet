@@ -1,7 +1,7 @@
 // One beluga on its way: when it sets out, when it waits, and when it turns back.
 import ./beluga {
   Beluga, Swim, can_get_back, ends_in_air, has_way, is_longest, is_safe_swim, is_turned,
-  spare_breath,
+  keeps_its_pace, paces_evenly, spare_breath, x_on,
 }
 import ./hole { Hole, bay, sea }
 import ./setback { Setback, is_to_blame, obstacle_for }
@@ -82,7 +82,15 @@ pub fn Follower.hole(self) -> Int {
   }
 }
 
+// It's on its swim, or else drifts with its hole.
+pub spec fn x_of(follower: Follower, holes: [Hole], now: Int) -> Int {
+  if follower.place is :traveling(swim) { return x_on(swim, now) }
+  holes[follower.hole()].origin + holes[follower.hole()].drift * now
+}
+
 pub fn Follower.x_at(self, holes: [Hole], now: Int) -> Int {
+  claim result == x_of(self, holes, now)
+
   if @place is :traveling(swim) { swim.x_at(now) } else { holes[@hole()].x_at(now) }
 }
 
@@ -98,6 +106,8 @@ pub fn Follower.flag_hole(self, holes: [Hole], now: Int) -> Int? {
 pub spec fn is_safe(follower: Follower, holes: [Hole], now: Int) -> Bool {
   follower.breath >= spare_breath and match follower.place {
     :traveling(swim) => ends_in_air(swim, follower.beluga, holes)
+      and 0 <= swim.from < holes.size
+      and keeps_its_pace(swim, follower.beluga, now)
       and now < swim.arrives_at
       and follower.breath - (swim.arrives_at - now) >= spare_breath
     :waiting(hole) => 0 <= hole < holes.size and now < holes[hole].closes_at
@@ -210,6 +220,10 @@ pub fn Follower.advance(edit self, holes: [Hole], now: Int, is_light: Bool) {
   claim if is_traced(old self) { is_traced(self) }
   claim keeps_the_rules(old self, self, holes, now, is_light)
   claim notes_setbacks(old self, self, holes, now)
+  claim if sea < holes.size {
+    (x_of(self, holes, now) - x_of(old self, holes, now - 1)).abs() <= @beluga.speed()
+  }
+
   claim @beluga == old @beluga
   claim if (old self).has_finished() { @place == old @place }
 
@@ -224,6 +238,14 @@ pub fn Follower.advance(edit self, holes: [Hole], now: Int, is_light: Bool) {
 
   match @place {
     :traveling(swim) => {
+      spec from_x = swim.turn?.x else swim.from_x
+      spec since = swim.turn?.time else swim.left_at
+      proof paces_evenly(
+        swim.to_x - from_x,
+        swim.arrives_at - since,
+        @beluga.speed(),
+        now - 1 - since,
+      )
       @breath -= 1
       if now == swim.arrives_at { @arrive(swim) }
     }
@@ -262,14 +284,18 @@ fn Follower.decide(edit self, holes: [Hole], from: Int, now: Int) {
   }
 }
 
-// It's swimming back toward the bay, and this isn't its last swim home.
+// It set out back toward the bay and hasn't turned round, and this isn't its last swim home.
 spec fn is_on_its_way_back(swim: Swim, holes: [Hole]) -> Bool {
-  swim.to != bay and holes[swim.to].origin + holes[swim.to].drift * swim.left_at < swim.from_x
+  swim.turn is none
+    and swim.to != bay
+    and holes[swim.to].origin + holes[swim.to].drift * swim.left_at < swim.from_x
 }
 
 // It will wait another 15 seconds. If it's on its way back and can safely do so, it turns round,
 // which counts as setting out seaward. That's all that changes.
 pub spec fn has_taken_heart(before: Follower, after: Follower, holes: [Hole], now: Int) -> Bool {
+  opaque
+
   if before.place is :traveling(swim)
       and is_on_its_way_back(swim, holes)
       and can_get_back(before.beluga, swim, before.breath, holes, now) {
@@ -283,11 +309,26 @@ pub spec fn has_taken_heart(before: Follower, after: Follower, holes: [Hole], no
 
 // It has heard a blow break through.
 pub fn Follower.take_heart(edit self, holes: [Hole], now: Int) {
+  proved require is_safe(self, holes, now)
+  claim is_safe(self, holes, now)
+  claim if is_traced(old self) { is_traced(self) }
   claim has_taken_heart(old self, self, holes, now)
+  claim @patience == 15 * second and @breath == old @breath and @beluga == old @beluga
+  claim if @place is :traveling(_) { x_of(self, holes, now) == x_of(old self, holes, now) }
+  claim @status() == (old self).status() and (@place is :traveling(_) or @place == old @place)
 
   @patience = full_patience
   :traveling(swim) = @place else return
-  if @has_given_up() or holes[swim.to].x_at(swim.left_at) >= swim.from_x { return }
+  if swim.turn is not none or @has_given_up() or holes[swim.to].x_at(swim.left_at) >= swim.from_x {
+    return
+  }
+
+  proof paces_evenly(
+    swim.to_x - swim.from_x,
+    swim.arrives_at - swim.left_at,
+    @beluga.speed(),
+    now - swim.left_at,
+  )
   @place = :traveling(@beluga.turn_round(swim, @breath, holes, now) else return)
   @setback = none
 }

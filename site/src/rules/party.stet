@@ -1,7 +1,7 @@
 // The followers and the holes that they depend on, which have to change together.
 import ./beluga { Beluga, has_way, spare_breath }
 import ./follower {
-  Follower, Status, has_taken_heart, is_safe, is_traced, keeps_the_rules, notes_setbacks,
+  Follower, Status, has_taken_heart, is_safe, is_traced, keeps_the_rules, notes_setbacks, x_of,
 }
 import ./hole { Hole, bay, is_same_hole, sea }
 import ./units { Drift, meter, second }
@@ -67,6 +67,12 @@ pub fn Party.advance(edit self, is_light: Bool) {
   claim every i, before in old @followers {
     keeps_the_rules(before, @followers[i], @holes, @now, is_light)
       and notes_setbacks(before, @followers[i], @holes, @now)
+  }
+
+  // Nobody jumps.
+  claim every i, before in old @followers {
+    (x_of(@followers[i], @holes, @now) - x_of(before, old @holes, old @now)).abs()
+      <= before.beluga.speed()
   }
 
   // A hole lasts until 8 seconds after a follower was last in it, and no other hole changes.
@@ -166,6 +172,12 @@ pub fn Party.open_hole(edit self, x: Int, drift: Drift, life: Int) {
   claim every i, before in old @followers {
     (@followers[i].beluga, @followers[i].status()) == (before.beluga, before.status())
       and (before.place is :traveling(_) or @followers[i].place == before.place)
+  }
+
+  // A blow moves nobody, and takes nobody's breath.
+  claim every i, before in old @followers {
+    x_of(@followers[i], @holes, @now) == x_of(before, old @holes, @now)
+      and @followers[i].breath == before.breath
   }
 
   // A player who mends the gap that a flag shows is always heard, while there's still time.

@@ -75,8 +75,8 @@ Your best on each crossing is kept in the browser.
     first, allowing for those who will keep it open. Among equals, it's the first in the party. If
     there's no flag and no warning, it names the first who's out and won't get through.
 12. The map is a map of the ice, so it shows each hole on its own piece of ice, and no drift. Its
-    meander from side to side is only decoration. A swim on which a follower turned round is a dotted
-    spur from its hole, as far as it got.
+    meander from side to side is only decoration. A swim on which a follower turned round is a
+    dotted spur from its hole, as far as it got.
 13. The forecast is how each follower's day would end if no more blows landed. A rise counts only
     once it lands. Unless another blow breaks through or you end the day, it comes true: the
     outcome, the time and the reason. A follower is *out* until it's through or has returned.
@@ -122,6 +122,11 @@ overflowing.
   short of the sea ends at the first hole with no way on, and a blow that gives that hole one is
   always heard, unless the follower is on its last swim home. That the flag is drawn a breath past
   that hole is only tested.
+- Of those who hear it, just the ones who are swimming back, aren't on their last swim home and can
+  safely get back turn round. Each makes for the hole that it left, and meets it as soon as its
+  speed allows. A blow changes no other swim.
+- Nobody jumps: a blow moves no follower, and none moves farther in a tick than its speed. That's
+  the place that the strip is given. The paths on the sea and the map are only tested.
 - The four counts add up to the party. Nobody joins or leaves, and whoever is through or has
   returned stays so. Each route is an unbroken chain of swims from the bay to where its follower is.
 
@@ -146,8 +151,8 @@ overflowing.
   route, times and reason are just as it said. Keeping it up changes nothing in the crossing.
 - In each tick that a follower counts down, and in no other, what's in its way is noted: the last to
   freeze of the holes ahead within its breath, or else how far the nearest air is beyond its reach.
-  That stands until it counts again or sets out seaward. While the sea is ahead of it, a hole that
-  would outlast a whole breath is never blamed, and a gap is always more than nothing.
+  That stands until it counts again, sets out seaward or turns round. While the sea is ahead of it,
+  a hole that would outlast a whole breath is never blamed, and a gap is always more than nothing.
 - The way counts as open just while somebody is out, and everyone who's out is forecast to get
   through.
 
@@ -168,6 +173,11 @@ as given. No claim covers the page. So these are only tested:
   sees, over 120 drawn days.
 - Which holes are at risk, and in what order, over 300 drawn days, and their marks. The marks' red
   is read back from the picture, but the words at the screen's edge only from the code behind them.
+- How a turn shows. One day's strip, card, table and spur are read back from the page. That a
+  turning beluga never jumps on the sea or the map is checked tick by tick on two days, from the
+  code behind the pictures.
+- That the advice is above the flags on eight sizes of upright phone, and on two of them clear of a
+  marked hole and its clock. That's with the browser's usual size of text.
 - Hurry: its speed, each way to press it and to end it, and that a hurried day ends as forecast.
 - That the dialogs open at the top on four sizes of screen, and that six cards fit on five.
 - That the first star is saved as soon as it's won, and that the pilot saves none.

@@ -102,31 +102,31 @@ two that neighboring pieces shift against each other.
 
 ## What's proved, and what's only tested
 
-These are proved of the rules, however the whale is played, short of a panic such as a number
-overflowing.
+These are proved of the rules, however the whale is played, unless the program stops on an error
+such as a number overflowing. They say what happens, and not what the page shows of it. A *tick* is
+a fiftieth of a second, and a *slab* is a two-meter piece of the ice.
 
 **The followers**
 
 - A follower never has less than a second and a half of breath, and a swim uses it tick by tick.
-- A waiting follower's hole is open, and stays so for 8 seconds after it leaves. A traveling one is
-  bound for where its hole will have drifted to, at no more than its own speed, and arrives before
-  that freezes.
-- By day, a rested follower that can safely reach a hole ahead does set out. It starts from the hole
-  where it was waiting, and takes the farthest, unless it's turning back. Nobody sets out once the
-  clock has run out.
+- A waiting follower's hole is open, and stays so for 8 seconds after it leaves. A traveling one
+  meets its hole where that has drifted to, before it freezes.
+- By day, a rested follower sets out for the farthest hole ahead that it can safely reach, if there
+  is one, unless it's turning back. Nobody sets out after dark.
 - It turns back only when its 15 seconds have run out, and only if there's then a chain of safe
   swims to the bay, with time to rest between them. That it does turn back then, and gets home, is
   only tested.
-- A blow that breaks through starts those 15 seconds afresh for just the followers whose flag it
-  moves on, and those who are at or bound for a hole within 70 meters of it. A chain that falls
-  short of the sea ends at the first hole with no way on, and a blow that gives that hole one is
-  always heard, unless the follower is on its last swim home. That the flag is drawn a breath past
-  that hole is only tested.
-- Of those who hear it, just the ones who are swimming back, aren't on their last swim home and can
-  safely get back turn round. Each makes for the hole that it left, and meets it as soon as its
-  speed allows. A blow changes no other swim.
-- Nobody jumps: a blow moves no follower, and none moves farther in a tick than its speed. That's
-  the place that the strip is given. The paths on the sea and the map are only tested.
+- A follower hears a blow that breaks through just when that moves its flag on, or lands within 70
+  meters of the hole that it's at or bound for. Hearing one starts its 15 seconds afresh.
+- A chain of holes that falls short of the sea ends at the first hole with no way on. A blow that
+  gives that hole a way on is always heard, unless the follower is on its last swim home.
+- That the flag is drawn a breath past that hole is only tested. A flag isn't a promise: a hole made
+  just inside it can drift out of reach before the follower gets there.
+- A follower that hears a blow turns round just when it's swimming back, isn't on its last swim
+  home, and can safely get back to the hole that it left. It gets there as soon as its speed allows.
+  A blow changes no other swim.
+- Nobody jumps: a blow moves no follower, and none ever goes faster than its own speed. The paths
+  that are drawn on the sea and the map are only tested.
 - The four counts add up to the party. Nobody joins or leaves, and whoever is through or has
   returned stays so. Each route is an unbroken chain of swims from the bay to where its follower is.
 
@@ -136,23 +136,25 @@ overflowing.
   the two ends of the ice, and don't freeze for at least 24 hours.
 - A rise goes up while the button is held, and its blow is settled where it starts, at 5 cm a meter.
   By day, that blow lands just when and where the whale reaches the top.
-- It meets the thickness of the slab there, or of a hole's young ice if that's less. Snow isn't
-  counted. Making the slabs from a crossing's chart and weather is only tested.
-- A blow that's at least that great opens one hole there, and a lesser one changes no hole. A new
-  hole drifts with its own slab, and force that's left over adds a second for each 5 cm.
+- The blow has to break the slab there, or a hole's young ice if that's thinner. Snow isn't counted.
+  Within 5 meters of the bay or the sea, it does nothing. How thick each crossing's slabs are, and
+  how they drift, is only tested.
+- A blow that's great enough opens one hole there, and a lesser one changes no hole. A new hole
+  drifts with its own slab, and lasts a second longer for each 5 cm of force that's left over.
 - Nothing else makes a hole or reopens a frozen one, and nothing makes a hole freeze sooner.
 - The rules remember rightly whether each hole was open at each tick since it was made. That the map
   draws this is only tested.
 
 **The forecast**
 
-- A forecast is how the party would end the day if left alone. It stays true from tick to tick, and
-  only a blow that breaks through changes it. Once the crossing is over, every follower's place,
-  route, times and reason are just as it said. Keeping it up changes nothing in the crossing.
-- In each tick that a follower counts down, and in no other, what's in its way is noted: the last to
-  freeze of the holes ahead within its breath, or else how far the nearest air is beyond its reach.
-  That stands until it counts again, sets out seaward or turns round. While the sea is ahead of it,
-  a hole that would outlast a whole breath is never blamed, and a gap is always more than nothing.
+- A forecast comes true, unless another blow breaks through or you end the day. Every follower ends
+  where and when it said, by the same route, and with the same thing in its way. Looking ahead
+  changes nothing that happens.
+- What's in a follower's way is judged only while it counts down its 15 seconds. It's the last to
+  freeze of the holes ahead within its breath, or else the gap to the nearest air. That stands until
+  it counts again, sets out seaward or turns round.
+- While the sea is ahead of a follower, a hole that would outlast a whole breath is never blamed,
+  and air within its reach is never called too far.
 - The way counts as open just while somebody is out, and everyone who's out is forecast to get
   through.
 
@@ -163,14 +165,15 @@ overflowing.
   the other two come only once it's over. Noting a result never lowers the stars that were kept, or
   changes another crossing's.
 
-The proofs stop at `Crossing` and `Forecast`, and take each beluga's speed and breath from its table
-as given. No claim covers the page. So these are only tested:
+The proofs take each beluga's speed and breath as given, and none covers the page. So these are only
+tested, and REVIEWS.md lists the faults that are known:
 
 - That keys, touches and time reach the rules, and that the counts, the table and the stars show.
   Mute and Pause are pressed in each way beside each kind of hold. No test has a pen.
 - That the page makes a new forecast when a day starts or is ended early, and how the cards and the
-  table word it and round it. Each outcome, time and reason is compared with what an onlooker then
-  sees, over 120 drawn days.
+  table get their words and figures. Each outcome, time and reason is compared with what an onlooker
+  then sees, over 120 drawn days.
+- The table's swims, meters and least breath.
 - Which holes are at risk, and in what order, over 300 drawn days, and their marks. The marks' red
   is read back from the picture, but the words at the screen's edge only from the code behind them.
 - How a turn shows. One day's strip, card, table and spur are read back from the page. That a
@@ -179,7 +182,8 @@ as given. No claim covers the page. So these are only tested:
 - That the advice is above the flags on eight sizes of upright phone, and on two of them clear of a
   marked hole and its clock. That's with the browser's usual size of text.
 - Hurry: its speed, each way to press it and to end it, and that a hurried day ends as forecast.
-- That the dialogs open at the top on four sizes of screen, and that six cards fit on five.
+- That the dialogs open at the top on four sizes of screen, and that six cards fit on five, the
+  narrowest of which is 340 pixels.
 - That the first star is saved as soon as it's won, and that the pilot saves none.
 - How the whale dives and turns, the flags, the advice, and saving. Who's said to be turning back is
   compared with where they then go, over 300 drawn days, and whom the advice names is checked with

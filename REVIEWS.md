@@ -55,3 +55,59 @@ README.md names each of these, but each can hurt a player.
   Stars saved by another tab were kept, and full storage gave a notice. With six belugas stranded
   and 76 blows, no frame took over 30 ms.
 - *Not tried:* any other browser, a real phone, or listening to the sound.
+
+## 2027-01-09, of ebb4c11
+
+A second look at the same code, where the first review didn't go. Two more bugs, both in what a
+phone shows. I found none in the rules or saving. The first review's two bugs are still open.
+
+### Bugs
+
+**1. On a short phone, the whale disappears when it dives deep.**
+
+- *Input:* start First Light on a touch screen of 360 by 640, and touch nothing for 6 s.
+- *Right:* the whale can be seen. It's what the player steers, the game is about how deep it starts,
+  and the advice says "Dive deeper". The ticket names this size of phone.
+- *Seen:* the whale is wholly behind Luma's and Pip's cards, as a faint shadow under their words,
+  and it stays at that depth until it rises. The ring and its dots still show. It's the same on The
+  Ridges at 375 by 553, and on Snowfall at 390 by 664. At 390 by 844 most of it shows. Held
+  sideways, the advice hides it instead: at 12 s, nearly all of it at 568 by 320, and about half at
+  740 by 280.
+
+**2. On a short phone held sideways, the daylight clock and the flag's name garble each other.**
+
+- *Input:* start First Light on a touch screen of 740 by 280, which is about what a browser's bars
+  leave of a phone 360 pixels wide. Touch nothing, and look at 22 s.
+- *Right:* "1:38 of light" and "← Pip's limit" can both be read. A screen this low has no cards, so
+  that clock is the only word of how much day is left.
+- *Seen:* the clock is printed in white across the flag's yellow name, and its figures can't be
+  read. The name keeps that place while the flag is off the left of the screen, which is when the
+  player has to go back. At 12 s it's under "par 7" instead. At 780 by 304 those two just touch, and
+  at 667 by 331 the name is clear.
+
+### For the owner to decide
+
+- **A blow on the dashed line can leave the gap open.** On First Light, hold from 4, 8 and 14 s,
+  press ← at 16 s, hold from 21 s, press → at 23 s, and hold from 27 s. The third hole is just past
+  Pip's flag. The last blow lands on Pip's dashed line, 2.4 m inside the flag, but it only renews
+  that hole. It counts against par, the flag stays, and the advice is "Turn back and close the gap"
+  again. That follows rule 7, but the line runs right up to the flag, and the instructions don't say
+  to keep 5 m from an old hole. A blow on the line was spent like this on 25 of 600 drawn days.
+- **Escape doesn't pause while a tooltip is showing.** Rest the pointer on Mute, and press Escape.
+  The tooltip goes and the day runs on. That's usual for a tooltip, and a second press pauses, but
+  README.md gives no exception.
+
+### What I tried
+
+- *The rules:* 600 drawn days on the six crossings, of up to 100 s, with a player who overshoots and
+  goes back. Nobody who was said to be turning back was forecast to get through, nobody who returned
+  was told that the light ran out, and no gap was zero or less. The nearest flag never stood past
+  the sea's edge.
+- *Saving:* a record that was cut short or held four stars was kept aside, and new stars were saved.
+  With storage blocked, the game played on and gave a notice.
+- *The built page, in Chromium:* the menu, both dialogs, the map and the table on three small
+  phones, and play on five sizes of phone held sideways and in two low windows. Double clicks and
+  taps on the menu, a double click on Pause, Enter held on Pause, and the keys after Hurry and "Try
+  again" all did no harm. One day had the same outcomes, swims and meters at 4, 30 and 144 frames a
+  second, and started no tone when muted. Today's Ice opened within 90 ms on each of 200 dates.
+- *Not tried:* any other browser, a real phone, a screen reader, or listening to the sound.

@@ -22,13 +22,13 @@ pub fn open_game(level: Str = "First Light") -> BrowserTab {
   tab
 }
 
-pub fn dive_on_phone(width: Int, height: Int, frame_rate: Int) -> BrowserTab {
+pub fn dive_on_phone(width: Int, height: Int, frame_rate: Int, level: Str = "First Light") -> BrowserTab {
   tab = open_blank_tab()
   tab.add_touch_screen()
   tab.resize(width, height)
   tab.set_frame_rate(frame_rate)
   tab.visit("/")
-  tab.tap("Play First Light")
+  tab.tap(css(".level b", text: level))
   tab.tap("Dive")
   tab
 }

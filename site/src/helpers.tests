@@ -39,6 +39,28 @@ pub fn open_game_on_phone() -> BrowserTab {
   tab
 }
 
+// The screens that the game has to fit.
+pub const screens: List<(Int, Int)> = [
+  (280, 653), (320, 568), (360, 640), (375, 553), (390, 664), (390, 844), (768, 1024), (568, 320),
+  (667, 331), (740, 280), (844, 390), (1280, 700), (1366, 650), (1920, 950),
+]
+
+// Pauses the day to look at one moment on every screen, and lists what `faults` finds on each.
+pub fn on_every_screen(tab: BrowserTab, faults: fn() -> List<Text>) -> List<Text> {
+  sea = tab.bounding_box(css("#sea"))
+  var found = List<Text>()
+  tab.press("p")
+  for (width, height) in screens {
+    tab.resize(width, height)
+    wait(250ms)
+    found.append(faults().map(fault => "{width} by {height}: {fault}"))
+  }
+
+  tab.resize(sea.width.to_int_clamped(), sea.height.to_int_clamped())
+  tab.press("p")
+  found
+}
+
 pub fn tally(tab: BrowserTab) -> Text { tab.texts(css(".tally li")).join(", ") }
 
 pub fn blows(tab: BrowserTab) -> List<Text> { tab.texts(css("#blows")) }
@@ -138,6 +160,10 @@ pub fn Replay.new(moves: Moves) -> Replay {
   tab.resize(390, 540)
   tab.set_frame_rate(4)
   Replay { tab, moves }
+}
+
+pub fn Replay.on_phone(moves: Moves, width: Int = 375, height: Int = 553) -> Replay {
+  Replay { tab: dive_on_phone(width, height, 4, level: levels[moves.level].title), moves }
 }
 
 // `time` and the moves have to be in whole seconds.

@@ -1,5 +1,5 @@
 import test_tabs { BoundingBox, BrowserTab, css, wait }
-import ../helpers { dive_on_phone }
+import ../helpers { Moves, Replay, dive_on_phone, on_every_screen, open_way }
 
 // The whale's dark skin is grayer than any water, and redder than the seabed.
 fn is_whale(tab: BrowserTab, x: F64, y: F64) -> Bool {
@@ -12,6 +12,19 @@ fn steps(from: F64, to: F64) -> List<F64> {
   List.filled_by(((to - from) / 3.0).ceil().to_int_clamped(0, 1000), i => from + 3.0 * F64(i))
 }
 
+fn scene_on(tab: BrowserTab) -> Scene {
+  sea = tab.bounding_box(css("#sea"))
+  Scene { width: sea.width, height: sea.height, center: 0.0, time: 0.0, dusk: 0.0 }
+}
+
+// How far down the middle of the screen the whale is first met, under the ice.
+fn whales_back(tab: BrowserTab) -> F64 {
+  scene = scene_on(tab)
+  steps(scene.ceiling() + 2.0 * scene.scale(), scene.height)
+      .first_where(y => is_whale(tab, scene.x(0.0), y))
+    else panic("there's no whale")
+}
+
 // The whale crosses the top or a side of the box. It's never 20 meters from the screen's middle.
 fn is_whale_across(tab: BrowserTab, box: BoundingBox, scene: Scene) -> Bool {
   (left, right) = (scene.x(-20.0), scene.x(20.0))
@@ -20,14 +33,16 @@ fn is_whale_across(tab: BrowserTab, box: BoundingBox, scene: Scene) -> Bool {
     or sides.any(x => steps(box.y, box.y + box.height).any(y => is_whale(tab, x, y)))
 }
 
-// Some of the whale shows above the footer, and it crosses into nothing that's laid over the sea.
-fn is_whale_clear(tab: BrowserTab) -> Bool {
-  sea = tab.bounding_box(css("#sea"))
-  scene = Scene { width: sea.width, height: sea.height, center: 0.0, time: 0.0, dusk: 0.0 }
-  footer = tab.bounding_box(css(".hud footer"))
-  steps(scene.y(2.0), footer.y).any(y => is_whale(tab, scene.x(0.0), y))
-    and not tab.bounding_boxes(css(".hud li, .hud button, .advice p"))
-      .any(box => is_whale_across(tab, box, scene))
+// Which of the things that are laid over the sea hide some of the whale, or all of it.
+fn hiding_the_whale(tab: BrowserTab) -> List<Text> {
+  scene = scene_on(tab)
+  back = BoundingBox { x: scene.x(0.0), y: whales_back(tab), width: 1.0, height: 1.0 }
+  parts: List<Text> = [".followers li", ".tally li", ".advice p", ".hud button"]
+  parts.filter(part => {
+    tab.is_visible(css(part))
+      and tab.bounding_boxes(css(part))
+        .any(box => box.overlaps(back) or is_whale_across(tab, box, scene))
+  })
 }
 
 test "at its deepest, all of the whale is above a phone's cards" with test_tabs {
@@ -40,7 +55,7 @@ test "at its deepest, all of the whale is above a phone's cards" with test_tabs 
   )
   tab = dive_on_phone(width, height, 4, level: level)
   wait(6s)
-  expect is_whale_clear(tab)
+  expect hiding_the_whale(tab) == []
 }
 
 test "on a phone held sideways, the advice doesn't hide the whale" with test_tabs {
@@ -49,5 +64,35 @@ test "on a phone held sideways, the advice doesn't hide the whale" with test_tab
   tab = dive_on_phone(width, height, 4)
   wait(12s)
   expect tab.texts(css(".advice p")) == ["Pip can't get this far. Turn back and close the gap."]
-  expect is_whale_clear(tab)
+  expect hiding_the_whale(tab) == []
+}
+
+// Its tail swings down as it starts to rise, and trails toward Hurry when it faces the bay.
+test "nothing hides the whale on any screen, at its deepest or on its way up" with test_tabs {
+  set_time_limit(120s)
+  (moves, time, advice) = each(
+    (Moves { holds: [2s], turn: 5s, turn_again: 8s, level: 4 }, 10s, "Deeper starts hit harder."),
+    (Moves { ..open_way, turn: 34s }, 37s, "The way is open."),
+  )
+  var day = Replay.on_phone(moves)
+  day.play_until(time)
+  tab = day.tab
+  expect tab.has_text(css(".advice"), advice)
+  at_rest = on_every_screen(tab, () => hiding_the_whale(tab))
+  tab.key_down("space")
+  wait(750ms)
+  expect at_rest + on_every_screen(tab, () => hiding_the_whale(tab)) == []
+}
+
+test "a deeper whale is drawn lower, on the screens with the least water" with test_tabs {
+  set_time_limit(120s)
+  (width, height) = each((320, 568), (375, 553), (740, 280))
+  tab = dive_on_phone(width, height, 4, level: "Snowfall")
+  var above = 0.0
+  for _ in 0..5 {
+    wait(1s)
+    back = whales_back(tab)
+    expect back >= above + 6.0
+    above = back
+  }
 }

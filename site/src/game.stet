@@ -1,5 +1,6 @@
 // The crossing that's being played, and the loop that moves and paints it.
 import browser
+import page
 import ./draw/cast { Cast }
 import ./draw/pen { Pen, fit }
 import ./draw/picture
@@ -130,7 +131,9 @@ pub fn run(pen: Pen) {
     speed = if @is_hurrying { hurried_speed } else { 1.0 }
     moved = if @phase is :briefing | :paused { 0.0 } else { speed * seconds }
     pass(moved)
-    scene = @cast.stage(@crossing, @ahead, moved, fit(pen))
+    size = fit(pen)
+    footer = size.1 - (page.rect(".hud footer")?.y else size.1)
+    scene = @cast.stage(@crossing, @ahead, moved, size, footer: footer)
     picture.draw(pen, scene, @crossing, @forecast, @cast, @phase is :playing | :paused)
   }
 }

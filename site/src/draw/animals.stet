@@ -54,9 +54,18 @@ table build(beluga: Beluga) -> (F64, Int) {
   :pip    => (0.72, 0xcdd9e6)
 }
 
+// The bowhead's tail swings by less than this many meters for each radian of pitch.
+const tail_swing = 18.0
+
+// It dives flatter near the ice and climbs flatter near the footer, so its tail stays between them.
+fn bowhead_pitch(scene: Scene, pose: Pose) -> F64 {
+  (y, swing) = (scene.y(pose.depth), tail_swing * scene.scale())
+  pose.pitch.clamp(-max(y - scene.ceiling(), 0.0) / swing, max(scene.floor() - y, 0.0) / swing)
+}
+
 pub fn draw_bowhead(pen: Pen, scene: Scene, pose: Pose) {
   pen.save()
-  place(pen, scene, pose, 1.0)
+  place(pen, scene, Pose { ..pose, pitch: bowhead_pitch(scene, pose) }, 1.0)
   trace_rounded(pen, flexed(bowhead_body, pose, 16.0))
   pen.fill_style =
     fade(pen, -0.3, 6.0, [scene.lit(0x425b78).css(), "#1a293d", "#101a29", "#0b121e"])

@@ -96,3 +96,33 @@ test "a deeper whale is drawn lower, on the screens with the least water" with t
     above = back
   }
 }
+
+type Percent = Int where 0 <= it <= 100
+
+test "in any pose, the whale's outline is above a footer that leaves it room" (
+  width: Percent,
+  height: Percent,
+  footer: Percent,
+  beat: Percent,
+) {
+  open = Scene {
+    width: 280.0 + 17.0 * F64(width),
+    height: 280.0 + 8.0 * F64(height),
+    center: 0.0,
+    time: 0.0,
+    dusk: 0.0,
+  }
+
+  scene = Scene { ..open, footer: (open.floor() - open.ceiling() - 30.0) * F64(footer) / 100.0 }
+  for depth in -3..=30 {
+    for tenths in -4..=16 {
+      pose = Pose { x: 0.0, depth: F64(depth), pitch: F64(tenths) / 10.0, beat: F64(beat) / 16.0 }
+      pitch = bowhead_pitch(scene, pose)
+      outline = flexed(bowhead_body + bowhead_flukes, pose, 16.0) + bowhead_flipper
+      expect outline.all(((x, y)) => {
+        scene.y(pose.depth) + (y * pitch.cos() - x * pitch.sin()) * scene.scale()
+          < scene.height - scene.footer
+      })
+    }
+  }
+}

@@ -16,6 +16,7 @@ pub fn Cast.stage(
   ahead: F64,
   seconds: F64,
   size: (F64, F64),
+  footer: F64 = 0.0,
 ) -> Scene {
   @whale.follow(pose.of_whale(crossing, ahead), seconds)
   @lead = lerp(@lead, 2.0 * @whale.heading, easing(1.5, seconds))
@@ -25,6 +26,7 @@ pub fn Cast.stage(
     center: @whale.x + @lead,
     time: F64(crossing.now()) + ahead,
     dusk: min(F64(crossing.now()) / F64(crossing.level.daylight), 1.0),
+    footer,
   }
 
   for seat, follower in crossing.party.followers {

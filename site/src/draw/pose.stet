@@ -43,8 +43,7 @@ pub fn of_whale(crossing: Crossing, ahead: F64) -> Pose {
   Pose {
     x: in_meters(whale.x) + in_meters(whale.speed) * ahead,
     depth: depth - 3.2 * lunge,
-    // Near the ice the whale dives flatter, which keeps its tail under.
-    pitch: slope.clamp(-min(0.36, depth / 18.0), 0.8) + 0.8 * lunge,
+    pitch: slope.clamp(-0.36, 0.8) + 0.8 * lunge,
     heading: if whale.facing == :seaward { 1.0 } else { -1.0 },
     effort: if whale.stroke is :rising(_) { 2.4 } else { 0.9 },
   }

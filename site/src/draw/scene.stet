@@ -12,8 +12,12 @@ pub const drawn_thickness = 3.0
 // flags and the holes' clocks need 60 more between those and the ice.
 const headroom = 210.0
 
-// `time` is in ticks, and has a fraction. `dusk` runs from 0 at dawn to 1 at nightfall.
-pub data Scene { width: F64, height: F64, center: F64, time: F64, dusk: F64 }
+// A level whale takes up this many meters below the crown of its head.
+const whale_height = 8.0
+
+// `time` is in ticks, and has a fraction. `dusk` runs from 0 at dawn to 1 at nightfall. `footer` is
+// how much of the screen's height the cards and the buttons take up.
+pub data Scene { width: F64, height: F64, center: F64, time: F64, dusk: F64, footer: F64 = 0.0 }
 
 // Pixels to a meter.
 pub fn Scene.scale(self) -> F64 { min(@width / 76.0, @height / 70.0) }
@@ -31,10 +35,13 @@ pub fn Scene.ceiling(self) -> F64 { @surface() + drawn_thickness * @scale() }
 
 pub fn Scene.x(self, meters: F64) -> F64 { @width / 2.0 + (meters - @center) * @scale() }
 
-// Depths are stretched to fill the water, which matters on a tall phone.
+// The lowest that a level whale's crown can be, with all of it above the footer.
+pub fn Scene.floor(self) -> F64 { @height - @footer - whale_height * @scale() }
+
+// Depths are stretched or squeezed to fit the water. Even in a tiny window, deeper is lower.
 pub fn Scene.y(self, depth: F64) -> F64 {
   if depth < 0.0 { return @ceiling() + depth * @scale() }
-  @ceiling() + depth * (@height * 0.76 - @ceiling()) / 30.0
+  @ceiling() + depth * max((min(@height * 0.76, @floor()) - @ceiling()) / 30.0, 1.0)
 }
 
 pub fn Scene.seconds(self) -> F64 { @time / F64(second) }

@@ -49,6 +49,7 @@ h1 { margin: 0; font-size: 1.35rem; line-height: 1.2; }
 
 .advice .urgent { background: #ffd9a8; color: #4a2104; }
 
+/* game.stet measures this, and the whale is drawn above it. */
 footer {
   position: relative;
   display: grid;
@@ -133,11 +134,18 @@ footer {
   .advice p { margin-top: 0; padding-block: 0.25rem; font-size: 0.9rem; }
 }
 
-/* There's no room for six cards between the buttons. */
+/* There's no room for six cards between the buttons. Hurry would float over the whale, so a place
+   is kept for it in their row. */
 @media (max-width: 820px) and (orientation: portrait), (max-width: 820px) and (min-height: 521px) {
-  footer { grid-template: "party party" "turn rise" / 2fr 3fr; }
+  footer { grid-template: "party party party" "turn hurry rise" / 4fr 5fr 7fr; column-gap: 0.3rem; }
+  .pad { gap: 0.3rem; min-width: 0; padding-inline: 0; }
+  .hurry { position: static; grid-area: hurry; height: auto; align-self: stretch; }
   .followers { gap: 0.2rem; }
   .followers li { padding-inline: 0.3rem; font-size: 0.75rem; }
+}
+
+@media (max-width: 359px) {
+  .pad :global(svg) { display: none; }
 }
 
 @media (max-height: 520px) {
@@ -148,6 +156,11 @@ footer {
   .pad { height: 3rem; }
 }
 
+/* The advice goes between the buttons, and the footer is high enough to hold the longest. */
 @media (max-height: 520px) and (orientation: landscape) {
-  .advice { position: absolute; inset: auto 11rem 1.9rem; }
+  .advice { position: absolute; inset: auto 10.6rem 1.75rem 7.6rem; }
+}
+
+@media (max-height: 520px) and (orientation: landscape) and (max-width: 739px) {
+  footer { min-height: 3.8rem; }
 }

@@ -43,8 +43,8 @@ pub view Hud() {
         </ul>
         <Tally party={game.crossing.party}/>
       </div>
-      <RiseButton/>
       if game.is_hurry_offered { <HurryButton/> }
+      <RiseButton/>
     </footer>
   </div>
 }

@@ -1,4 +1,5 @@
 import test_tabs { BoundingBox, BrowserTab, TestColor, becomes_true, css, open_blank_tab, wait }
+import ./draw/scene { Scene }
 import ./rules/advice { advice_for }
 import ./rules/crossing { Crossing }
 import ./rules/forecast { Forecast }
@@ -59,6 +60,41 @@ pub fn on_every_screen(tab: BrowserTab, faults: fn() -> List<Text>) -> List<Text
   tab.resize(sea.width.to_int_clamped(), sea.height.to_int_clamped())
   tab.press("p")
   found
+}
+
+// It says where the ice is on the tab's screen, and how long a meter is.
+pub fn scene_on(tab: BrowserTab) -> Scene {
+  sea = tab.bounding_box(css("#sea"))
+  Scene { width: sea.width, height: sea.height, center: 0.0, time: 0.0, dusk: 0.0 }
+}
+
+pub fn steps(from: F64, to: F64, step: F64) -> List<F64> {
+  List.filled_by(((to - from) / step).ceil().to_int_clamped(0, 2000), i => from + step * F64(i))
+}
+
+pub const pips_yellow = TestColor { r: 255, g: 212, b: 94, a: 255 }
+pub const clocks_red = TestColor { r: 184, g: 64, b: 44, a: 255 }
+
+// As much as shows of the one tag above the ice that has this color.
+pub fn tag_of(tab: BrowserTab, paper: TestColor) -> BoundingBox {
+  scene = scene_on(tab)
+  surface = scene.surface().floor()
+  seen = steps(max(surface - 100.0, 12.0), surface - 21.0, 3.0)
+    .flat_map(y => steps(0.0, scene.width, 20.0).map(x => (x, y)))
+    .filter(((x, y)) => tab.color_at(css("#sea"), x, y) == paper)
+  (left, right) = ends_of(seen.map(point => point.0))
+  (top, bottom) = ends_of(seen.map(point => point.1))
+  (y, last_y) = ends_of(steps(top - 12.0, bottom + 12.0, 1.0).filter(row => {
+    steps(left, right + 1.0, 5.0).any(column => tab.color_at(css("#sea"), column, row) == paper)
+  }))
+  (x, last_x) = ends_of(steps(max(left - 40.0, 0.0), min(right + 40.0, scene.width), 1.0).filter(
+    column => tab.color_at(css("#sea"), column, y + 9.0) == paper
+  ))
+  BoundingBox { x, y, width: last_x + 1.0 - x, height: last_y + 1.0 - y }
+}
+
+fn ends_of(places: [F64]) -> (F64, F64) {
+  (places.min() else panic("nothing has that color"), places.max() else panic("nothing has that color"))
 }
 
 pub fn tally(tab: BrowserTab) -> Text { tab.texts(css(".tally li")).join(", ") }

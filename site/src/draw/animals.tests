@@ -1,5 +1,5 @@
 import test_tabs { BoundingBox, BrowserTab, css, wait }
-import ../helpers { Moves, Replay, dive_on_phone, on_every_screen, open_way }
+import ../helpers { Moves, Replay, dive_on_phone, on_every_screen, open_way, scene_on, steps }
 
 // The whale's dark skin is grayer than any water, and redder than the seabed.
 fn is_whale(tab: BrowserTab, x: F64, y: F64) -> Bool {
@@ -7,20 +7,10 @@ fn is_whale(tab: BrowserTab, x: F64, y: F64) -> Bool {
   10 <= color.r < 60 and color.b - color.r <= 43
 }
 
-// Points from `from` to `to`, three pixels apart.
-fn steps(from: F64, to: F64) -> List<F64> {
-  List.filled_by(((to - from) / 3.0).ceil().to_int_clamped(0, 1000), i => from + 3.0 * F64(i))
-}
-
-fn scene_on(tab: BrowserTab) -> Scene {
-  sea = tab.bounding_box(css("#sea"))
-  Scene { width: sea.width, height: sea.height, center: 0.0, time: 0.0, dusk: 0.0 }
-}
-
 // How far down the middle of the screen the whale is first met, under the ice.
 fn whales_back(tab: BrowserTab) -> F64 {
   scene = scene_on(tab)
-  steps(scene.ceiling() + 2.0 * scene.scale(), scene.height)
+  steps(scene.ceiling() + 2.0 * scene.scale(), scene.height, 3.0)
       .first_where(y => is_whale(tab, scene.x(0.0), y))
     else panic("there's no whale")
 }
@@ -29,8 +19,8 @@ fn whales_back(tab: BrowserTab) -> F64 {
 fn is_whale_across(tab: BrowserTab, box: BoundingBox, scene: Scene) -> Bool {
   (left, right) = (scene.x(-20.0), scene.x(20.0))
   sides = [box.x, box.x + box.width].filter(x => left < x < right)
-  steps(max(box.x, left), min(box.x + box.width, right)).any(x => is_whale(tab, x, box.y))
-    or sides.any(x => steps(box.y, box.y + box.height).any(y => is_whale(tab, x, y)))
+  steps(max(box.x, left), min(box.x + box.width, right), 3.0).any(x => is_whale(tab, x, box.y))
+    or sides.any(x => steps(box.y, box.y + box.height, 3.0).any(y => is_whale(tab, x, y)))
 }
 
 // Which of the things that are laid over the sea hide some of the whale, or all of it.

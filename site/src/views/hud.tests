@@ -1,6 +1,6 @@
 import test_tabs { BrowserTab, TestColor, css, wait }
 import ../helpers {
-  Moves, Replay, dive_on_phone, is_within, late_start, open_way, recall, relay, renewal, share,
+  Moves, Replay, dive_on_phone, is_within, late_start, open_way, pips_yellow, recall, relay, renewal, share,
   three_holes, wait_for_map,
 }
 
@@ -112,7 +112,6 @@ test "Luma turns round on the strip, her card looks ahead from there, and it cou
 }
 
 const marks_red = TestColor { r: 224, g: 20, b: 60, a: 255 }
-const pips_yellow = TestColor { r: 255, g: 212, b: 94, a: 255 }
 
 // The rows of one column of the picture, between 90 and 340 pixels down, that have such a color.
 fn rows_of(tab: BrowserTab, x: F64, matches: fn(TestColor) -> Bool) -> List<F64> {

@@ -75,26 +75,29 @@ pub fn steps(from: F64, to: F64, step: F64) -> List<F64> {
 pub const pips_yellow = TestColor { r: 255, g: 212, b: 94, a: 255 }
 pub const clocks_red = TestColor { r: 184, g: 64, b: 44, a: 255 }
 
-// As much as shows of the one tag above the ice that has this color.
+fn rows_with(tab: BrowserTab, paper: TestColor, x: F64, near_y: F64) -> List<F64> {
+  steps(near_y - 20.0, near_y + 20.0, 1.0).filter(y => tab.color_at(css("#sea"), x, y) == paper)
+}
+
+// As much as shows of a tag above the ice that has this color. It's sought from the middle outward.
 pub fn tag_of(tab: BrowserTab, paper: TestColor) -> BoundingBox {
   scene = scene_on(tab)
   surface = scene.surface().floor()
-  seen = steps(max(surface - 100.0, 12.0), surface - 21.0, 3.0)
-    .flat_map(y => steps(0.0, scene.width, 20.0).map(x => (x, y)))
-    .filter(((x, y)) => tab.color_at(css("#sea"), x, y) == paper)
-  (left, right) = ends_of(seen.map(point => point.0))
-  (top, bottom) = ends_of(seen.map(point => point.1))
-  (y, last_y) = ends_of(steps(top - 12.0, bottom + 12.0, 1.0).filter(row => {
-    steps(left, right + 1.0, 5.0).any(column => tab.color_at(css("#sea"), column, row) == paper)
-  }))
-  (x, last_x) = ends_of(steps(max(left - 40.0, 0.0), min(right + 40.0, scene.width), 1.0).filter(
-    column => tab.color_at(css("#sea"), column, y + 9.0) == paper
-  ))
-  BoundingBox { x, y, width: last_x + 1.0 - x, height: last_y + 1.0 - y }
-}
-
-fn ends_of(places: [F64]) -> (F64, F64) {
-  (places.min() else panic("nothing has that color"), places.max() else panic("nothing has that color"))
+  (near_x, near_y) = steps(10.0, scene.width - 10.0, 20.0)
+    .sorted_by(x => (x - scene.width / 2.0).abs().to_int_clamped())
+    .flat_map(x => steps(max(surface - 90.0, 20.0), surface - 21.0, 3.0).map(y => (x, y)))
+    .first_where(((x, y)) => tab.color_at(css("#sea"), x, y) == paper) else panic("there's no tag")
+  rough = rows_with(tab, paper, near_x, near_y)
+  middle = ((rough[0] + rough[rough.size - 1]) / 2.0).floor()
+  columns = steps(max(near_x - 110.0, 0.0), min(near_x + 110.0, scene.width), 1.0)
+    .filter(x => tab.color_at(css("#sea"), x, middle) == paper)
+  rows = rows_with(tab, paper, columns[0] + 12.0, near_y)
+  BoundingBox {
+    x: columns[0],
+    y: rows[0],
+    width: columns[columns.size - 1] + 1.0 - columns[0],
+    height: rows[rows.size - 1] + 1.0 - rows[0],
+  }
 }
 
 pub fn tally(tab: BrowserTab) -> Text { tab.texts(css(".tally li")).join(", ") }

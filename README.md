@@ -27,6 +27,7 @@ It's written in Stet, whose pages are experimental. It has been tried only in Ch
 - A screen that's 520 pixels high or less has no cards, and its instructions leave them out.
 - The whale is never behind a card, a count, the advice or a button. Its depths are squeezed to fit
   above them, and a deeper whale is still drawn lower.
+- The nearest flag's name stands above the holes' clocks, and is always wholly on the screen.
 - On a short phone held upright, the ice is drawn lower. That leaves the advice room in the sky,
   clear of the holes' clocks, the flags, the ring and the warning marks.
 

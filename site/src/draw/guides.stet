@@ -10,7 +10,7 @@ import ./alarms
 import ./cast { Cast }
 import ./color { ice_shade, tag_color }
 import ./pack
-import ./pen { Pen, draw_tag, fill_disc, fill_shape, set_font, trace_lines }
+import ./pen { Pen, draw_tag, draw_whole_tag, fill_disc, fill_shape, set_font, trace_lines }
 import ./scene { Scene }
 
 const ink = "#08203a"
@@ -20,8 +20,15 @@ const ring_radius = 17.0
 const few_seconds = 8
 
 pub fn draw(pen: Pen, scene: Scene, crossing: Crossing, forecast: Forecast, cast: Cast) {
+  flags = limits(crossing)
+
+  // The tall pole passes behind the clocks.
+  if flags.first() is some(limit) {
+    draw_pole(pen, scene, scene.x(in_meters(limit.to)), name_row(scene))
+  }
+
   draw_times_left(pen, scene, crossing)
-  for rank, limit in reverse limits(crossing) {
+  for rank, limit in reverse flags {
     if rank == 0 { draw_pressing_limit(pen, scene, limit) } else { draw_pennant(pen, scene, limit) }
   }
 
@@ -41,13 +48,23 @@ fn draw_dots(pen: Pen, scene: Scene, crossing: Crossing, cast: Cast) {
   }
 }
 
+// The holes' clocks and the flag's name each have a row of their own, so they never meet.
+fn clock_row(scene: Scene) -> F64 { (scene.surface() - 2.6 * scene.scale()).round() - 12.0 }
+fn name_row(scene: Scene) -> F64 { clock_row(scene) - 22.0 }
+
 fn draw_times_left(pen: Pen, scene: Scene, crossing: Crossing) {
   for hole in pack.holes_in_view(scene, crossing) {
     if not hole.is_open_at(crossing.now()) { continue }
     seconds = hole.seconds_left(crossing.now())
     paper = if seconds < few_seconds { "#b8402c" } else { "rgb(8 32 58 / 0.72)" }
-    y = scene.surface() - 2.6 * scene.scale() - 12.0
-    draw_tag(pen, "{seconds} s", scene.x(scene.place_of_hole(hole)), y, paper, "#fff")
+    draw_tag(
+      pen,
+      "{seconds} s",
+      scene.x(scene.place_of_hole(hole)),
+      clock_row(scene),
+      paper,
+      "#fff",
+    )
   }
 }
 
@@ -64,21 +81,13 @@ fn draw_span(pen: Pen, scene: Scene, limit: Limit) {
 
 // Its name stays at the edge of the screen when the flag itself is out of sight.
 fn draw_pressing_limit(pen: Pen, scene: Scene, limit: Limit) {
-  // On an upright phone the pole is long enough to hold the name above the holes' clocks.
-  pole = if scene.is_upright() { 47.0 } else { 40.0 }
-  (x, top) = (scene.x(in_meters(limit.to)), scene.surface() - pole)
+  x = scene.x(in_meters(limit.to))
   (name, color) = ("{limit.beluga.title}'s limit", tag_color(limit.beluga))
   draw_span(pen, scene, limit)
-  draw_pole(pen, scene, x, top)
   pen.fill_style = color
   pen.fill_rect(x - 1.5, scene.surface(), 3, scene.ceiling() - scene.surface() + 14.0)
-  if x < 0.0 {
-    draw_tag(pen, "← {name}", 66.0, top, color, ink)
-  } else if x > scene.width {
-    draw_tag(pen, "{name} →", scene.width - 66.0, top, color, ink)
-  } else {
-    draw_tag(pen, name, x, top, color, ink)
-  }
+  text = if x < 0.0 { "← {name}" } else if x > scene.width { "{name} →" } else { name }
+  draw_whole_tag(pen, text, x, name_row(scene), color, ink)
 }
 
 fn draw_pennant(pen: Pen, scene: Scene, limit: Limit) {

@@ -78,14 +78,24 @@ pub fn set_font(pen: Pen, size: F64, weight: Int = 600) {
   pen.text_baseline = :middle
 }
 
-// Words on a rounded tag, whose middle is at this point.
-pub fn draw_tag(pen: Pen, text: Str, x: F64, y: F64, paper: Str, ink: Str) {
+fn tag_width(pen: Pen, text: Str) -> F64 {
   set_font(pen, 12.0)
-  width = pen.measure_text(text).width + 14.0
+  pen.measure_text(text).width + 14.0
+}
+
+// Words on a rounded tag, which is 20 pixels high, and whose middle is at this point.
+pub fn draw_tag(pen: Pen, text: Str, x: F64, y: F64, paper: Str, ink: Str) {
+  width = tag_width(pen, text)
   pen.fill_style = paper
   pen.begin_path()
   pen.round_rect(x - width / 2.0, y - 10.0, width, 20, 10)
   pen.fill()
   pen.fill_style = ink
   pen.fill_text(text, x, y + 0.5)
+}
+
+// The same, moved sideways as far as it takes to have all of it on the screen.
+pub fn draw_whole_tag(pen: Pen, text: Str, x: F64, y: F64, paper: Str, ink: Str) {
+  inset = tag_width(pen, text) / 2.0 + 2.0
+  draw_tag(pen, text, max(min(x, F64(pen.canvas.client_width) - inset), inset), y, paper, ink)
 }

@@ -22,7 +22,7 @@ pub data Scene { width: F64, height: F64, center: F64, time: F64, dusk: F64, foo
 // Pixels to a meter.
 pub fn Scene.scale(self) -> F64 { min(@width / 76.0, @height / 70.0) }
 
-pub fn Scene.is_upright(self) -> Bool { @height >= @width }
+fn Scene.is_upright(self) -> Bool { @height >= @width }
 
 pub fn Scene.horizon(self) -> F64 { @surface() * 0.75 }
 

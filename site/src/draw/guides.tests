@@ -1,7 +1,8 @@
 import test_tabs { BoundingBox, BrowserTab, css, wait }
 import ../helpers {
-  Replay, clocks_red, dive_on_phone, on_every_screen, pips_yellow, renewal, steps, tag_of,
+  Moves, Replay, clocks_red, dive_on_phone, on_every_screen, pips_yellow, renewal, steps, tag_of,
 }
+import ../rules/hole { sea }
 
 // A tag is 20 pixels high, and the row under its top edge has no words in it.
 fn is_uncovered(tab: BrowserTab, tag: BoundingBox) -> Bool {
@@ -63,4 +64,68 @@ test "a flag's name stays whole and at one height, from one edge of the screen t
   expect first.x + first.width > 260.0 and last.x < 20.0
   expect names.filter(name => name.x < 1.0 or name.x + name.width > 279.0 or name.y != first.y)
     == []
+}
+
+// The columns at which a row of the picture is Pip's yellow.
+fn yellow_along(tab: BrowserTab, y: F64) -> List<F64> {
+  steps(0.0, 1280.0, 1.0).filter(x => tab.color_at(css("#sea"), x, y) == pips_yellow)
+}
+
+// Where Pip's dashed line starts and ends, in meters from the foot of the flag, which also crosses
+// that row. A meter is ten pixels.
+fn dashes_at(edit day: Replay, time: Duration) -> (F64, F64) {
+  day.play_until(time - 1s)
+  day.tab.resize(1280, 700)
+  day.play_until(time)
+  flag = yellow_along(day.tab, 225.0)[0] + 1.0
+  dashes = yellow_along(day.tab, 247.0).filter(x => x < flag - 2.0 or x > flag + 2.0)
+  ((dashes[0] - flag) / 10.0, (dashes[dashes.size - 1] + 1.0 - flag) / 10.0)
+}
+
+// How many meters a hole is from Pip's flag.
+fn from_flag(crossing: Crossing, hole: Int) -> F64 {
+  in_meters(crossing.party.holes[hole].x_at(crossing.now()) - limits(crossing)[0].to)
+}
+
+// The third blow makes the far hole, and the fourth makes one that falls just short of joining it.
+const overshoot = Moves { holds: [4s, 8s, 14s, 21s], turn: 16s, turn_again: 23s }
+const far_hole = 3
+
+test "the dashed line stops 5 meters short of a hole that's just past the flag" with test_tabs {
+  set_time_limit(120s)
+  crossing = overshoot.play_until(27s)
+  expect from_flag(crossing, far_hole + 1).is_near(-36.6, 0.5)
+    and from_flag(crossing, far_hole).is_near(2.0, 0.5)
+  expect crossing.party.holes[far_hole].seconds_left(crossing.now()) == 36
+  var day = Replay(overshoot)
+  (start, end) = dashes_at(edit day, 27s)
+  expect start.is_near(5.0 - 36.6, 0.5) and end.is_near(-3.0, 0.5)
+
+  // The ring is just beyond its end, where a blow only renews that hole.
+  late = Moves { ..overshoot, holds: overshoot.holds + [27s] }.play_until(30s)
+  expect late.strikes.size == 5
+    and late.party.holes.size == 5
+    and from_flag(late, far_hole).is_near(2.0, 0.5)
+}
+
+test "a blow on the dashed line makes a new hole, and the line then runs up to the next flag"
+    with test_tabs {
+  set_time_limit(120s)
+  moves = Moves { ..overshoot, holds: overshoot.holds + [26s] }
+  crossing = moves.play_until(30s)
+  expect crossing.party.holes.size == 6 and from_flag(crossing, far_hole).is_near(-36.6, 0.5)
+  var day = Replay(moves)
+  (start, end) = dashes_at(edit day, 30s)
+  expect start.is_near(5.0 - 36.6, 0.5) and end.is_near(0.0, 0.5)
+}
+
+test "the dashed line stops 5 meters short of a sea that's just past the flag" with test_tabs {
+  set_time_limit(120s)
+  moves = Moves { holds: [5s, 10s, 15s, 20s, 24s, 32s], turn: 30s }
+  crossing = moves.play_until(35s)
+  (newest, shore) = (from_flag(crossing, crossing.party.holes.size - 1), from_flag(crossing, sea))
+  expect 0.0 < shore < 0.5
+  var day = Replay(moves)
+  (start, end) = dashes_at(edit day, 35s)
+  expect start.is_near(newest + 5.0, 0.5) and end.is_near(shore - 5.0, 0.5)
 }

@@ -23,7 +23,12 @@ pub fn open_game(level: Str = "First Light") -> BrowserTab {
   tab
 }
 
-pub fn dive_on_phone(width: Int, height: Int, frame_rate: Int, level: Str = "First Light") -> BrowserTab {
+pub fn dive_on_phone(
+  width: Int,
+  height: Int,
+  frame_rate: Int,
+  level: Str = "First Light",
+) -> BrowserTab {
   tab = open_blank_tab()
   tab.add_touch_screen()
   tab.resize(width, height)
@@ -84,9 +89,10 @@ pub fn tag_of(tab: BrowserTab, paper: TestColor) -> BoundingBox {
   scene = scene_on(tab)
   surface = scene.surface().floor()
   (near_x, near_y) = steps(10.0, scene.width - 10.0, 20.0)
-    .sorted_by(x => (x - scene.width / 2.0).abs().to_int_clamped())
-    .flat_map(x => steps(max(surface - 90.0, 20.0), surface - 21.0, 3.0).map(y => (x, y)))
-    .first_where(((x, y)) => tab.color_at(css("#sea"), x, y) == paper) else panic("there's no tag")
+      .sorted_by(x => (x - scene.width / 2.0).abs().to_int_clamped())
+      .flat_map(x => steps(max(surface - 90.0, 20.0), surface - 21.0, 3.0).map(y => (x, y)))
+      .first_where(((x, y)) => tab.color_at(css("#sea"), x, y) == paper)
+    else panic("there's no tag")
   rough = rows_with(tab, paper, near_x, near_y)
   middle = ((rough[0] + rough[rough.size - 1]) / 2.0).floor()
   columns = steps(max(near_x - 110.0, 0.0), min(near_x + 110.0, scene.width), 1.0)

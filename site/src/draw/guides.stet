@@ -22,8 +22,10 @@ const few_seconds = 8
 pub fn draw(pen: Pen, scene: Scene, crossing: Crossing, forecast: Forecast, cast: Cast) {
   flags = limits(crossing)
 
-  // The tall pole passes behind the clocks.
   if flags.first() is some(limit) {
+    draw_span(pen, scene, limit, crossing)
+
+    // The tall pole passes behind the clocks.
     draw_pole(pen, scene, scene.x(in_meters(limit.to)), name_row(scene))
   }
 
@@ -69,12 +71,13 @@ fn draw_times_left(pen: Pen, scene: Scene, crossing: Crossing) {
 }
 
 // A line along the stretch of ice in which the next hole is needed.
-fn draw_span(pen: Pen, scene: Scene, limit: Limit) {
+fn draw_span(pen: Pen, scene: Scene, limit: Limit, crossing: Crossing) {
+  (start, end) = limit.line(crossing.party.holes, crossing.now())
   y = scene.ceiling() + 7.0
   pen.stroke_style = tag_color(limit.beluga)
   pen.line_width = 2
   pen.set_line_dash([7.0, 6.0])
-  trace_lines(pen, [(scene.x(in_meters(limit.to)), y), (scene.x(in_meters(limit.from)), y)])
+  trace_lines(pen, [(scene.x(in_meters(end)), y), (scene.x(in_meters(start)), y)])
   pen.stroke()
   pen.set_line_dash(List<F64>())
 }
@@ -83,7 +86,6 @@ fn draw_span(pen: Pen, scene: Scene, limit: Limit) {
 fn draw_pressing_limit(pen: Pen, scene: Scene, limit: Limit) {
   x = scene.x(in_meters(limit.to))
   (name, color) = ("{limit.beluga.title}'s limit", tag_color(limit.beluga))
-  draw_span(pen, scene, limit)
   pen.fill_style = color
   pen.fill_rect(x - 1.5, scene.surface(), 3, scene.ceiling() - scene.surface() + 14.0)
   text = if x < 0.0 { "← {name}" } else if x > scene.width { "{name} →" } else { name }

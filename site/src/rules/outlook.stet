@@ -1,8 +1,9 @@
 // How far each follower could get through the holes as they are now.
-import ./beluga { Beluga }
+import ./beluga { Beluga, spare_breath }
 import ./crossing { Crossing }
 import ./follower { Follower }
-import ./hole { sea }
+import ./hole { Hole, sea }
+import ./units { meter }
 
 // The chain of holes gives out at `from`, and the next hole has to be made by `to`.
 pub data Limit { beluga: Beluga, from: Int, to: Int }
@@ -19,4 +20,31 @@ fn limit_of(crossing: Crossing, follower: Follower) -> Limit? {
   from = holes[try follower.flag_hole(holes, now)].x_at(now)
   drift = crossing.ice.slab_over(from + beluga.reach(), now)?.drift else holes[sea].drift
   Limit { beluga, from, to: from + beluga.reach(drift) }
+}
+
+// The hole is past the chain's end by more than a breath's swim, allowing for its drift meanwhile.
+spec fn is_too_far(limit: Limit, hole: Hole, now: Int) -> Bool {
+  ticks = limit.beluga.lungs - spare_breath
+  hole.origin + hole.drift * (now + ticks) - limit.from > limit.beluga.speed() * ticks
+}
+
+// Where the dashed line starts and ends, which is the stretch in which a hole would help.
+pub fn Limit.line(self, holes: [Hole], now: Int) -> (Int, Int) {
+  claim result.0 == @from + 5 * meter and result.1 <= @to
+  claim every hole in holes {
+    if is_too_far(self, hole, now) { result.1 <= hole.x_at(now) - 5 * meter }
+  }
+
+  claim result.1 == @to or any hole in holes {
+    is_too_far(self, hole, now) and result.1 == hole.x_at(now) - 5 * meter
+  }
+
+  // No blow on it is spent on a hole that the chain already passes, or on one that's too far.
+  claim every x in result.0 + 1..result.1 {
+    every hole in holes {
+      if hole.covers(x, now) { hole.x_at(now) > @from and not is_too_far(self, hole, now) }
+    }
+  }
+
+  (@from, @to)
 }

@@ -1,7 +1,7 @@
 import test_tabs { BrowserTab, TestColor, css, wait }
 import ../helpers {
-  Moves, Replay, dive_on_phone, is_within, late_start, open_way, pips_yellow, recall, relay, renewal, share,
-  three_holes, wait_for_map,
+  Moves, Replay, dive_on_phone, is_within, late_start, open_way, pips_yellow, recall, relay,
+  renewal, share, three_holes, wait_for_map,
 }
 
 with test_tabs

@@ -16,7 +16,8 @@ It's written in Stet, whose pages are experimental. It has been tried only in Ch
   hits harder, but the whale swims on as it dives, so hard blows land far apart.
 - **Read the light.** A ring shows where you'd strike, and how many centimeters you'd break. Ice
   that's brighter than the ring gives way. Snow darkens ice without making it stronger.
-- **Mind the flags.** Each shows how far one beluga can get. Make the next hole before the nearest.
+- **Mind the flags.** Each shows how far one beluga can get. Make the next hole on the dashed
+  line before the nearest. A blow within 5 m of an old hole only reopens that one.
 - **Watch their breath.** The bar on each beluga's card is the breath that it has left.
 - **Look ahead.** Each card also says how that beluga's day will end if no more blows land. A hole
   that will freeze too soon is marked in red, so go and renew it.
@@ -98,6 +99,10 @@ Your best on each crossing is kept in the browser.
     four times as fast. Pressing it again, holding to rise, pausing or starting again ends that, and
     it can't start during a hold.
 18. Looking ahead and hurrying change nothing that happens.
+19. The nearest flag's dashed line starts 5 meters past the hole, or the bay, that the flag is
+    reckoned from. It ends at the flag, or 5 meters short of the nearest hole ahead that's too far
+    for that follower, whichever comes first. Too far allows for that hole's own drift. A frozen
+    hole counts, and so does the sea. One that's within reach doesn't, since reopening it helps.
 
 The ring marks the piece of ice that the whale will strike, allowing for its drift. It doesn't allow
 for a turn on the way up, for young ice growing by up to 2 cm meanwhile, or for the centimeter or

@@ -312,7 +312,7 @@ test "a finger that was on the sea presses nothing in the dialog that comes up u
   tab.tap("Pause")
   for box in tab.bounding_boxes(css("dialog button")) {
     go_on(tab)
-    tab.finger_down(css("#sea"), box.x + box.width / 2.0, box.y + box.height / 2.0)
+    tab.finger_down(css("#sea"), box.x + box.width / 2.0, box.y + box.height / 4.0)
     press_tool(tab, "Pause", "p", press)
     tab.finger_up()
     expect tab.is_visible("Paused")

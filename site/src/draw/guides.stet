@@ -76,7 +76,11 @@ fn draw_span(pen: Pen, scene: Scene, limit: Limit, crossing: Crossing) {
   y = scene.ceiling() + 7.0
   pen.stroke_style = tag_color(limit.beluga)
   pen.line_width = 2
-  pen.set_line_dash([7.0, 6.0])
+
+  // The dashes are fitted to its length, so that there's one at each end.
+  length = in_meters(end - start) * scene.scale()
+  unit = length / (13.0 * (length / 13.0).round() + 7.0)
+  pen.set_line_dash([7.0 * unit, 6.0 * unit])
   trace_lines(pen, [(scene.x(in_meters(end)), y), (scene.x(in_meters(start)), y)])
   pen.stroke()
   pen.set_line_dash(List<F64>())

@@ -2,7 +2,7 @@
 import ./beluga { Beluga, spare_breath }
 import ./crossing { Crossing }
 import ./follower { Follower }
-import ./hole { Hole, sea }
+import ./hole { Hole, radius, sea }
 import ./units { meter }
 
 // The chain of holes gives out at `from`, and the next hole has to be made by `to`.
@@ -46,5 +46,11 @@ pub fn Limit.line(self, holes: [Hole], now: Int) -> (Int, Int) {
     }
   }
 
-  (@from, @to)
+  var end = @to
+  for hole in holes {
+    x = hole.x_at(now)
+    if x - @from > @beluga.reach(hole.drift) { end = min(end, x - radius) }
+  }
+
+  (@from + radius, end)
 }

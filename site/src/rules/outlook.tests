@@ -97,3 +97,25 @@ test "a hole that's made just after Luma sets out on her last swim home saves on
   expect arrivals(crossing)
     == [(bay, ticks_in(40.58s)), (crossing.party.holes.size - 1, ticks_in(51.46s))]
 }
+
+// Pip's line from a hole at 100 meters, given others' meters, drifts a second and closing ticks.
+fn line_among(others: [(Int, Int, Int)]) -> (Int, Int) {
+  holes = others.map(((x, drift, closes_at)) => Hole {
+    origin: x * meter,
+    drift: drift * meters_a_second,
+    closes_at,
+  })
+
+  (start, end) = Limit { beluga: :pip, from: 100 * meter, to: 136 * meter }.line(holes, 0)
+  (start / meter, end / meter)
+}
+
+test "the line stops short of the nearest hole that's too far, frozen or not, and of no other" {
+  expect line_among([(141, 0, 900), (98, 0, 900)]) == (105, 136)
+  expect line_among([(140, 0, 900), (137, 0, 0), (139, 0, 900)]) == (105, 132)
+  expect line_among([(120, 0, 0), (136, 0, 0)]) == (105, 136)
+
+  // One inside the flag is drifting away too fast, and one beyond it is drifting nearer.
+  expect line_among([(133, 1, 900)]) == (105, 128)
+  expect line_among([(138, -1, 0)]) == (105, 136)
+}

@@ -57,7 +57,8 @@ view HowToPlay() {
     </li>
     <li>
       <b>"Mind the slowest."</b>
-      " Make each hole before their flag. If you miss, or a hole freezes, turn back with "
+      " Make each hole before their flag. A blow within 5 m of an old hole only reopens that one."
+      " If you miss, or a hole freezes, turn back with "
       <KeyCaps keys="left"/>
       " and "
       <KeyCaps keys="right"/>

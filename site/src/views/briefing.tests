@@ -44,12 +44,13 @@ test "both dialogs open at the top, with their buttons in view, on any screen" {
   }
 }
 
-test "both dialogs explain the forecast, and speak of the cards just where those are shown" {
+test "both dialogs explain reopening and the forecast, and speak of the cards just where shown" {
   set_time_limit(120s)
   height = each(520, 521)
   tab = open_deep_cold(700, height)
   briefing = tab.texts(css(".how"))[0]
   expect briefing.contains("The forecast is how each beluga's day will end if no more blows land.")
+  expect briefing.contains("A blow within 5 m of an old hole only reopens that one.")
   expect briefing.contains("Hurry") and briefing.contains("card") == (height > 520)
   tab.click("Dive")
   expect tab.is_visible(css(".followers")) == (height > 520)

@@ -1,4 +1,4 @@
-import test_tabs { BrowserTab, TestColor, css, wait }
+import test_tabs { BoundingBox, BrowserTab, TestColor, css, wait }
 import ../helpers {
   Moves, Replay, dive_on_phone, is_within, late_start, open_way, pips_yellow, recall, relay,
   renewal, share, three_holes, wait_for_map,
@@ -164,4 +164,40 @@ test "on any upright phone, the longest advice is above the flag's name" {
       .flat_map(x => rows_of(tab, x, color => color == pips_yellow))
     expect (height, flag.min() is some(top) and advice_bottom(tab) <= top) == (height, true)
   }
+}
+
+// Which of these are cut off by the screen, spill out of their own boxes or overlap another.
+fn cut_off(tab: BrowserTab, parts: [Str]) -> List<Text> {
+  sea = tab.bounding_box(css("#sea"))
+  var seen = List<(Text, BoundingBox)>(), faults = List<Text>()
+  for part in parts {
+    if not tab.is_visible(css(part)) { continue }
+    if tab.overflows_horizontally(css(part)) { faults.push("{part} spills") }
+    for box in tab.bounding_boxes(css(part)) {
+      if not is_within(box, sea) { faults.push("{part} is off the screen") }
+      for (other, place) in seen {
+        if place.overlaps(box) { faults.push("{part} overlaps {other}") }
+      }
+
+      seen.push((part, box))
+    }
+  }
+
+  faults
+}
+
+test "on the narrowest phones, the six cards, the counts, the labels and the buttons are whole" {
+  set_time_limit(120s)
+  (width, height) = each((320, 568), (280, 653))
+  var day = Replay.on_phone(Moves { holds: [3s], level: 4 }, width: width, height: height)
+  expect day.cards_at(6s)[5] == "Gap, 18 s left"
+  tab = day.tab
+  expect tab.texts(css(".followers small"))[5] == "Traveling"
+  expect tab.texts(css(".strip span")) == ["Bay", "Sea"] and tab.count(css(".hud button")) == 4
+  expect cut_off(tab, [".followers li", ".tally li", ".strip span", ".hud button"]) == []
+}
+
+test "on a short phone held sideways, Hold to rise doesn't cover the count of those who are through" {
+  tab = dive_on_phone(568, 320, 4)
+  expect tab.is_visible("0 through") and cut_off(tab, [".tally li", ".hud button"]) == []
 }

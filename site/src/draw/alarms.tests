@@ -1,5 +1,5 @@
 import test_tabs { BrowserTab, TestColor, css }
-import ../helpers { Replay, renewal, share, stranding }
+import ../helpers { Replay, renewal, scene_on, share, stranding }
 import ../rules/forecast { Forecast }
 import ../rules/units { meter, second }
 import ./cast { Cast }
@@ -69,4 +69,20 @@ test "a hole that's out of sight is shown at the screen's edge until it freezes"
   expect day.cards_at(55s) == ["", "Frozen, 22 s left"]
   expect red_along(day.tab, 245.0).is_empty() and day.tab.count(css(".at-risk")) == 0
   expect not day.tab.has_text(css(".advice"), "will freeze")
+}
+
+test "on the narrowest phones, a tag at the edge is clear of wherever the ring can be"
+    with test_tabs {
+  set_time_limit(120s)
+  var day = Replay(renewal)
+  day.play_until(44s)
+  for (width, height, time) in [(280, 653, 45s), (320, 568, 46s)] {
+    day.tab.resize(width, height)
+    day.play_until(time)
+
+    // The ring is 21 pixels in radius, and at most 12.5 meters from the middle.
+    scene = scene_on(day.tab)
+    tag = red_along(day.tab, scene.ceiling() + 28.0)
+    expect scene.x(12.5) + 21.0 < tag[0] and tag[tag.size - 1] < scene.width - 3.0
+  }
 }

@@ -1,7 +1,7 @@
 import test_tabs { BoundingBox, BrowserTab, TestColor, css, wait }
 import ../helpers {
-  Moves, Replay, dive_on_phone, is_within, late_start, open_way, pips_yellow, recall, relay,
-  renewal, share, three_holes, wait_for_map,
+  Moves, Replay, dive_and_strike, dive_on_phone, is_within, late_start, open_way, pips_yellow,
+  recall, relay, renewal, screens, share, three_holes, wait_for_map,
 }
 
 with test_tabs
@@ -200,4 +200,55 @@ test "on the narrowest phones, the six cards, the counts, the labels and the but
 test "on a short phone held sideways, Hold to rise doesn't cover the count of those who are through" {
   tab = dive_on_phone(568, 320, 4)
   expect tab.is_visible("0 through") and cut_off(tab, [".tally li", ".hud button"]) == []
+}
+
+// The overlay is laid out with no frame, so the day stands still meanwhile.
+fn expect_whole_on_every_screen(tab: BrowserTab) {
+  var faults = List<Text>()
+  for (width, height) in screens {
+    tab.resize(width, height)
+    found = cut_off(tab, [
+      "h1", "#daylight", "#blows", ".strip span", ".track", ".advice p", ".followers li",
+      ".tally li", ".hud button",
+    ]) + cut_off(tab, [".followers b", ".followers small", ".forecast span", ".breath"])
+    faults.append(found.map(fault => "{width} by {height}: {fault}"))
+    if height > 520 { expect_full_cards(tab) }
+  }
+
+  expect faults == []
+}
+
+// A line is a quarter higher than its text, which is at least 12 pixels for a name, and otherwise
+// 10.2.
+fn expect_full_cards(tab: BrowserTab) {
+  cards = tab.count(css(".followers li"))
+  for (part, least) in [("b", 15.0), ("small", 12.7), (".forecast", 12.7), (".breath", 4.0)] {
+    expect tab.bounding_boxes(css(".followers {part}")).count(box => box.height >= least) == cards
+  }
+}
+
+test "every screen has room for the widest cards, the longest advice and Hurry" {
+  set_time_limit(120s)
+  (moves, time, words) = each(
+    (Moves { holds: [2s], level: 4 }, 4s, "6 traveling"),
+    (Moves { holds: [2s], level: 4 }, 6s, "Deeper starts hit harder."),
+    (Moves { holds: [2s], level: 4 }, 21s, "Willow has given up"),
+    (renewal, 44s, "Frozen, 25 s left"),
+    (open_way, 32s, "The way is open."),
+  )
+  var day = Replay.on_phone(moves)
+  day.play_until(time)
+  day.tab.press("f")
+  expect day.tab.has_text(css(".hud"), words)
+  expect_whole_on_every_screen(day.tab)
+}
+
+test "every screen has room for the longest title, and a hundred blows" {
+  set_time_limit(120s)
+  tab = dive_on_phone(200, 200, 25, level: "Today's Ice")
+  dive_and_strike(tab, 2s, 1.2s)
+  for _ in 1..100 { dive_and_strike(tab, 40ms, 80ms) }
+  expect tab.has_text(css("h1"), "The Ice of 2027-03-01")
+    and tab.has_text(css("#blows"), "100 blows")
+  expect_whole_on_every_screen(tab)
 }

@@ -1,5 +1,7 @@
 import test_tabs { BrowserTab, TestColor, css, wait }
-import ../helpers { blows, dive_and_strike, open_game, play_in_rhythm, tally, wait_for_map }
+import ../helpers {
+  blows, dive_and_strike, dive_on_phone, open_game, play_in_rhythm, tally, wait_for_map,
+}
 
 with test_tabs
 
@@ -115,4 +117,18 @@ test "a perfect crossing earns three stars, which outlast a worse try and a relo
   tab.reload()
   expect stars(tab, ".level:first-child") == 3 and stars(tab, ".levels") == 3
   expect tab.is_visible("Play Skylights")
+}
+
+test "the counts and the map fit the narrowest phone" {
+  set_time_limit(120s)
+  tab = dive_on_phone(280, 653, 4, level: "Snowfall")
+  tab.press("p")
+  tab.click("End the day")
+  wait(2s)
+  expect tab.bounding_boxes(css(".results .tally li, #map, .results button"))
+    .all(box => box.x >= 0.0 and box.x + box.width <= 280.0)
+  expect not tab.overflows_horizontally(css(".results"))
+
+  // map.tests finds the names clear of each other on a map that's this wide.
+  expect tab.bounding_box(css("#map")).width >= 280.0
 }

@@ -26,6 +26,8 @@ It's written in Stet, whose pages are experimental. It has been tried only in Ch
 - P or Escape pauses, R starts again, and M mutes. On a touch screen, Turn, Pause and Mute work
   while another finger is down. A dialog's buttons need it lifted.
 - A screen that's 520 pixels high or less has no cards, and its instructions leave them out.
+- On a screen that's under 360 pixels wide, the cards stand three to a row, and the red tag at the
+  screen's edge has just its arrow and its seconds.
 - The whale is never behind a card, a count, the advice or a button. Its depths are squeezed to fit
   above them, and a deeper whale is still drawn lower.
 - The nearest flag's name stands above the holes' clocks, and is always wholly on the screen.

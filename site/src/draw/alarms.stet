@@ -10,9 +10,6 @@ const red = "#e0143c"
 // A hole that's this near to the screen's edge has its clock cut off, so it counts as out of sight.
 const margin = 22.0
 
-// The middle of a tag at the screen's edge is this far in.
-const inset = 62.0
-
 pub fn draw(pen: Pen, scene: Scene, holes: [Hole], now: Int) {
   for hole in holes {
     place = scene.place_of_hole(hole)
@@ -30,9 +27,13 @@ pub fn draw(pen: Pen, scene: Scene, holes: [Hole], now: Int) {
 fn edge_tags(scene: Scene, holes: [Hole], now: Int) -> List<(F64, List<Text>)> {
   left = holes.filter(hole => scene.x(scene.place_of_hole(hole)) < margin)
   right = holes.filter(hole => scene.x(scene.place_of_hole(hole)) > scene.width - margin)
+
+  // A tag's middle is `inset` from the edge. On a narrow screen, a long one would be under the
+  // ring.
+  (inset, verb) = if scene.width < 360.0 { (34.0, "") } else { (62.0, "Renew, ") }
   [
-    (inset, left.map(hole => "← Renew, {hole.seconds_left(now)} s")),
-    (scene.width - inset, right.map(hole => "Renew, {hole.seconds_left(now)} s →")),
+    (inset, left.map(hole => "← {verb}{hole.seconds_left(now)} s")),
+    (scene.width - inset, right.map(hole => "{verb}{hole.seconds_left(now)} s →")),
   ]
 }
 

@@ -4,7 +4,7 @@ import ../rules/crossing { Crossing, Strike }
 import ../rules/units { in_meters, in_seconds }
 import ./cast { Cast }
 import ./color { rgb }
-import ./pen { Pen, draw_tag, fill_disc, fill_glow, fill_shape, trace_lines }
+import ./pen { Pen, draw_whole_tag, fill_disc, fill_glow, fill_shape, trace_lines }
 import ./pose { Pose }
 import ./scene { Scene, drawn_thickness, scatter }
 
@@ -49,9 +49,9 @@ pub fn draw_verdict(pen: Pen, scene: Scene, crossing: Crossing) {
   (x, y) = (scene.x(in_meters(strike.x)), scene.ceiling() + 9.0 * scene.scale() + 8.0 * age)
   pen.global_alpha = min(3.0 - age, 1.0)
   if strike.has_broken() {
-    draw_tag(pen, "Broke {strike.thickness} cm", x, y, "#e9fffb", "#08203a")
+    draw_whole_tag(pen, "Broke {strike.thickness} cm", x, y, "#e9fffb", "#08203a")
   } else {
-    draw_tag(
+    draw_whole_tag(
       pen,
       "{strike.thickness} cm is too thick for {strike.blow}",
       x,

@@ -144,8 +144,26 @@ footer {
   .followers li { padding-inline: 0.3rem; font-size: 0.75rem; }
 }
 
+/* The daylight and the blows go under the tools, and the cards stand three to a row. */
 @media (max-width: 359px) {
+  .hud { padding-top: 0; }
+  header { align-items: center; gap: 0; }
+  h1 { font-size: 1rem; }
+  .day { display: contents; }
+  .day p { grid-area: 2 / 1 / 3 / 3; margin: 0 0 0.15rem; }
+  .overview { grid-row: 3; }
+  .advice p { padding-inline: 0.6rem; }
+  .followers { flex-wrap: wrap; }
+  .followers li { flex-basis: 32%; }
   .pad :global(svg) { display: none; }
+}
+
+/* These phones are short as well, so a card's words go on two lines and not four. */
+@media (min-width: 320px) and (max-width: 359px) {
+  .followers li { grid-template-columns: 1fr auto; align-items: baseline; padding-block: 0.2rem 0.35rem; }
+  .forecast, .breath { grid-column: span 2; }
+  .forecast { min-height: 1.25em; }
+  .forecast span { display: inline; }
 }
 
 @media (max-height: 520px) {
@@ -162,5 +180,7 @@ footer {
 }
 
 @media (max-height: 520px) and (orientation: landscape) and (max-width: 739px) {
-  footer { min-height: 3.8rem; }
+  footer { column-gap: 0.5rem; min-height: 3.8rem; }
+  .pad { padding-inline: 0.8rem; }
+  .advice { inset-inline: 6.5rem 9.6rem; }
 }

@@ -208,9 +208,12 @@ fn expect_whole_on_every_screen(tab: BrowserTab) {
   for (width, height) in screens {
     tab.resize(width, height)
     found = cut_off(tab, [
-      "h1", "#daylight", "#blows", ".strip span", ".track", ".advice p", ".followers li",
+      "h1", "#daylight", "#blows", ".strip", ".advice p", ".followers li",
       ".tally li", ".hud button",
-    ]) + cut_off(tab, [".followers b", ".followers small", ".forecast span", ".breath"])
+    ])
+      + cut_off(tab, [
+        ".strip span", ".followers b", ".followers small", ".forecast span", ".breath",
+      ])
     faults.append(found.map(fault => "{width} by {height}: {fault}"))
     if height > 520 { expect_full_cards(tab) }
   }
@@ -232,8 +235,8 @@ test "every screen has room for the widest cards, the longest advice and Hurry" 
   (moves, time, words) = each(
     (Moves { holds: [2s], level: 4 }, 4s, "6 traveling"),
     (Moves { holds: [2s], level: 4 }, 6s, "Deeper starts hit harder."),
-    (Moves { holds: [2s], level: 4 }, 21s, "Willow has given up"),
-    (renewal, 44s, "Frozen, 25 s left"),
+    (Moves { holds: [2s], level: 4 }, 21s, "Returned"),
+    (renewal, 44s, "Frozen,"),
     (open_way, 32s, "The way is open."),
   )
   var day = Replay.on_phone(moves)

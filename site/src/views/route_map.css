@@ -28,3 +28,8 @@ b { color: #ffd9a8; font-size: 1.2rem; line-height: 1; }
 @media (max-width: 560px) {
   canvas { height: 36rem; }
 }
+
+/* Six names need this much, so the map takes the page's margins. */
+@media (max-width: 319px) {
+  canvas { width: 280px; max-width: none; margin-inline: calc(50% - 140px); }
+}

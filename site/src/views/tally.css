@@ -1,7 +1,8 @@
 .tally {
   display: flex;
+  flex-wrap: wrap;
   justify-content: center;
-  gap: 1.1em;
+  gap: 0 1em;
   margin: 0;
   padding: 0;
   list-style: none;
@@ -12,3 +13,7 @@
 
 li { margin: 0; }
 .none { opacity: 0.6; }
+
+@media (max-width: 319px) {
+  .tally { column-gap: 0.45em; }
+}

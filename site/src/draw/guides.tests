@@ -66,6 +66,23 @@ test "a flag's name stays whole and at one height, from one edge of the screen t
     == []
 }
 
+// Which parts of the overlay are over a tag that's painted on the sea.
+fn covering(tab: BrowserTab, tag: BoundingBox) -> List<Text> {
+  parts: List<Text> = ["h1", "#daylight", "#blows", ".strip", ".tools button", ".advice p"]
+  parts.filter(part => tab.bounding_boxes(css(part)).any(box => box.overlaps(tag)))
+}
+
+test "on a short phone held sideways, the flag's name is clear of the blows and the daylight"
+    with test_tabs {
+  set_time_limit(120s)
+  (width, height) = each((740, 280), (568, 320))
+  tab = dive_on_phone(width, height, 4)
+  wait(12s)
+  expect tab.is_visible("0 blows, par 7") and covering(tab, tag_of(tab, pips_yellow)) == []
+  wait(10s)
+  expect tab.is_visible("1:38 of light") and covering(tab, tag_of(tab, pips_yellow)) == []
+}
+
 // The columns at which a row of the picture is Pip's yellow.
 fn yellow_along(tab: BrowserTab, y: F64) -> List<F64> {
   steps(0.0, 1280.0, 1.0).filter(x => tab.color_at(css("#sea"), x, y) == pips_yellow)

@@ -1,6 +1,7 @@
 import test_tabs { BoundingBox, BrowserTab, css, wait }
 import ../helpers {
-  Moves, Replay, clocks_red, dive_on_phone, on_every_screen, pips_yellow, renewal, steps, tag_of,
+  Moves, Replay, clocks_red, dive_on_phone, on_every_screen, pips_yellow, renewal, scene_on, steps,
+  tag_of,
 }
 import ../rules/hole { sea }
 
@@ -81,6 +82,18 @@ test "on a short phone held sideways, the flag's name is clear of the blows and 
   expect tab.is_visible("0 blows, par 7") and covering(tab, tag_of(tab, pips_yellow)) == []
   wait(10s)
   expect tab.is_visible("1:38 of light") and covering(tab, tag_of(tab, pips_yellow)) == []
+}
+
+// The clocks are lower than the name, so they're clear too.
+test "on every screen, the flag's name is clear of the overlay wherever it stands" with test_tabs {
+  set_time_limit(120s)
+  var day = Replay.on_phone(Moves { holds: [2s], level: 4 })
+  day.play_until(6s)
+  tab = day.tab
+  expect tab.has_text(css(".advice"), "Deeper starts hit harder.")
+  expect on_every_screen(tab, () => {
+    covering(tab, BoundingBox { ..tag_of(tab, pips_yellow), x: 0.0, width: scene_on(tab).width })
+  }) == []
 }
 
 // The columns at which a row of the picture is Pip's yellow.

@@ -31,8 +31,8 @@ It's written in Stet, whose pages are experimental. It has been tried only in Ch
 - The whale is never behind a card, a count, the advice or a button. Its depths are squeezed to fit
   above them, and a deeper whale is still drawn lower.
 - The nearest flag's name stands above the holes' clocks, and is always wholly on the screen.
-- On a short phone held upright, the ice is drawn lower. That leaves the advice room in the sky,
-  clear of the holes' clocks, the flags, the ring and the warning marks.
+- On a short screen, the ice is drawn lower. That keeps the title, the daylight clock, the blows, the
+  strip and the advice clear of the holes' clocks, the flags, the ring and the warning marks.
 
 There's a star for getting anyone through, one for everyone, and one for doing that within par.
 Your best on each crossing is kept in the browser.

@@ -8,10 +8,6 @@ import ./color { Color, rgb }
 // The ice is drawn this thick everywhere, so that only its light gives it away.
 pub const drawn_thickness = 3.0
 
-// On an upright screen, hud.css puts the header and two lines of advice in the top 150 pixels. The
-// flags and the holes' clocks need 60 more between those and the ice.
-const headroom = 210.0
-
 // A level whale takes up this many meters below the crown of its head.
 const whale_height = 8.0
 
@@ -22,14 +18,16 @@ pub data Scene { width: F64, height: F64, center: F64, time: F64, dusk: F64, foo
 // Pixels to a meter.
 pub fn Scene.scale(self) -> F64 { min(@width / 76.0, @height / 70.0) }
 
-fn Scene.is_upright(self) -> Bool { @height >= @width }
+// The sky holds the header, and the advice unless the screen is wide and low. In hud.css that comes
+// to 152 pixels upright, 51 if it's low and otherwise 117. The rest is for the flags and the clocks.
+fn Scene.headroom(self) -> F64 {
+  if @height >= @width { 210.0 } else if @height <= 520.0 { 110.0 } else { 186.0 }
+}
 
 pub fn Scene.horizon(self) -> F64 { @surface() * 0.75 }
 
 // However small the window is, half of it is water.
-pub fn Scene.surface(self) -> F64 {
-  if @is_upright() { headroom.clamp(@height * 0.3, @height * 0.5) } else { @height * 0.3 }
-}
+pub fn Scene.surface(self) -> F64 { @headroom().clamp(@height * 0.3, @height * 0.5) }
 
 pub fn Scene.ceiling(self) -> F64 { @surface() + drawn_thickness * @scale() }
 

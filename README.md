@@ -23,19 +23,31 @@ It's written in Stet, whose pages are experimental. It has been tried only in Ch
   that will freeze too soon is marked in red, so go and renew it.
 - **Hurry** with F, or the button, once everyone who's out will get through.
 - **Turn** with ← and →, or the button, to close a gap or reopen a hole.
-- P or Escape pauses, R starts again, and M mutes. On a touch screen, Turn, Pause and Mute work
-  while another finger is down. A dialog's buttons need it lifted.
-- A screen that's 520 pixels high or less has no cards, and its instructions leave them out.
-- On a screen that's under 360 pixels wide, the cards stand three to a row, and the red tag at the
-  screen's edge has just its arrow and its seconds.
-- The whale is never behind a card, a count, the advice or a button. Its depths are squeezed to fit
-  above them, and a deeper whale is still drawn lower.
-- The nearest flag's name stands above the holes' clocks, and is always wholly on the screen.
-- On a short screen, the ice is drawn lower. That keeps the title, the daylight clock, the blows, the
-  strip and the advice clear of the holes' clocks, the flags, the ring and the warning marks.
+- P or Escape pauses, though Escape first closes a tooltip that's showing. R starts again, and M
+  mutes. On a touch screen, Turn, Pause and Mute work while another finger is down. A dialog's
+  buttons need it lifted.
 
 There's a star for getting anyone through, one for everyone, and one for doing that within par.
 Your best on each crossing is kept in the browser.
+
+## Screens
+
+The smallest screens are 280 by 653, 320 by 568 and 375 by 553 upright, and 568 by 320 and 740 by
+280 held sideways. That's with the browser's usual size of text, and larger text may not fit. During
+a crossing:
+
+- Every card, count, label and button that's laid over the sea is whole, on the screen and
+  uncovered.
+- The whale is never behind a card, a count, the advice or a button. Its depths are squeezed to fit
+  above them, and a deeper whale is still drawn lower.
+- The nearest flag's name stands above the holes' clocks, and is always wholly on the screen. On a
+  phone, the clocks of two holes that are within about 10 meters can overlap each other.
+- On a short screen, the ice is drawn lower. That keeps the title, the daylight clock, the blows,
+  the strip and the advice clear of the holes' clocks, the flags, the ring and the warning marks.
+- A screen that's 520 pixels high or less has no cards, and its instructions leave them out.
+- On one that's under 360 pixels wide, the cards stand three to a row, and the red tag at the
+  screen's edge has just its arrow and its seconds.
+- Where the cards are above the buttons, Hurry appears between Turn and Hold to rise.
 
 ## The rules
 
@@ -132,6 +144,9 @@ a fiftieth of a second, and a *slab* is a two-meter piece of the ice.
   gives that hole a way on is always heard, unless the follower is on its last swim home.
 - That the flag is drawn a breath past that hole is only tested. A flag isn't a promise: a hole made
   just inside it can drift out of reach before the follower gets there.
+- Given a flag and the hole that it's reckoned from, the dashed line starts and ends as rule 19
+  says. No point between its ends is within 5 meters of a hole that's too far, or of one that the
+  chain already passes. That goes by the holes as they are now. Drawing it is only tested.
 - A follower that hears a blow turns round just when it's swimming back, isn't on its last swim
   home, and can safely get back to the hole that it left. It gets there as soon as its speed allows.
   A blow changes no other swim.
@@ -176,7 +191,7 @@ a fiftieth of a second, and a *slab* is a two-meter piece of the ice.
   changes another crossing's.
 
 The proofs take each beluga's speed and breath as given, and none covers the page. So these are only
-tested, and REVIEWS.md lists the faults that are known:
+tested:
 
 - That keys, touches and time reach the rules, and that the counts, the table and the stars show.
   Mute and Pause are pressed in each way beside each kind of hold. No test has a pen.
@@ -189,11 +204,13 @@ tested, and REVIEWS.md lists the faults that are known:
 - How a turn shows. One day's strip, card, table and spur are read back from the page. That a
   turning beluga never jumps on the sea or the map is checked tick by tick on two days, from the
   code behind the pictures.
-- That the advice is above the flags on eight sizes of upright phone, and on two of them clear of a
-  marked hole and its clock. That's with the browser's usual size of text.
+- What's said under Screens, on 14 sizes from those smallest up to 1920 by 950. The whale is read
+  back at its deepest and during a rise, and its outline is checked in every pose on drawn sizes.
+  The overlay is measured at six moments that have its widest words. The flag's name is compared
+  with a clock and with the overlay. On two phones, the advice is read back clear of a marked hole.
+- That the dashed line is drawn between its ends, which is read back on three days.
 - Hurry: its speed, each way to press it and to end it, and that a hurried day ends as forecast.
-- That the dialogs open at the top on four sizes of screen, and that six cards fit on five, the
-  narrowest of which is 340 pixels.
+- That the dialogs open at the top on four sizes of screen.
 - That the first star is saved as soon as it's won, and that the pilot saves none.
 - How the whale dives and turns, the flags, the advice, and saving. Who's said to be turning back is
   compared with where they then go, over 300 drawn days, and whom the advice names is checked with

@@ -1,5 +1,8 @@
 # Reviews
 
+The four bugs below have since been fixed, and so has the wasted blow on the dashed line. The owner
+chose to leave the other questions as they are, and README.md gives each.
+
 ## 2027-01-09, of c2ce8b8
 
 Two bugs, both in what the screen shows. I found none in the rules, the forecast or saving. Times

@@ -1,4 +1,4 @@
-import test_tabs { BrowserTab, TestColor, css, wait }
+import test_tabs { BrowserTab, TestColor, css, role, wait }
 import ./helpers {
   blows, daylight, dive_and_strike, open_game, open_game_on_phone, open_menu, share, tally,
 }
@@ -393,6 +393,17 @@ test "a pause stops the day, and lets go of a key that was held" {
   wait(1s)
   tab.click("Go on")
   expect daylight(tab) == ["1:58 of light"] and tab.count(css(".held")) == 0
+}
+
+test "Escape first closes a tooltip that's showing, and then pauses" {
+  tab = open_game()
+  tab.hover("Mute")
+  wait(1s)
+  expect tab.is_visible(role(:tooltip))
+  tab.press("escape")
+  expect not tab.is_visible(role(:tooltip)) and not tab.is_visible("Paused")
+  tab.press("escape")
+  expect tab.is_visible("Paused")
 }
 
 test "letting go of Space doesn't end a pause that was made while it was held" {

@@ -28,8 +28,7 @@ fn edge_tags(scene: Scene, holes: [Hole], now: Int) -> List<(F64, List<Text>)> {
   left = holes.filter(hole => scene.x(scene.place_of_hole(hole)) < margin)
   right = holes.filter(hole => scene.x(scene.place_of_hole(hole)) > scene.width - margin)
 
-  // A tag's middle is `inset` from the edge. On a narrow screen, a long one would be under the
-  // ring.
+  // A tag's middle is `inset` from the edge. On a narrow screen, the ring would cover a long one.
   (inset, verb) = if scene.width < 360.0 { (34.0, "") } else { (62.0, "Renew, ") }
   [
     (inset, left.map(hole => "← {verb}{hole.seconds_left(now)} s")),

@@ -21,7 +21,6 @@ const few_seconds = 8
 
 pub fn draw(pen: Pen, scene: Scene, crossing: Crossing, forecast: Forecast, cast: Cast) {
   flags = limits(crossing)
-
   if flags.first() is some(limit) {
     draw_span(pen, scene, limit, crossing)
 
@@ -59,14 +58,8 @@ fn draw_times_left(pen: Pen, scene: Scene, crossing: Crossing) {
     if not hole.is_open_at(crossing.now()) { continue }
     seconds = hole.seconds_left(crossing.now())
     paper = if seconds < few_seconds { "#b8402c" } else { "rgb(8 32 58 / 0.72)" }
-    draw_tag(
-      pen,
-      "{seconds} s",
-      scene.x(scene.place_of_hole(hole)),
-      clock_row(scene),
-      paper,
-      "#fff",
-    )
+    x = scene.x(scene.place_of_hole(hole))
+    draw_tag(pen, "{seconds} s", x, clock_row(scene), paper, "#fff")
   }
 }
 
@@ -77,7 +70,7 @@ fn draw_span(pen: Pen, scene: Scene, limit: Limit, crossing: Crossing) {
   pen.stroke_style = tag_color(limit.beluga)
   pen.line_width = 2
 
-  // The dashes are fitted to its length, so that there's one at each end.
+  // Dashes of 7 pixels and gaps of 6 are fitted to its length, so that there's a dash at each end.
   length = in_meters(end - start) * scene.scale()
   unit = length / (13.0 * (length / 13.0).round() + 7.0)
   pen.set_line_dash([7.0 * unit, 6.0 * unit])

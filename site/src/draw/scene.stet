@@ -18,8 +18,8 @@ pub data Scene { width: F64, height: F64, center: F64, time: F64, dusk: F64, foo
 // Pixels to a meter.
 pub fn Scene.scale(self) -> F64 { min(@width / 76.0, @height / 70.0) }
 
-// The sky holds the header, and the advice unless the screen is wide and low. In hud.css that comes
-// to 152 pixels upright, 51 if it's low and otherwise 117. The rest is for the flags and the clocks.
+// hud.css puts the header and the advice in the top 152 pixels of an upright screen, or 117 of a
+// wide one. A low one has just the header there, in 51. The rest is for the flags and the clocks.
 fn Scene.headroom(self) -> F64 {
   if @height >= @width { 210.0 } else if @height <= 520.0 { 110.0 } else { 186.0 }
 }

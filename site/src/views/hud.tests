@@ -128,7 +128,7 @@ fn advice_bottom(tab: BrowserTab) -> F64 {
 test "on a short phone, the warning, Pip's flag, the hole's clock and its mark are all apart" {
   set_time_limit(120s)
   (width, height) = each((375, 553), (360, 640))
-  var day = Replay { tab: dive_on_phone(width, height, 4), moves: renewal }
+  var day = Replay.on_phone(renewal, width: width, height: height)
   day.play_until(52s)
   tab = day.tab
   expect advice(tab) == ["A hole will freeze before Pip gets there. Go and renew it."]
@@ -151,7 +151,7 @@ test "on a short phone, the warning, Pip's flag, the hole's clock and its mark a
 // it.
 test "on any upright phone, the longest advice is above the flag's name" {
   set_time_limit(120s)
-  var day = Replay { tab: dive_on_phone(375, 553, 4), moves: Moves { holds: [4s] } }
+  var day = Replay.on_phone(Moves { holds: [4s] })
   day.play_until(7s)
   tab = day.tab
   tab.press("p")

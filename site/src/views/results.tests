@@ -1,11 +1,11 @@
 import test_tabs { BrowserTab, TestColor, css, wait }
 import ../helpers {
-  blows, dive_and_strike, dive_on_phone, open_game, play_in_rhythm, tally, wait_for_map,
+  blows, dive_and_strike, dive_on_phone, open_game, pips_yellow, play_in_rhythm, tally,
+  wait_for_map,
 }
 
 with test_tabs
 
-const pips_yellow = TestColor { r: 255, g: 212, b: 94, a: 255 }
 const lumas_pink = TestColor { r: 255, g: 158, b: 207, a: 255 }
 const cross_color = TestColor { r: 255, g: 217, b: 168, a: 255 }
 const open_water = TestColor { r: 6, g: 28, b: 53, a: 255 }

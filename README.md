@@ -205,7 +205,7 @@ tested:
   turning beluga never jumps on the sea or the map is checked tick by tick on two days, from the
   code behind the pictures.
 - What's said under Screens, on 14 sizes from those smallest up to 1920 by 950. The whale is read
-  back at its deepest and during a rise, and its outline is checked in every pose on drawn sizes.
+  back at its deepest and during a rise, and its outline is checked in 714 poses on drawn sizes.
   The overlay is measured at six moments that have its widest words. The flag's name is compared
   with a clock and with the overlay. On two phones, the advice is read back clear of a marked hole.
 - That the dashed line is drawn between its ends, which is read back on three days.

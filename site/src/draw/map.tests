@@ -1,15 +1,8 @@
+import ../days { ended }
 import ../helpers { recall, windy_recall }
 import ../rules/levels { levels }
 import ../rules/pilot
 import ../rules/units { second }
-
-// The crossing as it would end if the player stopped now.
-fn ended(crossing: Crossing) -> Crossing {
-  var last = copy crossing
-  last.end_day()
-  while not last.is_over() { last.advance(false) }
-  last
-}
 
 fn sheet_for(crossing: Crossing, width: F64, height: F64) -> Sheet {
   Sheet { width, height, length: in_meters(crossing.party.holes[sea].origin) }

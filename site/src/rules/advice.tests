@@ -1,62 +1,61 @@
 import random
+import ../days { pass, sample, with_ice }
 import ../helpers { Moves, advised, late_start, open_way, renewal, stranding }
 import ./beluga { Beluga }
 import ./crossing { Level }
 import ./hole { bay }
 import ./levels { levels }
 
-// The ice is thin, but for a ridge from 50 to 70 meters.
-fn sample(chart: Str = "2222299922222222") -> Crossing {
-  Crossing(Level { title: "Sample", chart, belugas: [:pip], daylight: 100 * second, par: 1 })
-}
-
-fn Crossing.pass(edit self, seconds: Int, is_held: Bool = false) -> Text? {
-  for _ in 0..seconds * second { @advance(is_held) }
-  advised(self)
+fn advice_after(edit crossing: Crossing, seconds: Int, is_held: Bool = false) -> Text? {
+  pass(edit crossing, seconds, is_held: is_held)
+  advised(crossing)
 }
 
 test "the advice follows a first attempt, from its first hole to a follower who gives up" {
-  var crossing = sample()
-  expect crossing.pass(4) == "Hold to rise before the ring passes Pip's limit."
-  expect crossing.pass(2, is_held: true) == "Let go to dive again."
-  expect crossing.pass(2)
+  var crossing = Crossing(sample)
+  expect advice_after(edit crossing, 4) == "Hold to rise before the ring passes Pip's limit."
+  expect advice_after(edit crossing, 2, is_held: true) == "Let go to dive again."
+  expect advice_after(edit crossing, 2)
     == "Deeper starts hit harder. Ice that's brighter than the ring will break."
-  expect crossing.pass(2, is_held: true) == "The ice held. Dive deeper, or aim for brighter ice."
-  expect crossing.pass(3) == "Pip can't get this far. Turn back and close the gap."
+  expect advice_after(edit crossing, 2, is_held: true)
+    == "The ice held. Dive deeper, or aim for brighter ice."
+  expect advice_after(edit crossing, 3) == "Pip can't get this far. Turn back and close the gap."
   crossing.face(:bayward)
-  expect crossing.pass(1) == "Make a hole on Pip's dashed line."
-  expect crossing.pass(5) is none
-  expect crossing.pass(9) == "Pip has given up, and is swimming home."
-  expect crossing.pass(5) is none
+  expect advice_after(edit crossing, 1) == "Make a hole on Pip's dashed line."
+  expect advice_after(edit crossing, 5) is none
+  expect advice_after(edit crossing, 9) == "Pip has given up, and is swimming home."
+  expect advice_after(edit crossing, 5) is none
   crossing.end_day()
-  expect crossing.pass(0) == "The day is over. Those under the ice are finishing their swims."
+  expect advice_after(edit crossing, 0)
+    == "The day is over. Those under the ice are finishing their swims."
 }
 
 test "a way to the sea is announced" {
-  var crossing = sample("2222")
-  expect crossing.pass(1) == "The way is open."
+  var crossing = with_ice(sample, "2222")
+  expect advice_after(edit crossing, 1) == "The way is open."
 }
 
 test "a follower is said to be turning back only while a new hole could still change that" {
-  var crossing = sample("2222222222222222222222")
+  var crossing = with_ice(sample, "2222222222222222222222")
   for dive in [4, 3] {
-    _ = crossing.pass(dive)
-    _ = crossing.pass(2, is_held: true)
+    pass(edit crossing, dive)
+    pass(edit crossing, 2, is_held: true)
   }
 
-  expect crossing.pass(24) == "Pip is turning back. A new hole nearby would change that."
-  expect crossing.pass(7) == "Pip has given up, and is swimming home."
+  expect advice_after(edit crossing, 24)
+    == "Pip is turning back. A new hole nearby would change that."
+  expect advice_after(edit crossing, 7) == "Pip has given up, and is swimming home."
   expect limits(crossing).is_empty()
 }
 
 test "a follower on its last swim home is still said to have given up after a blow nearby" {
-  var crossing = sample("2222222222222222222222")
-  _ = crossing.pass(4)
-  _ = crossing.pass(2, is_held: true)
-  _ = crossing.pass(11)
+  var crossing = with_ice(sample, "2222222222222222222222")
+  pass(edit crossing, 4)
+  pass(edit crossing, 2, is_held: true)
+  pass(edit crossing, 11)
   crossing.face(:bayward)
-  expect crossing.pass(11) == "Pip has given up, and is swimming home."
-  advice = crossing.pass(2, is_held: true)
+  expect advice_after(edit crossing, 11) == "Pip has given up, and is swimming home."
+  advice = advice_after(edit crossing, 2, is_held: true)
   expect crossing.strikes.map(strike => strike.has_broken()) == [true, true]
   expect advice == "Pip has given up, and is swimming home."
 }
@@ -75,14 +74,14 @@ test "whoever leads the party, the advice names the first who can be saved, or e
   for _ in 0..40 {
     var belugas = List.filled_by(Beluga.all.size, i => Beluga.all[i])
     rng.shuffle(edit belugas)
-    var crossing = Crossing(Level { ..sample("2".repeat(40)).level, belugas })
+    var crossing = Crossing(Level { ..sample, chart: "2".repeat(40), belugas })
     for _ in 0..rng.between(1, 5) {
-      _ = crossing.pass(rng.between(2, 4))
-      _ = crossing.pass(2, is_held: true)
+      pass(edit crossing, rng.between(2, 4))
+      pass(edit crossing, 2, is_held: true)
     }
 
     for _ in 0..60 {
-      advice = crossing.pass(1) else ""
+      advice = advice_after(edit crossing, 1) else ""
       leavers = crossing.party.followers.filter(follower => follower.is_heading_home())
       turning = leavers.filter(leaver => leaver.hole() != bay).map(leaver => leaver.beluga.title)
       lost = leavers.filter(leaver => leaver.hole() == bay).map(leaver => leaver.beluga.title)
@@ -109,9 +108,9 @@ test "the way is open only once everyone who's out will get through" {
 }
 
 test "an open way comes before ice that held" {
-  var crossing = sample("9999")
-  _ = crossing.pass(3)
-  expect crossing.pass(2, is_held: true) == "The way is open."
+  var crossing = with_ice(sample, "9999")
+  pass(edit crossing, 3)
+  expect advice_after(edit crossing, 2, is_held: true) == "The way is open."
   expect crossing.strikes.map(strike => strike.has_broken()) == [false]
 }
 
@@ -120,9 +119,10 @@ test "a hole at risk comes just after ice that held, and before a whale that has
 
   // A short dive gives too light a blow.
   var crossing = renewal.play_until(43s)
-  _ = crossing.pass(1)
-  expect crossing.pass(1, is_held: true) == "The ice held. Dive deeper, or aim for brighter ice."
-  expect crossing.pass(3) == renew_for_pip
+  pass(edit crossing, 1)
+  expect advice_after(edit crossing, 1, is_held: true)
+    == "The ice held. Dive deeper, or aim for brighter ice."
+  expect advice_after(edit crossing, 3) == renew_for_pip
 }
 
 test "with no flag left, the advice warns of a hole until it freezes" {
@@ -137,10 +137,10 @@ test "with no flag left and too little light, the advice names the first who's o
   // Luma would be through with two seconds to spare.
   var crossing = Crossing(Level { ..levels[0], daylight: 38 * second })
   for dive in [4, 3, 3, 3, 3, 3] {
-    _ = crossing.pass(dive)
-    _ = crossing.pass(2, is_held: true)
+    pass(edit crossing, dive)
+    pass(edit crossing, 2, is_held: true)
   }
 
-  expect crossing.pass(1) == "Pip won't get through as things stand."
-  expect crossing.pass(5) == "Pip won't get through as things stand."
+  expect advice_after(edit crossing, 1) == "Pip won't get through as things stand."
+  expect advice_after(edit crossing, 5) == "Pip won't get through as things stand."
 }

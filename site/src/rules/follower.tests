@@ -1,4 +1,5 @@
 // Turning round under the ice, on whole days.
+import ../days { ended }
 import ../helpers { Moves, recall, ticks_in, windy_recall }
 import ./crossing { Crossing }
 import ./forecast { Forecast }
@@ -30,9 +31,7 @@ test "a blow that moves Luma's flag on turns her round, and she gets through" {
 }
 
 test "if the day is ended just after Luma turns, she gets back to her hole and is out of light" {
-  var crossing = recall.play_until(48s)
-  crossing.end_day()
-  while not crossing.is_over() { crossing.advance(false) }
+  crossing = ended(recall.play_until(48s))
   luma = crossing.party.followers[0]
   entry = entry_for(luma)
   expect luma.place == :waiting(third_hole) and figures(crossing)[0] == (6, 191)

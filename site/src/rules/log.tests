@@ -1,3 +1,4 @@
+import ../days { ended }
 import ../helpers { late_start, open_way, stranding, three_holes, ticks_in }
 import ./beluga { Swim }
 import ./crossing { Crossing }
@@ -49,9 +50,7 @@ test "those who get through have no reason" {
 }
 
 test "the light runs out for Pip if the day is ended while he's on his way" {
-  var crossing = open_way.play_until(37s)
-  crossing.end_day()
-  while not crossing.is_over() { crossing.advance(false) }
+  crossing = ended(open_way.play_until(37s))
   expect crossing.now() == ticks_in(38.52s)
   expect endings(crossing)[1] == ("Waiting at a hole", "The light ran out")
 }

@@ -1,5 +1,6 @@
 // The final map is read back against the same crossing as the rules play it, wide and tall.
 import test_tabs { BrowserTab, TestColor, becomes_true, css, wait }
+import ../days { ended }
 import ../helpers { Replay, Twins, recall }
 import ../rules/follower { Follower }
 import ../rules/hole { bay, sea }
@@ -41,8 +42,7 @@ fn play(title: Str, dives: [Int], rest: Duration) -> Twins {
 fn end_day(edit twins: Twins) {
   twins.tab.press("p")
   twins.tab.click("End the day")
-  twins.crossing.end_day()
-  while not twins.crossing.is_over() { twins.crossing.advance(false) }
+  twins.crossing = ended(twins.crossing)
   expect becomes_true(12s, () => twins.tab.is_visible("Try again"))
 }
 

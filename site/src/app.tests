@@ -1,6 +1,6 @@
 import test_tabs { BrowserTab, TestColor, css, role, wait }
 import ./helpers {
-  blows, daylight, dive_and_strike, open_game, open_game_on_phone, open_menu, share, tally,
+  blows, daylight, dive_and_strike, level_button, open_game, open_menu, phone, share, tally,
 }
 
 with test_tabs
@@ -205,6 +205,15 @@ test "each press of Turn turns the whale once, however it's pressed and whatever
   }
 }
 
+// The page drops the rest of a double tap for half a second, which could hide a stray click.
+const double_tap = 600ms
+
+fn settled_phone() -> BrowserTab {
+  tab = open_game(device: phone(390, 700, frame_rate: 10))
+  wait(double_tap)
+  tab
+}
+
 fn tap_with_second_finger(tab: BrowserTab, button: Str) {
   tab.finger_down(button, 15.0, 15.0, finger: 2)
   tab.finger_up(finger: 2)
@@ -213,7 +222,7 @@ fn tap_with_second_finger(tab: BrowserTab, button: Str) {
 fn is_muted(tab: BrowserTab) -> Bool { tab.attribute("Mute", "aria-pressed") == "true" }
 
 test "a second finger can mute and pause while the first holds the whale rising" {
-  tab = open_game_on_phone()
+  tab = settled_phone()
   wait(2s)
   tab.finger_down("Hold to rise", 30.0, 20.0)
   tap_with_second_finger(tab, "Mute")
@@ -272,16 +281,15 @@ fn press_tool(tab: BrowserTab, button: Str, shortcut: Str, press: Press) {
   }
 }
 
-// The page drops the rest of a double tap for half a second, which could hide a stray click.
 fn go_on(tab: BrowserTab) {
   tab.tap("Go on")
   expect not tab.is_visible("Paused")
-  wait(600ms)
+  wait(double_tap)
 }
 
 test "each press of Mute acts once, however it's pressed and whatever else is held" {
   set_time_limit(120s)
-  (tab, held) = (open_game_on_phone(), each(Held.all))
+  (tab, held) = (settled_phone(), each(Held.all))
   hold(tab, held)
   presses = presses_beside(held).flat_map(press => [Press.finger, press])
   for count, press in presses {
@@ -295,7 +303,7 @@ test "each press of Mute acts once, however it's pressed and whatever else is he
 
 test "Pause holds, however it's pressed and whatever is held and then let go" {
   set_time_limit(120s)
-  (tab, held) = (open_game_on_phone(), each(Held.all))
+  (tab, held) = (settled_phone(), each(Held.all))
   for press in presses_beside(held) {
     hold(tab, held)
     press_tool(tab, "Pause", "p", press)
@@ -308,7 +316,7 @@ test "Pause holds, however it's pressed and whatever is held and then let go" {
 
 test "a finger that was on the sea presses nothing in the dialog that comes up under it" {
   set_time_limit(120s)
-  (tab, press) = (open_game_on_phone(), each(Press.finger, :mouse, :shortcut))
+  (tab, press) = (settled_phone(), each(Press.finger, :mouse, :shortcut))
   tab.tap("Pause")
   for box in tab.bounding_boxes(css("dialog button")) {
     go_on(tab)
@@ -321,7 +329,7 @@ test "a finger that was on the sea presses nothing in the dialog that comes up u
 
 test "a finger on Turn or Hold to rise presses nothing in a dialog that covers them" {
   set_time_limit(120s)
-  (tab, button) = (open_game_on_phone(), each("Turn", "Hold to rise"))
+  (tab, button) = (settled_phone(), each("Turn", "Hold to rise"))
   tab.resize(560, 340)
   box = tab.bounding_box(button)
   tab.finger_down(button, 60.0, 10.0)
@@ -335,7 +343,7 @@ test "a finger on Turn or Hold to rise presses nothing in a dialog that covers t
 }
 
 test "the finger on Pause can be the last to lift" {
-  tab = open_game_on_phone()
+  tab = settled_phone()
   tab.finger_down("Hold to rise", 30.0, 20.0)
   tab.finger_down("Pause", 15.0, 15.0, finger: 2)
   tab.finger_up()
@@ -345,7 +353,7 @@ test "the finger on Pause can be the last to lift" {
 
 test "the briefing introduces the party, and the day waits for it" {
   tab = open_menu()
-  tab.click(css(".level b", text: "Skylights"))
+  tab.click(level_button("Skylights"))
   expect tab.texts(css(".roll b")) == ["Dart", "Luma", "Pip"]
   expect tab.texts(css(".roll small")) == ["48 m a breath", "54 m a breath", "36 m a breath"]
   wait(2s)
@@ -505,7 +513,7 @@ test "a menu that's left open offers the new day's ice from midnight, and shows 
   wait(away)
   tab.show()
   expect tab.count(css(".daily .won")) == stars
-  tab.click(css(".level b", text: "Today's Ice"))
+  tab.click(level_button("Today's Ice"))
   expect tab.texts(css("h2")) == ["The Ice of 2027-{date}"]
 }
 
@@ -513,7 +521,7 @@ test "the menu and the game fit a small phone" {
   tab = open_menu()
   tab.resize(340, 640)
   expect not tab.overflows_horizontally(css(".menu"))
-  tab.click(css(".level b", text: "The Deep Cold"))
+  tab.click(level_button("The Deep Cold"))
   tab.click("Dive")
   for box in tab.bounding_boxes(css(".hud button, .hud li")) {
     expect box.x >= 0.0 and box.x + box.width <= 340.0 and box.y + box.height <= 640.0

@@ -7,41 +7,34 @@ import ./rules/levels { levels }
 import ./rules/units { second }
 import ./rules/whale { Facing }
 
+// What the page is opened on. Few frames and a small window make a day quick to play.
+pub data Device { width: Int, height: Int, frame_rate: Int = 4, has_touch: Bool = false }
+
 // At this size a meter is ten pixels, and the ice runs from 210 to 240 pixels down.
-pub fn open_menu() -> BrowserTab {
+pub const desktop = Device { width: 1280, height: 700, frame_rate: 10 }
+
+pub fn phone(width: Int, height: Int, frame_rate: Int = 4) -> Device {
+  Device { width, height, frame_rate, has_touch: true }
+}
+
+pub fn open_menu(device: Device = desktop) -> BrowserTab {
   tab = open_blank_tab()
-  tab.resize(1280, 700)
-  tab.set_frame_rate(10)
+  if device.has_touch { tab.add_touch_screen() }
+  tab.resize(device.width, device.height)
+  tab.set_frame_rate(device.frame_rate)
   tab.visit("/")
   tab
 }
 
-pub fn open_game(level: Str = "First Light") -> BrowserTab {
-  tab = open_menu()
-  tab.click(css(".level b", text: level))
-  tab.click("Dive")
-  tab
-}
+pub fn level_button(title: Str) -> Text { css(".level b", text: title) }
 
-pub fn dive_on_phone(
-  width: Int,
-  height: Int,
-  frame_rate: Int,
-  level: Str = "First Light",
-) -> BrowserTab {
-  tab = open_blank_tab()
-  tab.add_touch_screen()
-  tab.resize(width, height)
-  tab.set_frame_rate(frame_rate)
-  tab.visit("/")
-  tab.tap(css(".level b", text: level))
-  tab.tap("Dive")
-  tab
-}
+// The page just after "Dive".
+pub fn open_game(level: Str = "First Light", device: Device = desktop) -> BrowserTab {
+  tab = open_menu(device)
+  for button in [level_button(level), "Dive"] {
+    if device.has_touch { tab.tap(button) } else { tab.click(button) }
+  }
 
-pub fn open_game_on_phone() -> BrowserTab {
-  tab = dive_on_phone(390, 700, 10)
-  wait(600ms)
   tab
 }
 
@@ -208,7 +201,7 @@ pub fn Replay.new(moves: Moves) -> Replay {
 }
 
 pub fn Replay.on_phone(moves: Moves, width: Int = 375, height: Int = 553) -> Replay {
-  Replay { tab: dive_on_phone(width, height, 4, level: levels[moves.level].title), moves }
+  Replay { tab: open_game(levels[moves.level].title, phone(width, height)), moves }
 }
 
 // `time` and the moves have to be in whole seconds.

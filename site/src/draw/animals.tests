@@ -1,5 +1,5 @@
 import test_tabs { BoundingBox, BrowserTab, css, wait }
-import ../helpers { Moves, Replay, dive_on_phone, on_every_screen, open_way, scene_on, steps }
+import ../helpers { Moves, Replay, on_every_screen, open_game, open_way, phone, scene_on, steps }
 
 // The whale's dark skin is grayer than any water, and redder than the seabed.
 fn is_whale(tab: BrowserTab, x: F64, y: F64) -> Bool {
@@ -43,7 +43,7 @@ test "at its deepest, all of the whale is above a phone's cards" with test_tabs 
     ("Snowfall", 390, 664),
     ("Snowfall", 320, 568),
   )
-  tab = dive_on_phone(width, height, 4, level: level)
+  tab = open_game(level, phone(width, height))
   wait(6s)
   expect hiding_the_whale(tab) == []
 }
@@ -51,7 +51,7 @@ test "at its deepest, all of the whale is above a phone's cards" with test_tabs 
 test "on a phone held sideways, the advice doesn't hide the whale" with test_tabs {
   set_time_limit(120s)
   (width, height) = each((568, 320), (740, 280))
-  tab = dive_on_phone(width, height, 4)
+  tab = open_game(device: phone(width, height))
   wait(12s)
   expect tab.texts(css(".advice p")) == ["Pip can't get this far. Turn back and close the gap."]
   expect hiding_the_whale(tab) == []
@@ -77,7 +77,7 @@ test "nothing hides the whale on any screen, at its deepest or on its way up" wi
 test "a deeper whale is drawn lower, on the screens with the least water" with test_tabs {
   set_time_limit(120s)
   (width, height) = each((320, 568), (375, 553), (740, 280))
-  tab = dive_on_phone(width, height, 4, level: "Snowfall")
+  tab = open_game("Snowfall", phone(width, height))
   var above = 0.0
   for _ in 0..5 {
     wait(1s)

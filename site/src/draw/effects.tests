@@ -1,10 +1,10 @@
 import test_tabs { TestColor, css, wait }
-import ../helpers { dive_and_strike, dive_on_phone, steps }
+import ../helpers { dive_and_strike, open_game, phone, steps }
 
 test "the verdict on a blow stays whole as the whale swims on, on the narrowest phone"
     with test_tabs {
   set_time_limit(120s)
-  tab = dive_on_phone(280, 653, 10, level: "The Ridges")
+  tab = open_game("The Ridges", phone(280, 653, frame_rate: 10))
   dive_and_strike(tab, 6s, 1.8s)
   wait(1.9s)
   paper = TestColor { r: 255, g: 217, b: 168, a: 255 }

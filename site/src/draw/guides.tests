@@ -1,7 +1,7 @@
 import test_tabs { BoundingBox, BrowserTab, css, wait }
 import ../helpers {
-  Moves, Replay, clocks_red, dive_on_phone, on_every_screen, pips_yellow, renewal, scene_on, steps,
-  tag_of,
+  Moves, Replay, clocks_red, on_every_screen, open_game, phone, pips_yellow, renewal, scene_on,
+  steps, tag_of,
 }
 import ../rules/hole { sea }
 
@@ -53,7 +53,7 @@ test "on every screen, a flag's name is above the clocks, and its pole crosses n
 test "a flag's name stays whole and at one height, from one edge of the screen to the other"
     with test_tabs {
   set_time_limit(120s)
-  tab = dive_on_phone(280, 653, 4)
+  tab = open_game(device: phone(280, 653))
   var names = List<BoundingBox>()
   for _ in 0..28 {
     wait(500ms)
@@ -77,7 +77,7 @@ test "on a short phone held sideways, the flag's name is clear of the blows and 
     with test_tabs {
   set_time_limit(120s)
   (width, height) = each((740, 280), (568, 320))
-  tab = dive_on_phone(width, height, 4)
+  tab = open_game(device: phone(width, height))
   wait(12s)
   expect tab.is_visible("0 blows, par 7") and covering(tab, tag_of(tab, pips_yellow)) == []
   wait(10s)

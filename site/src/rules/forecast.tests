@@ -1,5 +1,5 @@
 import random
-import ../helpers { advised, relay, renewal, stranding, ticks_in }
+import ../helpers { relay, renewal, stranding, ticks_in }
 import ./crossing { Level }
 import ./hole { Hole }
 import ./levels { levels }

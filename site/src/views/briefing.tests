@@ -1,23 +1,12 @@
-import test_tabs { BoundingBox, BrowserTab, css, open_blank_tab, wait }
-import ../helpers { is_within }
+import test_tabs { BoundingBox, BrowserTab, css, wait }
+import ../helpers { Device, is_within, level_button, open_menu, phone }
 
 with test_tabs
 
-// A touch screen has larger text and buttons.
-fn open_deep_cold(width: Int, height: Int) -> BrowserTab {
-  tab = open_blank_tab()
-  if width < 1000 { tab.add_touch_screen() }
-  tab.resize(width, height)
-  tab.set_frame_rate(4)
-  tab.visit("/")
-  tab.click(css(".level b", text: "The Deep Cold"))
-  wait(500ms)
-  tab
-}
-
-fn expect_top_and_buttons(tab: BrowserTab, width: Int, height: Int) {
+fn expect_top_and_buttons(tab: BrowserTab, device: Device) {
   dialog = tab.bounding_box(css("dialog"))
-  expect is_within(dialog, BoundingBox { x: 0.0, y: 0.0, width: F64(width), height: F64(height) })
+  screen = BoundingBox { x: 0.0, y: 0.0, width: F64(device.width), height: F64(device.height) }
+  expect is_within(dialog, screen)
   (heading, footer) =
     (tab.bounding_box(css("dialog hgroup")), tab.bounding_box(css("dialog footer")))
   expect is_within(heading, dialog) and not heading.overlaps(footer)
@@ -31,15 +20,20 @@ fn expect_top_and_buttons(tab: BrowserTab, width: Int, height: Int) {
 
 test "both dialogs open at the top, with their buttons in view, on any screen" {
   set_time_limit(120s)
-  (width, height) = each((390, 700), (320, 560), (700, 340), (1280, 700))
-  tab = open_deep_cold(width, height)
+
+  // A touch screen has larger text and buttons.
+  device =
+    each(phone(390, 700), phone(320, 560), phone(700, 340), Device { width: 1280, height: 700 })
+  tab = open_menu(device)
+  tab.click(level_button("The Deep Cold"))
+  wait(500ms)
   expect tab.is_focused("Dive")
-  expect_top_and_buttons(tab, width, height)
+  expect_top_and_buttons(tab, device)
   tab.click("Dive")
   for _ in 0..2 {
     tab.press("p")
     wait(500ms)
-    expect_top_and_buttons(tab, width, height)
+    expect_top_and_buttons(tab, device)
     tab.click("Go on")
   }
 }
@@ -47,7 +41,9 @@ test "both dialogs open at the top, with their buttons in view, on any screen" {
 test "both dialogs explain reopening and the forecast, and speak of the cards just where shown" {
   set_time_limit(120s)
   height = each(520, 521)
-  tab = open_deep_cold(700, height)
+  tab = open_menu(phone(700, height))
+  tab.click(level_button("The Deep Cold"))
+  wait(500ms)
   briefing = tab.texts(css(".how"))[0]
   expect briefing.contains("The forecast is how each beluga's day will end if no more blows land.")
   expect briefing.contains("A blow within 5 m of an old hole only reopens that one.")

@@ -1,6 +1,6 @@
 import test_tabs { BoundingBox, BrowserTab, TestColor, css, wait }
 import ../helpers {
-  Moves, Replay, dive_and_strike, dive_on_phone, is_within, late_start, open_way, pips_yellow,
+  Moves, Replay, dive_and_strike, is_within, late_start, open_game, open_way, phone, pips_yellow,
   recall, relay, renewal, screens, share, three_holes, wait_for_map,
 }
 
@@ -198,7 +198,7 @@ test "on the narrowest phones, the six cards, the counts, the labels and the but
 }
 
 test "on a short phone held sideways, Hold to rise doesn't cover the count of those who are through" {
-  tab = dive_on_phone(568, 320, 4)
+  tab = open_game(device: phone(568, 320))
   expect tab.is_visible("0 through") and cut_off(tab, [".tally li", ".hud button"]) == []
 }
 
@@ -248,7 +248,7 @@ test "every screen has room for the widest cards, the longest advice and Hurry" 
 
 test "every screen has room for the longest title, and a hundred blows" {
   set_time_limit(120s)
-  tab = dive_on_phone(200, 200, 25, level: "Today's Ice")
+  tab = open_game("Today's Ice", phone(200, 200, frame_rate: 25))
   dive_and_strike(tab, 2s, 1.2s)
   for _ in 1..100 { dive_and_strike(tab, 40ms, 80ms) }
   expect tab.has_text(css("h1"), "The Ice of 2027-03-01")

@@ -1,7 +1,6 @@
 import test_tabs { BrowserTab, TestColor, css, wait }
 import ../helpers {
-  blows, dive_and_strike, dive_on_phone, open_game, pips_yellow, play_in_rhythm, tally,
-  wait_for_map,
+  blows, dive_and_strike, open_game, phone, pips_yellow, play_in_rhythm, tally, wait_for_map,
 }
 
 with test_tabs
@@ -121,7 +120,7 @@ test "a perfect crossing earns three stars, which outlast a worse try and a relo
 
 test "the counts and the map fit the narrowest phone" {
   set_time_limit(120s)
-  tab = dive_on_phone(280, 653, 4, level: "Snowfall")
+  tab = open_game("Snowfall", phone(280, 653))
   tab.press("p")
   tab.click("End the day")
   wait(2s)

@@ -1,5 +1,5 @@
 // The final map is read back against the same crossing as the rules play it, wide and tall.
-import test_tabs { BrowserTab, TestColor, becomes_true, css, wait }
+import test_tabs { TestColor, becomes_true, css, wait }
 import ../days { ended }
 import ../helpers { Replay, Twins, recall }
 import ../rules/follower { Follower }

@@ -1,6 +1,7 @@
 import test_tabs { BrowserTab, TestColor, css, role, wait }
+import ./days { Day, Moves }
 import ./helpers {
-  blows, daylight, dive_and_strike, level_button, open_game, open_menu, phone, share, tally,
+  Device, blows, daylight, desktop, level_button, open_game, open_menu, phone, share, tally,
 }
 
 with test_tabs
@@ -55,11 +56,11 @@ fn circle(tab: BrowserTab, laps: Int) {
 
 test "a hole's clock turns red in its last seconds" {
   set_time_limit(120s)
-  tab = open_game()
-  tab.set_frame_rate(4)
 
   // A blow of 150 on 60 cm, out of anyone's reach, makes a hole that lasts 53 seconds.
-  dive_and_strike(tab, 12s, 2s)
+  var day = Day(Moves { holds: [12s] }, Device { ..desktop, frame_rate: 4 })
+  day.play_until(14s)
+  tab = day.tab
   circle(tab, 11)
   expect not has_red_clock(tab)
   circle(tab, 1)
@@ -149,21 +150,15 @@ test "the whale turns back by the button or the arrow key" {
 
 test "the page says that Luma is turning back until a hole moves her flag on, and she then comes" {
   set_time_limit(120s)
-  tab = open_game()
-  tab.resize(400, 600)
-  tab.set_frame_rate(4)
-  for dive in [3s, 2s, 2s, 2s] { dive_and_strike(tab, dive, 2s) }
-  wait(10s)
-  tab.press("left")
-  wait(7s)
-  tab.key_down("space")
-  wait(1.5s)
+  moves = Moves { holds: [3s, 7s, 11s, 15s, 34s], lefts: [27s] }
+  var day = Day(moves, Device { width: 400, height: 600 })
+  tab = day.tab
+  day.play_until(35.5s)
   expect tab.texts(css(".advice p"))
     == ["Luma is turning back. A new hole nearby would change that."]
-  wait(500ms)
-  tab.key_up("space")
+  day.play_until(36s)
   expect not tab.has_text(css(".advice"), "turning back")
-  wait(18s)
+  day.play_until(54s)
   expect tally(tab) == "0 traveling, 2 waiting, 0 returned, 0 through"
 }
 

@@ -1,5 +1,6 @@
 import test_tabs { BrowserTab, css, wait }
-import ./helpers { Replay, daylight, open_way, stranding, tally, wait_for_map }
+import ./days { Day, open_way, stranding }
+import ./helpers { daylight, tally, wait_for_map }
 
 with test_tabs
 
@@ -20,14 +21,14 @@ fn speed(tab: BrowserTab) -> Int {
 
 // It's 32 seconds into a day on which both will get through.
 fn open_the_way() -> BrowserTab {
-  var day = Replay(open_way)
+  var day = Day(open_way)
   day.play_until(32s)
   day.tab
 }
 
 test "Hurry is offered once the way is open, and brings the same ending four times as soon" {
   set_time_limit(120s)
-  var day = Replay(open_way)
+  var day = Day(open_way)
   expect day.cards_at(27s) == ["Through in 9 s", "Gap, 29 s left"]
   expect not day.tab.is_visible("Hurry")
   day.tab.press("f")
@@ -114,7 +115,7 @@ test "each press of Hurry acts once, and none does during a hold, which also end
 
 test "Hurry isn't offered while a hole will freeze ahead of Pip, who is then told so at nightfall" {
   set_time_limit(120s)
-  var day = Replay(stranding)
+  var day = Day(stranding)
   day.play_until(49s)
   day.tab.press("f")
   expect not day.tab.is_visible("Hurry") and speed(day.tab) == 1

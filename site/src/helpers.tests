@@ -1,17 +1,17 @@
+// How the tests open the page and read it. days.tests plays a day on it.
 import test_tabs { BoundingBox, BrowserTab, TestColor, becomes_true, css, open_blank_tab, wait }
 import ./draw/scene { Scene }
-import ./rules/advice { advice_for }
-import ./rules/crossing { Crossing }
-import ./rules/forecast { Forecast }
-import ./rules/levels { levels }
-import ./rules/units { second }
-import ./rules/whale { Facing }
 
 // What the page is opened on. Few frames and a small window make a day quick to play.
 pub data Device { width: Int, height: Int, frame_rate: Int = 4, has_touch: Bool = false }
 
 // At this size a meter is ten pixels, and the ice runs from 210 to 240 pixels down.
 pub const desktop = Device { width: 1280, height: 700, frame_rate: 10 }
+
+pub const small_window = Device { width: 400, height: 300 }
+
+// This is just high enough for the cards.
+pub const slim_window = Device { width: 390, height: 540 }
 
 pub fn phone(width: Int, height: Int, frame_rate: Int = 4) -> Device {
   Device { width, height, frame_rate, has_touch: true }
@@ -118,122 +118,10 @@ pub fn is_within(inner: BoundingBox, outer: BoundingBox) -> Bool {
     and inner.y + inner.height <= outer.y + outer.height
 }
 
-// Lets the whale dive for a while, and then holds Space until it has struck.
-pub fn dive_and_strike(tab: BrowserTab, dive: Duration, hold: Duration) {
-  wait(dive)
-  tab.key_down("space")
-  wait(hold)
-  tab.key_up("space")
-}
-
-// A small window and few frames make a whole crossing quick to play.
-pub fn play_in_rhythm(tab: BrowserTab, dive: Duration, blows: Int) {
-  tab.resize(400, 300)
-  tab.set_frame_rate(4)
-  dive_and_strike(tab, 4s, 2s)
-  for _ in 1..blows { dive_and_strike(tab, dive, 2s) }
-}
-
 // Waits until the map has finished tracing.
 pub fn wait_for_map(tab: BrowserTab) {
   expect becomes_true(130s, () => tab.is_visible("Try again"))
   wait(4s)
   tab.resize(1280, 700)
   wait(500ms)
-}
-
-// A game on the page, and the same game played by the rules alone, which says what the page
-// should be showing.
-pub data Twins { tab: BrowserTab, crossing: Crossing }
-
-pub fn Twins.new(title: Str) -> Twins {
-  level = levels.first_where(level => level.title == title) else panic("no such crossing")
-  Twins { tab: open_game(title), crossing: Crossing(level) }
-}
-
-// `time` has to be a whole number of frames.
-pub fn Twins.pass(edit self, time: Duration, is_held: Bool = false) {
-  if is_held { @tab.key_down("space") }
-  wait(time)
-  if is_held { @tab.key_up("space") }
-  for _ in 0..ticks_in(time) { @crossing.advance(is_held) }
-}
-
-pub fn Twins.face(edit self, facing: Facing) {
-  @tab.press(if facing == :seaward { "right" } else { "left" })
-  @crossing.face(facing)
-}
-
-pub fn ticks_in(time: Duration) -> Int { time.ms() * second / 1000 }
-
-// The button is held for two seconds from each of `holds`. ← is pressed at `turn`, and → at
-// `turn_again`. The crossing is First Light, unless `level` gives another's number.
-pub data Moves {
-  holds: List<Duration>,
-  turn: Duration? = none,
-  turn_again: Duration? = none,
-  level: Int = 0,
-}
-
-// The crossing as it stands at `time`, by the rules alone.
-pub fn Moves.play_until(self, time: Duration) -> Crossing {
-  var crossing = Crossing(levels[@level])
-  for tick in 0..ticks_in(time) {
-    if @turn.map(ticks_in) == tick { crossing.face(:bayward) }
-    if @turn_again.map(ticks_in) == tick { crossing.face(:seaward) }
-    crossing.advance(@holds.any(from => ticks_in(from) <= tick < ticks_in(from + 2s)))
-  }
-
-  crossing
-}
-
-pub fn advised(crossing: Crossing) -> Text? { advice_for(crossing, Forecast(crossing))?.text }
-
-// The same moves on the page. `now` is how far the day has got.
-pub data Replay { tab: BrowserTab, moves: Moves, now: Duration = 0s }
-
-// A small window and few frames make it quick, and it's just high enough for the cards.
-pub fn Replay.new(moves: Moves) -> Replay {
-  tab = open_game(levels[moves.level].title)
-  tab.resize(390, 540)
-  tab.set_frame_rate(4)
-  Replay { tab, moves }
-}
-
-pub fn Replay.on_phone(moves: Moves, width: Int = 375, height: Int = 553) -> Replay {
-  Replay { tab: open_game(levels[moves.level].title, phone(width, height)), moves }
-}
-
-// `time` and the moves have to be in whole seconds.
-pub fn Replay.play_until(edit self, time: Duration) {
-  while @now < time {
-    if @moves.turn == @now { @tab.press("left") }
-    if @moves.turn_again == @now { @tab.press("right") }
-    if @moves.holds.has(@now) { @tab.key_down("space") }
-    wait(1s)
-    @now += 1s
-    if @moves.holds.has(@now - 2s) { @tab.key_up("space") }
-  }
-}
-
-// What the cards forecast at `time`.
-pub fn Replay.cards_at(edit self, time: Duration) -> List<Text> {
-  @play_until(time)
-  @tab.texts(css(".forecast"))
-}
-
-// Days that several tests look at.
-pub const three_holes = Moves { holds: [3s, 7s, 11s] }
-pub const open_way = Moves { holds: [4s, 9s, 14s, 19s, 24s, 29s] }
-pub const renewal = Moves { holds: [7s, 12s, 17s, 22s, 41s, 49s], turn: 24s, turn_again: 43s }
-pub const stranding = Moves { holds: [5s, 14s, 18s, 23s, 27s, 46s], turn: 29s }
-pub const late_start = Moves { holds: [92s, 97s, 102s, 107s, 112s, 117s] }
-pub const relay = Moves { holds: [6s, 11s, 18s], turn: 13s, level: 5 }
-pub const recall = Moves { holds: [5s, 10s, 15s, 20s, 46s, 51s], turn: 28s, turn_again: 39s }
-
-pub const windy_recall = Moves {
-  holds: [4s, 10s, 14s, 20s, 36s],
-  turn: 22s,
-  turn_again: 32s,
-  level: 3,
 }

@@ -1,5 +1,6 @@
 import test_tabs { BrowserTab, becomes_true, css, wait }
-import ./helpers { open_game, open_menu, play_in_rhythm, tally }
+import ./days { Day, open_way }
+import ./helpers { open_menu, small_window, tally }
 import ./rules/levels { levels }
 import ./rules/pilot
 import ./rules/units { second }
@@ -19,12 +20,13 @@ fn go_to_menu(tab: BrowserTab) {
 test "the first star is kept as soon as Luma is through, however the crossing is then left" {
   set_time_limit(120s)
   (way, best) = each(("restart", 0), ("menu", 0), ("close", 0), ("restart", 3))
-  var tab = open_game()
+  var day = Day(open_way, small_window)
+  var tab = day.tab
   if best > 0 {
     tab.store(:local, "breathing-holes.record", `{"stars":{"First Light":3}}`)
   }
 
-  play_in_rhythm(tab, 3s, 6)
+  day.play_until(31s)
   expect becomes_true(20s, () => tally(tab).ends_with("0 returned, 1 through"))
   if way == "restart" { tab.press("r") }
   if way == "close" {
@@ -41,9 +43,9 @@ test "the first star is kept as soon as Luma is through, however the crossing is
 
 test "no star is kept while Luma is still on her last swim to the sea" {
   set_time_limit(120s)
-  tab = open_game()
-  play_in_rhythm(tab, 3s, 6)
-  wait(4s)
+  var day = Day(open_way, small_window)
+  day.play_until(35s)
+  tab = day.tab
   expect tally(tab) == "2 traveling, 0 waiting, 0 returned, 0 through"
   go_to_menu(tab)
   expect stars_shown(tab) == [0, 0, 0, 0, 0, 0, 0]
@@ -57,9 +59,7 @@ test "the pilot behind the menu earns no star, for its own crossing or the next 
 
   // The menu opens 13 seconds into the pilot's day, so this waits until well after its end, or a
   // second before.
-  tab = open_menu()
-  tab.resize(400, 300)
-  tab.set_frame_rate(4)
+  tab = open_menu(small_window)
   wait(Duration.from_ms(1000 * shown.now() / second) - each(0s, 14s))
   tab.click("Play First Light")
   tab.click("Dive")

@@ -1,5 +1,6 @@
 import test_tabs { BrowserTab, TestColor, css }
-import ../helpers { Replay, renewal, scene_on, share, stranding }
+import ../days { Day, renewal, stranding }
+import ../helpers { scene_on, share }
 import ../rules/forecast { Forecast }
 import ../rules/units { meter, second }
 import ./cast { Cast }
@@ -16,7 +17,7 @@ test "each hole that's out of sight has a tag at its own edge, with its seconds 
 }
 
 test "on a phone, the right edge shows the hole at 114 meters with 6 seconds" {
-  crossing = stranding.play_until(49s)
+  crossing = stranding.crossing_at(49s)
   var cast = Cast(crossing)
   scene = cast.stage(crossing, 0.0, 10.0, (390.0, 700.0))
   holes = Forecast(crossing).holes_at_risk(crossing).map(hole => crossing.party.holes[hole])
@@ -37,7 +38,7 @@ fn marked_on_strip(tab: BrowserTab) -> F64 { 210.0 * share(tab, ".strip .at-risk
 test "only the hole at risk is marked, on the sea and the strip, and renewing it moves the mark"
     with test_tabs {
   set_time_limit(120s)
-  var day = Replay(renewal)
+  var day = Day(renewal)
   day.play_until(44s)
 
   // The bay's edge has drifted back by 4.4 meters, and at 52 seconds by 5.2.
@@ -46,8 +47,7 @@ test "only the hole at risk is marked, on the sea and the strip, and renewing it
   day.play_until(48s)
 
   // A meter is ten pixels, the camera is 2 meters ahead of the whale, and the frame is 11 wide.
-  crossing = renewal.play_until(48s)
-  middle = 640.0 + 10.0 * (75.6 - in_meters(crossing.whale.x) - 2.0)
+  middle = 640.0 + 10.0 * (75.6 - in_meters(day.crossing.whale.x) - 2.0)
   frame = red_along(day.tab, 203.0)
   expect frame[0].is_near(middle - 50.0, 10.0)
     and frame[frame.size - 1].is_near(middle + 50.0, 10.0)
@@ -57,7 +57,7 @@ test "only the hole at risk is marked, on the sea and the strip, and renewing it
 
 test "a hole that's out of sight is shown at the screen's edge until it freezes" with test_tabs {
   set_time_limit(120s)
-  var day = Replay(stranding)
+  var day = Day(stranding)
   day.play_until(48s)
   day.tab.resize(390, 700)
   expect day.cards_at(49s) == ["", "Frozen, 28 s left"]
@@ -74,7 +74,7 @@ test "a hole that's out of sight is shown at the screen's edge until it freezes"
 test "on the narrowest phones, a tag at the edge is clear of wherever the ring can be"
     with test_tabs {
   set_time_limit(120s)
-  var day = Replay(renewal)
+  var day = Day(renewal)
   day.play_until(44s)
   for (width, height, time) in [(280, 653, 45s), (320, 568, 46s)] {
     day.tab.resize(width, height)

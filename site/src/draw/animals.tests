@@ -1,5 +1,6 @@
 import test_tabs { BoundingBox, BrowserTab, css, wait }
-import ../helpers { Moves, Replay, on_every_screen, open_game, open_way, phone, scene_on, steps }
+import ../days { Day, Moves, open_way }
+import ../helpers { on_every_screen, open_game, phone, scene_on, steps }
 
 // The whale's dark skin is grayer than any water, and redder than the seabed.
 fn is_whale(tab: BrowserTab, x: F64, y: F64) -> Bool {
@@ -61,10 +62,14 @@ test "on a phone held sideways, the advice doesn't hide the whale" with test_tab
 test "nothing hides the whale on any screen, at its deepest or on its way up" with test_tabs {
   set_time_limit(120s)
   (moves, time, advice) = each(
-    (Moves { holds: [2s], turn: 5s, turn_again: 8s, level: 4 }, 10s, "Deeper starts hit harder."),
-    (Moves { ..open_way, turn: 34s }, 37s, "The way is open."),
+    (
+      Moves { level: "Snowfall", holds: [2s], lefts: [5s], rights: [8s] },
+      10s,
+      "Deeper starts hit harder.",
+    ),
+    (Moves { ..open_way, lefts: [34s] }, 37s, "The way is open."),
   )
-  var day = Replay.on_phone(moves)
+  var day = Day(moves, phone(375, 553))
   day.play_until(time)
   tab = day.tab
   expect tab.has_text(css(".advice"), advice)

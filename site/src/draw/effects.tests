@@ -1,12 +1,14 @@
-import test_tabs { TestColor, css, wait }
-import ../helpers { dive_and_strike, open_game, phone, steps }
+import test_tabs { TestColor, css }
+import ../days { Day, Moves }
+import ../helpers { phone, steps }
 
 test "the verdict on a blow stays whole as the whale swims on, on the narrowest phone"
     with test_tabs {
   set_time_limit(120s)
-  tab = open_game("The Ridges", phone(280, 653, frame_rate: 10))
-  dive_and_strike(tab, 6s, 1.8s)
-  wait(1.9s)
+  moves = Moves { level: "The Ridges", short_holds: [(6s, 7.8s)] }
+  var day = Day(moves, phone(280, 653, frame_rate: 10))
+  day.play_until(9.7s)
+  tab = day.tab
   paper = TestColor { r: 255, g: 217, b: 168, a: 255 }
   expect [0.0, 14.0].map(
     x => steps(230.0, 300.0, 1.0).any(y => tab.color_at(css("#sea"), x, y) == paper)

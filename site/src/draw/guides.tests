@@ -1,7 +1,7 @@
 import test_tabs { BoundingBox, BrowserTab, css, wait }
+import ../days { Day, Moves, renewal }
 import ../helpers {
-  Moves, Replay, clocks_red, on_every_screen, open_game, phone, pips_yellow, renewal, scene_on,
-  steps, tag_of,
+  clocks_red, on_every_screen, open_game, phone, pips_yellow, scene_on, steps, tag_of,
 }
 import ../rules/hole { sea }
 
@@ -26,13 +26,13 @@ fn faults_of_tags(tab: BrowserTab) -> List<Text> {
 test "the last seconds of a hole that's under Pip's flag can be read, and so can the flag's name"
     with test_tabs {
   set_time_limit(120s)
-  var day = Replay(renewal)
+  var day = Day(renewal)
   day.play_until(56s)
   tab = day.tab
   tab.resize(1280, 700)
   for (time, seconds) in [(57s, 6), (58s, 5), (59s, 4), (60s, 3)] {
     day.play_until(time)
-    crossing = renewal.play_until(time)
+    crossing = day.crossing
     expect Forecast(crossing)
         .holes_at_risk(crossing)
         .map(hole => crossing.party.holes[hole].seconds_left(crossing.now()))
@@ -44,7 +44,7 @@ test "the last seconds of a hole that's under Pip's flag can be read, and so can
 test "on every screen, a flag's name is above the clocks, and its pole crosses none"
     with test_tabs {
   set_time_limit(120s)
-  var day = Replay.on_phone(renewal)
+  var day = Day(renewal, phone(375, 553))
   day.play_until(58s)
   tab = day.tab
   expect on_every_screen(tab, () => faults_of_tags(tab)) == []
@@ -87,7 +87,7 @@ test "on a short phone held sideways, the flag's name is clear of the blows and 
 // The clocks are lower than the name, so they're clear too.
 test "on every screen, the flag's name is clear of the overlay wherever it stands" with test_tabs {
   set_time_limit(120s)
-  var day = Replay.on_phone(Moves { holds: [2s], level: 4 })
+  var day = Day(Moves { level: "Snowfall", holds: [2s] }, phone(375, 553))
   day.play_until(6s)
   tab = day.tab
   expect tab.has_text(css(".advice"), "Deeper starts hit harder.")
@@ -103,7 +103,7 @@ fn yellow_along(tab: BrowserTab, y: F64) -> List<F64> {
 
 // Where Pip's dashed line starts and ends, in meters from the foot of the flag, which also crosses
 // that row. A meter is ten pixels.
-fn dashes_at(edit day: Replay, time: Duration) -> (F64, F64) {
+fn dashes_at(edit day: Day, time: Duration) -> (F64, F64) {
   day.play_until(time - 1s)
   day.tab.resize(1280, 700)
   day.play_until(time)
@@ -118,21 +118,21 @@ fn from_flag(crossing: Crossing, hole: Int) -> F64 {
 }
 
 // The third blow makes the far hole, and the fourth makes one that falls just short of joining it.
-const overshoot = Moves { holds: [4s, 8s, 14s, 21s], turn: 16s, turn_again: 23s }
+const overshoot = Moves { holds: [4s, 8s, 14s, 21s], lefts: [16s], rights: [23s] }
 const far_hole = 3
 
 test "the dashed line stops 5 meters short of a hole that's just past the flag" with test_tabs {
   set_time_limit(120s)
-  crossing = overshoot.play_until(27s)
+  crossing = overshoot.crossing_at(27s)
   expect from_flag(crossing, far_hole + 1).is_near(-36.6, 0.5)
     and from_flag(crossing, far_hole).is_near(2.0, 0.5)
   expect crossing.party.holes[far_hole].seconds_left(crossing.now()) == 36
-  var day = Replay(overshoot)
+  var day = Day(overshoot)
   (start, end) = dashes_at(edit day, 27s)
   expect start.is_near(5.0 - 36.6, 0.5) and end.is_near(-3.0, 0.5)
 
   // The ring is just beyond its end, where a blow only renews that hole.
-  late = Moves { ..overshoot, holds: overshoot.holds + [27s] }.play_until(30s)
+  late = Moves { ..overshoot, holds: overshoot.holds + [27s] }.crossing_at(30s)
   expect late.strikes.size == 5
     and late.party.holes.size == 5
     and from_flag(late, far_hole).is_near(2.0, 0.5)
@@ -142,20 +142,20 @@ test "a blow on the dashed line makes a new hole, and the line then runs up to t
     with test_tabs {
   set_time_limit(120s)
   moves = Moves { ..overshoot, holds: overshoot.holds + [26s] }
-  crossing = moves.play_until(30s)
+  crossing = moves.crossing_at(30s)
   expect crossing.party.holes.size == 6 and from_flag(crossing, far_hole).is_near(-36.6, 0.5)
-  var day = Replay(moves)
+  var day = Day(moves)
   (start, end) = dashes_at(edit day, 30s)
   expect start.is_near(5.0 - 36.6, 0.5) and end.is_near(0.0, 0.5)
 }
 
 test "the dashed line stops 5 meters short of a sea that's just past the flag" with test_tabs {
   set_time_limit(120s)
-  moves = Moves { holds: [5s, 10s, 15s, 20s, 24s, 32s], turn: 30s }
-  crossing = moves.play_until(35s)
+  moves = Moves { holds: [5s, 10s, 15s, 20s, 24s, 32s], lefts: [30s] }
+  crossing = moves.crossing_at(35s)
   (newest, shore) = (from_flag(crossing, crossing.party.holes.size - 1), from_flag(crossing, sea))
   expect 0.0 < shore < 0.5
-  var day = Replay(moves)
+  var day = Day(moves)
   (start, end) = dashes_at(edit day, 35s)
   expect start.is_near(newest + 5.0, 0.5) and end.is_near(shore - 5.0, 0.5)
 }

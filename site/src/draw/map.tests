@@ -1,5 +1,4 @@
-import ../days { ended }
-import ../helpers { recall, windy_recall }
+import ../days { ended, recall, windy_recall }
 import ../rules/levels { levels }
 import ../rules/pilot
 import ../rules/units { second }
@@ -49,7 +48,7 @@ test "however a day ends, each name is on the map, and clear of the other names 
 }
 
 test "as the map is traced, each dot goes out along its spur and back, and never jumps" {
-  crossing = ended(each(recall.play_until(60s), windy_recall.play_until(45s)))
+  crossing = ended(each(recall.crossing_at(60s), windy_recall.crossing_at(45s)))
   sheet = sheet_for(crossing, 1152.0, 416.0)
   expect crossing.party.followers[0].route.any(swim => swim.turn is not none)
   for seat, follower in crossing.party.followers {

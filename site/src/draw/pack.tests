@@ -1,11 +1,11 @@
 // Ice that's brighter than the ring gives way. The first test shows that of the shades, and the
 // others that the page paints the ring in its shade, and no ice brighter than its own.
 import test_tabs { TestColor, css }
-import ../helpers { Twins }
+import ../days { Day, Moves }
+import ../helpers { Device, desktop, small_window }
 import ../rules/ice { breaks }
 import ../rules/outlook { limits }
 import ../rules/units { in_seconds }
-import ../rules/whale { Facing }
 
 fn level_of(channel: F64) -> Int { channel.round().to_int_clamped() }
 
@@ -36,71 +36,68 @@ fn column_of(crossing: Crossing, x: Int) -> F64 {
   640.0 + 10.0 * (in_meters(x - crossing.whale.x) - lead)
 }
 
-fn pixel(twins: Twins, x: Int, y: F64) -> TestColor {
-  twins.tab.color_at(css("#sea"), column_of(twins.crossing, x).floor(), y)
+fn pixel(day: Day, x: Int, y: F64) -> TestColor {
+  day.tab.color_at(css("#sea"), column_of(day.crossing, x).floor(), y)
 }
 
-fn expect_ring(twins: Twins, blow: Int) {
-  aim = twins.crossing.whale.path_up().last()?.x else panic("the whale has surfaced")
-  expect twins.crossing.whale.blow() == blow
-  expect pixel(twins, aim, 280.0) == shade_of(light_through(blow))
+fn expect_ring(day: Day, blow: Int) {
+  aim = day.crossing.whale.path_up().last()?.x else panic("the whale has surfaced")
+  expect day.crossing.whale.blow() == blow
+  expect pixel(day, aim, 280.0) == shade_of(light_through(blow))
 }
 
 test "the ring darkens with the dive, and keeps its shade through the rise" with test_tabs {
-  var twins = Twins("The Ridges")
-  for blow in [38, 68, 98, 128] {
-    twins.pass(1s)
-    expect_ring(twins, blow)
+  var day = Day(Moves { level: "The Ridges", short_holds: [(4s, 5s)] }, desktop)
+  for (time, blow) in [(1s, 38), (2s, 68), (3s, 98), (4s, 128), (5s, 128)] {
+    day.play_until(time)
+    expect_ring(day, blow)
   }
-
-  twins.pass(1s, is_held: true)
-  expect_ring(twins, 128)
 }
 
 // Where the middle of the ring is on the screen, which is found by its shade.
-fn ring_column(twins: Twins) -> F64 {
-  shade = shade_of(light_through(twins.crossing.whale.blow()))
+fn ring_column(day: Day) -> F64 {
+  shade = shade_of(light_through(day.crossing.whale.blow()))
   columns = List
     .filled_by(170, i => 620 + i)
-    .filter(x => twins.tab.color_at(css("#sea"), F64(x), 280.0) == shade)
+    .filter(x => day.tab.color_at(css("#sea"), F64(x), 280.0) == shade)
   expect columns.size >= 20
   F64(columns.sum()) / F64(columns.size) + 0.5
 }
 
-// A small window makes the time pass quickly.
-fn dive_for(title: Str, time: Duration) -> Twins {
-  var twins = Twins(title)
-  twins.tab.set_frame_rate(5)
-  twins.tab.resize(400, 300)
-  twins.pass(time - 200ms)
-  twins.tab.resize(1280, 700)
-  twins.pass(200ms)
-  twins
+// A small window makes the time pass quickly, so only the last frame is at the desktop's size.
+fn desktop_at(moves: Moves, time: Duration) -> Day {
+  var day = Day(moves, Device { ..small_window, frame_rate: 5 })
+  day.play_until(time - 200ms)
+  day.tab.resize(1280, 700)
+  day.play_until(time)
+  day
 }
 
 test "the ring promises nothing of thin ice that will drift off during the rise" with test_tabs {
   set_time_limit(120s)
 
   // The whale would come up where there's now 132 cm, but by then the wind has brought 156.
-  var twins = dive_for("Snowfall", 21.6s)
-  above = twins.tab.color_at(css("#sea"), ring_column(twins), 226.0)
-  twins.pass(2s, is_held: true)
-  expect twins.crossing.strikes.map(strike => (strike.blow, strike.thickness)) == [(150, 156)]
+  var day = desktop_at(Moves { level: "Snowfall", holds: [21.6s] }, 21.6s)
+  above = day.tab.color_at(css("#sea"), ring_column(day), 226.0)
+  day.play_until(23.6s)
+  expect day.crossing.strikes.map(strike => (strike.blow, strike.thickness)) == [(150, 156)]
   expect brightness(above) <= brightness(shade_of(light_through(150)))
 }
 
 test "the ring is over the piece of ice that's then struck, in any wind" with test_tabs {
   set_time_limit(120s)
-  var twins = dive_for(each("Offshore Wind", "Snowfall", "The Deep Cold"), each(3s, 6s))
-  var ahead = copy twins.crossing
+  (level, start) = (each("Offshore Wind", "Snowfall", "The Deep Cold"), each(3s, 6s))
+  short_holds = [start, start + 600ms].map(from => (from, from + 600ms))
+  var day = desktop_at(Moves { level, short_holds }, start)
+  var ahead = copy day.crossing
   while ahead.strikes.is_empty() { ahead.advance(true) }
   strike = ahead.strikes[0]
 
   // It's read before the rise, and again on the way up.
   for _ in 0..2 {
-    drifted = (strike.x - strike.origin) * twins.crossing.now() / strike.time
-    expect ring_column(twins).is_near(column_of(twins.crossing, strike.origin + drifted), 1.0)
-    twins.pass(600ms, is_held: true)
+    drifted = (strike.x - strike.origin) * day.crossing.now() / strike.time
+    expect ring_column(day).is_near(column_of(day.crossing, strike.origin + drifted), 1.0)
+    day.play_until(day.now + 600ms)
   }
 }
 
@@ -109,8 +106,8 @@ fn is_under_flag(crossing: Crossing, x: Int) -> Bool {
 }
 
 // Looks at the ice every half meter across the screen.
-fn expect_honest_ice(twins: Twins) {
-  crossing = twins.crossing
+fn expect_honest_ice(day: Day) {
+  crossing = day.crossing
   var seen = 0
   for step in -118..=126 {
     x = crossing.whale.x + step * meter / 2
@@ -120,7 +117,7 @@ fn expect_honest_ice(twins: Twins) {
     before = crossing.thickness_over(x - meter / 10) else continue
     after = crossing.thickness_over(x + meter / 10) else continue
     brightest = brightness(shade_of(light_through(min(before, after)))) + 3
-    expect brightness(pixel(twins, x, 226.0)) <= brightest
+    expect brightness(pixel(day, x, 226.0)) <= brightest
     seen += 1
   }
 
@@ -128,53 +125,46 @@ fn expect_honest_ice(twins: Twins) {
 }
 
 // The grain takes up to a tenth of the light.
-fn expect_shade(twins: Twins, x: Int, cover: Int) {
-  (painted, own) = (brightness(pixel(twins, x, 226.0)), brightness(shade_of(light_through(cover))))
+fn expect_shade(day: Day, x: Int, cover: Int) {
+  (painted, own) = (brightness(pixel(day, x, 226.0)), brightness(shade_of(light_through(cover))))
   expect own * 9 / 10 <= painted <= own + 3
 }
 
 test "no ice looks thinner than it is, and each slab has its own shade" with test_tabs {
   set_time_limit(120s)
-  var twins = Twins(each("Skylights", "The Ridges", "Offshore Wind", "Snowfall"))
-  twins.tab.set_frame_rate(5)
-  twins.pass(12s)
-  expect_honest_ice(twins)
-  for slab in twins.crossing.ice.slabs[12..60] {
-    middle = slab.x_at(twins.crossing.now()) + meter
-    if not is_under_flag(twins.crossing, middle) {
-      expect_shade(twins, middle, slab.thickness + slab.snow)
+  level = each("Skylights", "The Ridges", "Offshore Wind", "Snowfall")
+  var day = Day(Moves { level }, Device { ..desktop, frame_rate: 5 })
+  day.play_until(12s)
+  expect_honest_ice(day)
+  for slab in day.crossing.ice.slabs[12..60] {
+    middle = slab.x_at(day.crossing.now()) + meter
+    if not is_under_flag(day.crossing, middle) {
+      expect_shade(day, middle, slab.thickness + slab.snow)
     }
-  }
-}
-
-// A small window makes the time pass quickly.
-fn swim_back_and_return(edit twins: Twins, leg: Duration) {
-  twins.tab.resize(400, 300)
-  for facing in [Facing.bayward, :seaward] {
-    twins.face(facing)
-    twins.pass(leg)
   }
 }
 
 test "young ice looks no thinner than it is, even where two holes overlap" with test_tabs {
   set_time_limit(120s)
-  var twins = Twins("The Deep Cold")
-  twins.tab.set_frame_rate(5)
-  twins.tab.resize(400, 300)
-  twins.pass(15s)
-  twins.pass(2s, is_held: true)
-  swim_back_and_return(edit twins, 6s)
-  twins.pass(2s, is_held: true)
+  moves = Moves {
+    level: "The Deep Cold",
+    holds: [15s, 29s],
+    lefts: [17s, 31s, 54s],
+    rights: [23s, 42s, 61s],
+  }
+
+  var day = Day(moves, Device { ..small_window, frame_rate: 5 })
 
   // The holes are 6.5 meters apart, and freeze at 48 and 60 seconds.
-  for (leg, skins) in [(11s, (15, 0)), (7s, (30, 19))] {
-    swim_back_and_return(edit twins, leg)
-    twins.tab.resize(1280, 700)
-    twins.pass(1s)
-    [older, newer] = twins.crossing.party.holes[2..] else panic("two holes weren't made")
-    now = twins.crossing.now()
+  for (time, skins) in [(54s, (15, 0)), (69s, (30, 19))] {
+    day.tab.resize(400, 300)
+    day.play_until(time - 1s)
+    day.tab.resize(1280, 700)
+    day.play_until(time)
+    [older, newer] = day.crossing.party.holes[2..] else panic("two holes weren't made")
+    now = day.crossing.now()
     expect (older.skin_at(now), newer.skin_at(now)) == skins
-    expect_honest_ice(twins)
-    expect_shade(twins, older.x_at(now) - 2 * meter, skins.0)
+    expect_honest_ice(day)
+    expect_shade(day, older.x_at(now) - 2 * meter, skins.0)
   }
 }

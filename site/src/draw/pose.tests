@@ -1,4 +1,4 @@
-import ../helpers { recall, windy_recall }
+import ../days { recall, windy_recall }
 import ../rules/beluga { Turn }
 import ../rules/units { meter, second }
 
@@ -30,8 +30,8 @@ test "a beluga turns where it is on the sea, and swims back to its berth without
     (windy_recall, 2, 37.74s),
     (windy_recall, 3, 37.74s),
   )
-  turned = moves.play_until(time)
-  (before, after) = (pose_at(moves.play_until(time - 20ms), seat, 1.0), pose_at(turned, seat, 0.0))
+  turned = moves.crossing_at(time)
+  (before, after) = (pose_at(moves.crossing_at(time - 20ms), seat, 1.0), pose_at(turned, seat, 0.0))
   expect (before.x, before.depth, before.heading) == (after.x, after.depth, -1.0)
   expect after.depth > 2.0
   expect_unbroken(turned, seat)

@@ -1,6 +1,5 @@
 import random
-import ../days { pass, sample, with_ice }
-import ../helpers { Moves, advised, late_start, open_way, renewal, stranding }
+import ../days { Moves, advised, late_start, open_way, pass, renewal, sample, stranding, with_ice }
 import ./beluga { Beluga }
 import ./crossing { Level }
 import ./hole { bay }
@@ -62,10 +61,10 @@ test "a follower on its last swim home is still said to have given up after a bl
 
 test "Pip, who can still be saved, is named ahead of Luma, who has given up" {
   moves = Moves { holds: [3s, 7s, 11s] }
-  expect moves.play_until(39s).party.followers[0].has_given_up()
-  expect advised(moves.play_until(39s))
+  expect moves.crossing_at(39s).party.followers[0].has_given_up()
+  expect advised(moves.crossing_at(39s))
     == "Pip is turning back. A new hole nearby would change that."
-  expect advised(moves.play_until(47s)) == "Pip has given up, and is swimming home."
+  expect advised(moves.crossing_at(47s)) == "Pip has given up, and is swimming home."
 }
 
 test "whoever leads the party, the advice names the first who can be saved, or else who can't" {
@@ -101,10 +100,10 @@ test "whoever leads the party, the advice names the first who can be saved, or e
 const renew_for_pip = "A hole will freeze before Pip gets there. Go and renew it."
 
 test "the way is open only once everyone who's out will get through" {
-  expect advised(open_way.play_until(27s)) != "The way is open."
-  expect advised(open_way.play_until(32s)) == "The way is open."
-  expect advised(open_way.play_until(50.62s)) == "The way is open."
-  expect advised(open_way.play_until(50.64s)) is none
+  expect advised(open_way.crossing_at(27s)) != "The way is open."
+  expect advised(open_way.crossing_at(32s)) == "The way is open."
+  expect advised(open_way.crossing_at(50.62s)) == "The way is open."
+  expect advised(open_way.crossing_at(50.64s)) is none
 }
 
 test "an open way comes before ice that held" {
@@ -115,10 +114,10 @@ test "an open way comes before ice that held" {
 }
 
 test "a hole at risk comes just after ice that held, and before a whale that has gone too far" {
-  expect advised(renewal.play_until(44s)) == renew_for_pip
+  expect advised(renewal.crossing_at(44s)) == renew_for_pip
 
   // A short dive gives too light a blow.
-  var crossing = renewal.play_until(43s)
+  var crossing = renewal.crossing_at(43s)
   pass(edit crossing, 1)
   expect advice_after(edit crossing, 1, is_held: true)
     == "The ice held. Dive deeper, or aim for brighter ice."
@@ -126,13 +125,13 @@ test "a hole at risk comes just after ice that held, and before a whale that has
 }
 
 test "with no flag left, the advice warns of a hole until it freezes" {
-  expect limits(stranding.play_until(49s)).is_empty()
-  expect advised(stranding.play_until(49s)) == renew_for_pip
-  expect advised(stranding.play_until(55s)) != renew_for_pip
+  expect limits(stranding.crossing_at(49s)).is_empty()
+  expect advised(stranding.crossing_at(49s)) == renew_for_pip
+  expect advised(stranding.crossing_at(55s)) != renew_for_pip
 }
 
 test "with no flag left and too little light, the advice names the first who's out" {
-  expect advised(late_start.play_until(119s)) == "Luma won't get through as things stand."
+  expect advised(late_start.crossing_at(119s)) == "Luma won't get through as things stand."
 
   // Luma would be through with two seconds to spare.
   var crossing = Crossing(Level { ..levels[0], daylight: 38 * second })

@@ -1,6 +1,5 @@
 // Turning round under the ice, on whole days.
-import ../days { ended }
-import ../helpers { Moves, recall, ticks_in, windy_recall }
+import ../days { Moves, ended, recall, ticks_in, windy_recall }
 import ./crossing { Crossing }
 import ./forecast { Forecast }
 import ./log { entry_for }
@@ -9,7 +8,7 @@ import ./log { entry_for }
 const second_hole = 3
 const third_hole = 4
 
-fn luma_at(moves: Moves, time: Duration) -> Follower { moves.play_until(time).party.followers[0] }
+fn luma_at(moves: Moves, time: Duration) -> Follower { moves.crossing_at(time).party.followers[0] }
 
 fn figures(crossing: Crossing) -> List<(Int, Int)> {
   crossing.party.followers.map(entry_for).map(entry => (entry.swims, entry.meters))
@@ -22,16 +21,16 @@ test "a blow that moves Luma's flag on turns her round, and she gets through" {
   expect luma_at(recall, 47.74s).hole() == third_hole
   expect luma_at(recall, 49.20s).status() == :traveling
   expect luma_at(recall, 49.22s).place == :waiting(third_hole)
-  expect Forecast(recall.play_until(47.74s)).fate_of(0) == :through(ticks_in(64.76s))
+  expect Forecast(recall.crossing_at(47.74s)).fate_of(0) == :through(ticks_in(64.76s))
 
-  crossing = recall.play_until(65s)
+  crossing = recall.crossing_at(65s)
   expect crossing.party.followers.map(follower => follower.fate())
     == [:through(ticks_in(64.76s)), :through(ticks_in(63.88s))]
   expect crossing.stars() == 3 and figures(crossing) == [(9, 301), (7, 207)]
 }
 
 test "if the day is ended just after Luma turns, she gets back to her hole and is out of light" {
-  crossing = ended(recall.play_until(48s))
+  crossing = ended(recall.crossing_at(48s))
   luma = crossing.party.followers[0]
   entry = entry_for(luma)
   expect luma.place == :waiting(third_hole) and figures(crossing)[0] == (6, 191)
@@ -40,10 +39,10 @@ test "if the day is ended just after Luma turns, she gets back to her hole and i
 
 test "Luma swims on past a blow that she doesn't hear, and one on her last swim home" {
   (moves, struck_at) = each(
-    (Moves { holds: [5s, 10s, 15s, 20s, 46s], turn: 28s, turn_again: 37s }, 47.74s),
-    (Moves { holds: [5s, 10s, 15s, 20s, 55s], turn: 33s }, 56.74s),
+    (Moves { holds: [5s, 10s, 15s, 20s, 46s], lefts: [28s], rights: [37s] }, 47.74s),
+    (Moves { holds: [5s, 10s, 15s, 20s, 55s], lefts: [33s] }, 56.74s),
   )
-  crossing = moves.play_until(59.82s)
+  crossing = moves.crossing_at(59.82s)
   strike = crossing.strikes[4]
   expect strike.has_broken() and strike.time == ticks_in(struck_at)
   luma = crossing.party.followers[0]
@@ -52,7 +51,7 @@ test "Luma swims on past a blow that she doesn't hear, and one on her last swim 
 }
 
 test "four turn round together in the wind, and each meets the hole where it has drifted to" {
-  party = windy_recall.play_until(39.24s).party
+  party = windy_recall.crossing_at(39.24s).party
   for seat, arrival in [39.10s, 39.14s, 39.16s, 39.24s] {
     swim = party.followers[seat].route.last() else panic("no swims")
     expect (swim.from, swim.to) == (second_hole, second_hole)
@@ -61,6 +60,6 @@ test "four turn round together in the wind, and each meets the hole where it has
     expect swim.to_x == party.holes[second_hole].x_at(swim.arrives_at)
   }
 
-  expect windy_recall.play_until(37.72s).party.followers[4].place == :returned
+  expect windy_recall.crossing_at(37.72s).party.followers[4].place == :returned
   expect party.followers[4].place == :returned
 }

@@ -1,5 +1,5 @@
 import random
-import ../helpers { relay, renewal, stranding, ticks_in }
+import ../days { relay, renewal, stranding, ticks_in }
 import ./crossing { Level }
 import ./hole { Hole }
 import ./levels { levels }
@@ -126,14 +126,14 @@ fn meters_to(crossing: Crossing, hole: Int) -> Int {
 }
 
 test "a hole is at risk until it's renewed, or freezes" {
-  expect places_at_risk(renewal.play_until(44s)) == [76]
-  expect places_at_risk(renewal.play_until(52s)) == [108]
-  expect places_at_risk(stranding.play_until(49s)) == [114]
-  expect places_at_risk(stranding.play_until(55s)) == []
+  expect places_at_risk(renewal.crossing_at(44s)) == [76]
+  expect places_at_risk(renewal.crossing_at(52s)) == [108]
+  expect places_at_risk(stranding.crossing_at(49s)) == [114]
+  expect places_at_risk(stranding.crossing_at(55s)) == []
 }
 
 test "a hole that the others will keep open isn't at risk" {
-  crossing = relay.play_until(21s)
+  crossing = relay.crossing_at(21s)
   hole = crossing.party.holes.find_where(
     hole => (hole.x_at(crossing.now()) + meter / 2) / meter == 73
   ) else panic("no hole")

@@ -1,5 +1,4 @@
-import ../days { ended }
-import ../helpers { late_start, open_way, stranding, three_holes, ticks_in }
+import ../days { ended, late_start, open_way, stranding, three_holes, ticks_in }
 import ./beluga { Swim }
 import ./crossing { Crossing }
 import ./setback { Setback }
@@ -36,33 +35,33 @@ fn endings(crossing: Crossing) -> List<(Text, Text?)> {
 }
 
 test "after three holes both return, and each is told how far off the sea was" {
-  expect endings(three_holes.play_until(60s)) == [
+  expect endings(three_holes.crossing_at(60s)) == [
     ("Returned to the bay", "The next air was 87 m too far"),
     ("Returned to the bay", "The next air was 105 m too far"),
   ]
 }
 
 test "those who get through have no reason" {
-  expect open_way.play_until(51s).party.followers.map(follower => follower.fate())
+  expect open_way.crossing_at(51s).party.followers.map(follower => follower.fate())
     == [:through(ticks_in(35.90s)), :through(ticks_in(50.64s))]
-  expect endings(open_way.play_until(51s))
+  expect endings(open_way.crossing_at(51s))
     == [("Through to open water", none), ("Through to open water", none)]
 }
 
 test "the light runs out for Pip if the day is ended while he's on his way" {
-  crossing = ended(open_way.play_until(37s))
+  crossing = ended(open_way.crossing_at(37s))
   expect crossing.now() == ticks_in(38.52s)
   expect endings(crossing)[1] == ("Waiting at a hole", "The light ran out")
 }
 
 test "a gap sends Luma home, and a frozen hole leaves Pip waiting" {
-  expect endings(stranding.play_until(120s)) == [
+  expect endings(stranding.crossing_at(120s)) == [
     ("Returned to the bay", "The next air was 7 m too far"),
     ("Waiting at a hole", "The next hole froze too soon"),
   ]
 }
 
 test "the light runs out for both after a late start" {
-  expect endings(late_start.play_until(130s)).map(ending => ending.1)
+  expect endings(late_start.crossing_at(130s)).map(ending => ending.1)
     == ["The light ran out", "The light ran out"]
 }

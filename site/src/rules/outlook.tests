@@ -1,5 +1,4 @@
-import ../days { sample, with_ice }
-import ../helpers { Moves, advised, ticks_in }
+import ../days { Moves, advised, sample, ticks_in, with_ice }
 import ./crossing { Level }
 import ./hole { bay }
 import ./units { meter, meters_a_second, second }
@@ -48,43 +47,43 @@ fn arrivals(crossing: Crossing) -> List<(Int, Int)> {
 }
 
 test "a hole before Luma's flag brings her on, though it's 77 meters from the one she's bound for" {
-  moves = Moves { holds: [3s, 7s, 11s, 15s, 34s], turn: 27s }
-  before = moves.play_until(35.72s)
+  moves = Moves { holds: [3s, 7s, 11s, 15s, 34s], lefts: [27s] }
+  before = moves.crossing_at(35.72s)
   expect advised(before) == "Luma is turning back. A new hole nearby would change that."
   expect in_whole_meters(before).any(((beluga, _, to)) => beluga == :luma and to == 146)
 
-  struck = moves.play_until(35.74s)
+  struck = moves.crossing_at(35.74s)
   expect last_blow(struck) == (ticks_in(35.74s), 116)
   expect struck.party.holes[before.party.followers[0].hole()].x_at(struck.now()) / meter == 39
   expect not (advised(struck) else "").contains("turning back")
 
   // She left 0.82 seconds ago, so she's back at 36.56, and rests for a third of the 1.64.
-  expect moves.play_until(37.10s).party.followers[0].status() == :waiting
-  expect moves.play_until(37.12s).party.followers[0].place is :traveling(swim)
+  expect moves.crossing_at(37.10s).party.followers[0].status() == :waiting
+  expect moves.crossing_at(37.12s).party.followers[0].place is :traveling(swim)
     and swim.to_x > swim.from_x
 
-  joined = moves.play_until(39.82s)
+  joined = moves.crossing_at(39.82s)
   new_hole = joined.party.holes.size - 1
   expect joined.party.followers.all(follower => follower.place == :waiting(new_hole))
   expect arrivals(joined)[0] == (new_hole, ticks_in(39.82s))
 }
 
 test "a hole before Luma's flag but past Pip's brings only her on" {
-  moves = Moves { holds: [3s, 7s, 11s, 35s], turn: 27s }
-  crossing = moves.play_until(50.78s)
+  moves = Moves { holds: [3s, 7s, 11s, 35s], lefts: [27s] }
+  crossing = moves.crossing_at(50.78s)
   expect last_blow(crossing) == (ticks_in(36.74s), 111)
   expect arrivals(crossing)
     == [(crossing.party.holes.size - 1, ticks_in(50.78s)), (bay, ticks_in(49.14s))]
 }
 
 test "a hole past both flags brings nobody on" {
-  crossing = Moves { holds: [3s, 7s, 11s, 35s], turn: 29s }.play_until(55s)
+  crossing = Moves { holds: [3s, 7s, 11s, 35s], lefts: [29s] }.crossing_at(55s)
   expect last_blow(crossing) == (ticks_in(36.74s), 139)
   expect arrivals(crossing) == [(bay, ticks_in(40.58s)), (bay, ticks_in(49.14s))]
 }
 
 test "a hole that's made just after Luma sets out on her last swim home saves only Pip" {
-  crossing = Moves { holds: [3s, 7s, 11s, 37s], turn: 27s }.play_until(51.46s)
+  crossing = Moves { holds: [3s, 7s, 11s, 37s], lefts: [27s] }.crossing_at(51.46s)
   expect last_blow(crossing) == (ticks_in(38.74s), 97)
   expect arrivals(crossing)
     == [(bay, ticks_in(40.58s)), (crossing.party.holes.size - 1, ticks_in(51.46s))]

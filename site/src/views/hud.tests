@@ -1,8 +1,6 @@
 import test_tabs { BoundingBox, BrowserTab, TestColor, css, wait }
-import ../helpers {
-  Moves, Replay, dive_and_strike, is_within, late_start, open_game, open_way, phone, pips_yellow,
-  recall, relay, renewal, screens, share, three_holes, wait_for_map,
-}
+import ../days { Day, Moves, late_start, open_way, recall, relay, renewal, three_holes }
+import ../helpers { is_within, open_game, phone, pips_yellow, screens, share, wait_for_map }
 
 with test_tabs
 
@@ -12,7 +10,7 @@ fn outcomes(tab: BrowserTab) -> List<Text> { tab.texts(css("tbody td:nth-child(2
 
 test "the cards count down to a gap, and the table then says how wide it was" {
   set_time_limit(120s)
-  var day = Replay(three_holes)
+  var day = Day(three_holes)
   expect day.cards_at(0s) == ["Gap, 15 s left", "Gap, 15 s left"]
   expect day.cards_at(14s) == ["Gap, 17 s left", "Gap, 21 s left"]
   expect day.cards_at(32s) == ["Gap", "Gap, 3 s left"]
@@ -25,7 +23,7 @@ test "the cards count down to a gap, and the table then says how wide it was" {
 
 test "ending the day changes the forecast, and starting again brings back the dawn's" {
   set_time_limit(120s)
-  var day = Replay(open_way)
+  var day = Day(open_way)
   expect day.cards_at(37s) == ["", "Through in 14 s"]
   day.tab.press("p")
   day.tab.click("End the day")
@@ -36,7 +34,7 @@ test "ending the day changes the forecast, and starting again brings back the da
 
 test "the cards allow for a hole that will freeze, and for its being renewed" {
   set_time_limit(120s)
-  var day = Replay(renewal)
+  var day = Day(renewal)
   expect day.cards_at(44s) == ["Gap, 2 s left", "Frozen, 25 s left"]
   expect advice(day.tab) == ["A hole will freeze before Pip gets there. Go and renew it."]
   expect day.cards_at(52s) == ["Gap, 14 s left", "Frozen, 24 s left"]
@@ -44,7 +42,7 @@ test "the cards allow for a hole that will freeze, and for its being renewed" {
 
 test "the cards allow for nightfall" {
   set_time_limit(120s)
-  var day = Replay(late_start)
+  var day = Day(late_start)
   expect day.cards_at(110s) == ["Gap, 10 s left", "Out of light"]
   expect day.cards_at(119s) == ["Out of light", "Out of light"]
   expect advice(day.tab) == ["Luma won't get through as things stand."]
@@ -54,13 +52,13 @@ test "the cards allow for nightfall" {
 
 test "the cards allow for the others keeping a hole open" {
   set_time_limit(120s)
-  var day = Replay(relay)
+  var day = Day(relay)
   expect day.cards_at(21s)[5] == "Gap, 30 s left" and day.tab.count(css(".at-risk")) == 0
 }
 
 test "all six cards show their forecasts, with nothing cut off or overlapping, on any screen" {
   set_time_limit(120s)
-  var day = Replay(relay)
+  var day = Day(relay)
   day.play_until(21s)
   tab = day.tab
   for (width, height) in [(390, 700), (340, 640), (700, 560), (821, 700), (1161, 700)] {
@@ -85,14 +83,14 @@ test "all six cards show their forecasts, with nothing cut off or overlapping, o
 }
 
 // How many meters Luma's dot on the strip is from the bay's edge at `time`.
-fn lumas_dot(edit day: Replay, time: Duration) -> F64 {
+fn lumas_dot(edit day: Day, time: Duration) -> F64 {
   day.play_until(time)
   210.0 * share(day.tab, ".strip .follower:nth-last-child(2)", ".track")
 }
 
 test "Luma turns round on the strip, her card looks ahead from there, and it counts as one swim" {
   set_time_limit(120s)
-  var day = Replay(recall)
+  var day = Day(recall)
 
   // Her hole is at 99.3 meters. She leaves at 46.22 seconds and turns at 47.74, at 9 a second.
   expect lumas_dot(edit day, 46s).is_near(99.3, 0.3)
@@ -128,7 +126,7 @@ fn advice_bottom(tab: BrowserTab) -> F64 {
 test "on a short phone, the warning, Pip's flag, the hole's clock and its mark are all apart" {
   set_time_limit(120s)
   (width, height) = each((375, 553), (360, 640))
-  var day = Replay.on_phone(renewal, width: width, height: height)
+  var day = Day(renewal, phone(width, height))
   day.play_until(52s)
   tab = day.tab
   expect advice(tab) == ["A hole will freeze before Pip gets there. Go and renew it."]
@@ -151,7 +149,7 @@ test "on a short phone, the warning, Pip's flag, the hole's clock and its mark a
 // it.
 test "on any upright phone, the longest advice is above the flag's name" {
   set_time_limit(120s)
-  var day = Replay.on_phone(Moves { holds: [4s] })
+  var day = Day(Moves { holds: [4s] }, phone(375, 553))
   day.play_until(7s)
   tab = day.tab
   tab.press("p")
@@ -189,7 +187,7 @@ fn cut_off(tab: BrowserTab, parts: [Str]) -> List<Text> {
 test "on the narrowest phones, the six cards, the counts, the labels and the buttons are whole" {
   set_time_limit(120s)
   (width, height) = each((320, 568), (280, 653))
-  var day = Replay.on_phone(Moves { holds: [3s], level: 4 }, width: width, height: height)
+  var day = Day(Moves { level: "Snowfall", holds: [3s] }, phone(width, height))
   expect day.cards_at(6s)[5] == "Gap, 18 s left"
   tab = day.tab
   expect tab.texts(css(".followers small"))[5] == "Traveling"
@@ -233,13 +231,13 @@ fn expect_full_cards(tab: BrowserTab) {
 test "every screen has room for the widest cards, the longest advice and Hurry" {
   set_time_limit(120s)
   (moves, time, words) = each(
-    (Moves { holds: [2s], level: 4 }, 4s, "6 traveling"),
-    (Moves { holds: [2s], level: 4 }, 6s, "Deeper starts hit harder."),
-    (Moves { holds: [2s], level: 4 }, 21s, "Returned"),
+    (Moves { level: "Snowfall", holds: [2s] }, 4s, "6 traveling"),
+    (Moves { level: "Snowfall", holds: [2s] }, 6s, "Deeper starts hit harder."),
+    (Moves { level: "Snowfall", holds: [2s] }, 21s, "Returned"),
     (renewal, 44s, "Frozen,"),
     (open_way, 32s, "The way is open."),
   )
-  var day = Replay.on_phone(moves)
+  var day = Day(moves, phone(375, 553))
   day.play_until(time)
   day.tab.press("f")
   expect day.tab.has_text(css(".hud"), words)
@@ -248,9 +246,11 @@ test "every screen has room for the widest cards, the longest advice and Hurry" 
 
 test "every screen has room for the longest title, and a hundred blows" {
   set_time_limit(120s)
-  tab = open_game("Today's Ice", phone(200, 200, frame_rate: 25))
-  dive_and_strike(tab, 2s, 1.2s)
-  for _ in 1..100 { dive_and_strike(tab, 40ms, 80ms) }
+  taps = List.filled_by(99, i => (3.24s + 120ms * i, 3.32s + 120ms * i))
+  moves = Moves { level: "Today's Ice", short_holds: [(2s, 3.2s)] + taps }
+  var day = Day(moves, phone(200, 200, frame_rate: 25))
+  day.play_until(15.08s)
+  tab = day.tab
   expect tab.has_text(css("h1"), "The Ice of 2027-03-01")
     and tab.has_text(css("#blows"), "100 blows")
   expect_whole_on_every_screen(tab)

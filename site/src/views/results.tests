@@ -1,7 +1,6 @@
 import test_tabs { BrowserTab, TestColor, css, wait }
-import ../helpers {
-  blows, dive_and_strike, open_game, phone, pips_yellow, play_in_rhythm, tally, wait_for_map,
-}
+import ../days { Day, Moves, open_way }
+import ../helpers { blows, open_game, phone, pips_yellow, small_window, tally, wait_for_map }
 
 with test_tabs
 
@@ -16,8 +15,9 @@ fn colors_at(tab: BrowserTab, meters: F64) -> List<TestColor> {
 
 test "holes 40 meters apart take Luma through and send Pip home, as the map shows" {
   set_time_limit(120s)
-  tab = open_game()
-  play_in_rhythm(tab, 4s, 5)
+  var day = Day(Moves { holds: [4s, 10s, 16s, 22s, 28s] }, small_window)
+  day.play_until(30s)
+  tab = day.tab
   wait_for_map(tab)
   expect tab.texts(css("h1")) == ["1 of 2 reached open water"]
   expect tally(tab) == "0 traveling, 0 waiting, 1 returned, 1 through"
@@ -60,9 +60,7 @@ test "holes 40 meters apart take Luma through and send Pip home, as the map show
 
 test "night ends a crossing in which nothing was done" {
   set_time_limit(120s)
-  tab = open_game()
-  tab.resize(400, 300)
-  tab.set_frame_rate(4)
+  tab = open_game(device: small_window)
   wait(119s)
   expect not tab.is_visible("Try again")
   wait(3s)
@@ -71,8 +69,9 @@ test "night ends a crossing in which nothing was done" {
 }
 
 test "ending the day lets the swimmers come up, and a stray Space doesn't skip the map" {
-  tab = open_game()
-  play_in_rhythm(tab, 4s, 1)
+  var day = Day(Moves { holds: [4s] }, small_window)
+  day.play_until(6s)
+  tab = day.tab
   tab.press("p")
   tab.click("End the day")
   expect tally(tab) == "2 traveling, 0 waiting, 0 returned, 0 through"
@@ -84,11 +83,10 @@ test "ending the day lets the swimmers come up, and a stray Space doesn't skip t
 }
 
 test "the map marks a blow that the ice withstood, and not one that broke it" {
-  tab = open_game()
-  play_in_rhythm(tab, 4s, 1)
-
   // A second's dive gives 28 against more than 40 cm, about 41 meters in.
-  dive_and_strike(tab, 1s, 1s)
+  var day = Day(Moves { holds: [4s], short_holds: [(7s, 8s)] }, small_window)
+  day.play_until(8s)
+  tab = day.tab
   tab.press("p")
   tab.click("End the day")
   wait_for_map(tab)
@@ -100,8 +98,9 @@ fn stars(tab: BrowserTab, within: Str) -> Int { tab.count(css("{within} .won")) 
 
 test "a perfect crossing earns three stars, which outlast a worse try and a reload" {
   set_time_limit(120s)
-  tab = open_game()
-  play_in_rhythm(tab, 3s, 6)
+  var day = Day(open_way, small_window)
+  day.play_until(31s)
+  tab = day.tab
   wait_for_map(tab)
   expect tab.texts(css("h1")) == ["Everyone reached open water"] and stars(tab, "hgroup") == 3
   expect tab.is_visible("First Light, in 6 blows. That's within the par of 7.")

@@ -1,10 +1,9 @@
 // The final map is read back against the same crossing as the rules play it, wide and tall.
 import test_tabs { TestColor, becomes_true, css, wait }
-import ../days { ended }
-import ../helpers { Replay, Twins, recall }
+import ../days { Day, Moves, ended, recall }
+import ../helpers { Device, slim_window, small_window }
 import ../rules/follower { Follower }
 import ../rules/hole { bay, sea }
-import ../rules/whale { Facing }
 
 with test_tabs
 
@@ -21,60 +20,47 @@ table color_of(beluga: Beluga) -> TestColor {
   :pip    => TestColor { r: 255, g: 212, b: 94, a: 255 }
 }
 
-// Strikes after each dive, which is in seconds, and ends the day a while after the last.
-fn play(title: Str, dives: [Int], rest: Duration) -> Twins {
-  var twins = Twins(title)
-  twins.tab.resize(400, 300)
-  twins.tab.set_frame_rate(5)
+const quick_window = Device { ..small_window, frame_rate: 5 }
 
-  // The routes are then shown whole, with no tracing to wait for.
-  twins.tab.set_reduced_motion(true)
-  for dive in dives {
-    twins.pass(1s * dive)
-    twins.pass(2s, is_held: true)
-  }
-
-  twins.pass(rest)
-  end_day(edit twins)
-  twins
+// With reduced motion, the routes are shown whole, and there's no tracing to wait for.
+fn still_day(moves: Moves, device: Device = quick_window) -> Day {
+  day = Day(moves, device)
+  day.tab.set_reduced_motion(true)
+  day
 }
 
-fn end_day(edit twins: Twins) {
-  twins.tab.press("p")
-  twins.tab.click("End the day")
-  twins.crossing = ended(twins.crossing)
-  expect becomes_true(12s, () => twins.tab.is_visible("Try again"))
+fn end_day_at(edit day: Day, time: Duration) {
+  day.play_until(time)
+  day.tab.press("p")
+  day.tab.click("End the day")
+  day.crossing = ended(day.crossing)
+  expect becomes_true(12s, () => day.tab.is_visible("Try again"))
 }
 
 // The map's canvas, on which the ice runs along the longer side with 86 pixels of water at each
 // end.
-data ShownMap { twins: Twins, is_tall: Bool, length: F64, breadth: F64 }
+data ShownMap { day: Day, is_tall: Bool, length: F64, breadth: F64 }
 
-fn show_map(twins: Twins, is_tall: Bool) -> ShownMap {
-  if is_tall { twins.tab.resize(390, 800) } else { twins.tab.resize(1280, 700) }
+fn show_map(day: Day, is_tall: Bool) -> ShownMap {
+  if is_tall { day.tab.resize(390, 800) } else { day.tab.resize(1280, 700) }
   wait(400ms)
-  box = twins.tab.bounding_box(css("#map"))
+  box = day.tab.bounding_box(css("#map"))
   expect (box.height > box.width) == is_tall
-  ShownMap {
-    twins,
-    is_tall,
-    length: max(box.width, box.height),
-    breadth: min(box.width, box.height),
-  }
+  ShownMap { day, is_tall, length: max(box.width, box.height), breadth: min(box.width, box.height) }
 }
 
 // How many pixels along the map a piece of ice is, by where it was at dawn.
 fn ShownMap.place_of(self, origin: Int) -> F64 {
-  86.0 + (@length - 172.0) * F64(origin) / F64(@twins.crossing.party.holes[sea].origin)
+  86.0 + (@length - 172.0) * F64(origin) / F64(@day.crossing.party.holes[sea].origin)
 }
 
 fn ShownMap.place_of_hole(self, hole: Int) -> F64 {
-  @place_of(@twins.crossing.party.holes[hole].origin)
+  @place_of(@day.crossing.party.holes[hole].origin)
 }
 
 fn ShownMap.pixel(self, along: F64, across: F64) -> TestColor {
   (x, y) = if @is_tall { (across, along) } else { (along, across) }
-  @twins.tab.color_at(css("#map"), x.floor(), y.floor())
+  @day.tab.color_at(css("#map"), x.floor(), y.floor())
 }
 
 // The colors on a line across the middle of the map.
@@ -86,7 +72,7 @@ fn ShownMap.cut(self, along: F64) -> List<TestColor> {
 }
 
 fn ShownMap.expect_holes_and_crosses(self) {
-  crossing = @twins.crossing
+  crossing = @day.crossing
   for hole in crossing.party.holes[2..] {
     colors = @cut(@place_of(hole.origin))
     color = if hole.is_open_at(crossing.now()) { open_water } else { young_ice }
@@ -100,7 +86,7 @@ fn ShownMap.expect_holes_and_crosses(self) {
 
 // Between each two holes there's a line for those who swam that far, and for nobody else.
 fn ShownMap.expect_routes(self, names: [F64]) {
-  party = @twins.crossing.party
+  party = @day.crossing.party
   stops = party.holes.map(hole => @place_of(hole.origin)).sorted()
   for i in 1..stops.size {
     middle = (stops[i - 1] + stops[i]) / 2.0
@@ -128,7 +114,7 @@ fn ShownMap.name_places(self) -> List<F64> {
   })
 
   var places = List<F64>()
-  for seat, follower in @twins.crossing.party.followers {
+  for seat, follower in @day.crossing.party.followers {
     if is_in_water(follower) {
       out = if @is_tall { 28.0 + 19.0 * F64(seat % 2) } else { 40.0 }
       places.push(@place_of_hole(follower.hole()) + if follower.hole() == bay { -out } else { out })
@@ -144,7 +130,7 @@ fn ShownMap.name_places(self) -> List<F64> {
 
 // A tag is wider than any line.
 fn ShownMap.expect_names(self, names: [F64]) {
-  for seat, follower in @twins.crossing.party.followers {
+  for seat, follower in @day.crossing.party.followers {
     colors = if is_in_water(follower) {
       @cut(names[seat])
     } else {
@@ -173,9 +159,9 @@ fn lines_in(colors: [TestColor], color: TestColor) -> Int {
     .count(it => it)
 }
 
-fn expect_map(twins: Twins) {
+fn expect_map(day: Day) {
   for is_tall in [false, true] {
-    shown = show_map(twins, is_tall)
+    shown = show_map(day, is_tall)
     shown.expect_holes_and_crosses()
     names = shown.name_places()
     shown.expect_routes(names)
@@ -185,25 +171,31 @@ fn expect_map(twins: Twins) {
 
 test "the map of a windy crossing shows each hole on its own ice, and how far each beluga got" {
   set_time_limit(120s)
-  twins = play("Offshore Wind", [4, 4, 4, 6, 6, 1, 3, 4, 5, 6], 20s)
-  crossing = twins.crossing
+  var day = still_day(Moves {
+    level: "Offshore Wind",
+    holds: [4s, 10s, 16s, 24s, 32s, 35s, 40s, 46s, 53s, 61s],
+  })
+
+  end_day_at(edit day, 83s)
+  crossing = day.crossing
   expect crossing.party.followers.map(follower => follower.place)
     == [:waiting(5), :waiting(5), :through, :waiting(4), :returned]
   expect crossing.party.holes[2..].count(hole => hole.is_open_at(crossing.now())) == 3
   expect crossing.strikes.count(strike => not strike.has_broken()) == 1
-  expect_map(twins)
+  expect_map(day)
 
   // Pip's way out is a solid line, and its way back is a dotted one beside it.
-  shown = show_map(twins, false)
+  shown = show_map(day, false)
   lines = List.filled_by(8, step => lines_in(shown.cut(100.0 + F64(step)), color_of(:pip)))
   expect lines.min() == 1 and lines.max() == 2
 }
 
 test "the map of the longest crossing names all six belugas at one hole" {
   set_time_limit(120s)
-  twins = play("The Deep Cold", [4], 8s)
-  expect twins.crossing.party.followers.map(follower => follower.hole()) == [2, 2, 2, 2, 2, 2]
-  expect_map(twins)
+  var day = still_day(Moves { level: "The Deep Cold", holds: [4s] })
+  end_day_at(edit day, 14s)
+  expect day.crossing.party.followers.map(follower => follower.hole()) == [2, 2, 2, 2, 2, 2]
+  expect_map(day)
 }
 
 fn ShownMap.look_of_hole(self, hole: Int) -> Text {
@@ -214,25 +206,19 @@ fn ShownMap.look_of_hole(self, hole: Int) -> Text {
 
 test "the tracing shows a hole open, freeze over and open again" {
   set_time_limit(120s)
-  var twins = Twins("The Deep Cold")
-  twins.tab.resize(400, 300)
-  twins.tab.set_frame_rate(5)
 
   // Nobody can reach this hole. It freezes at 48 seconds, and the whale is back at about 60.
-  for (facing, time, is_held) in [
-    (Facing.seaward, 15s, false),
-    (Facing.seaward, 2s, true),
-    (Facing.bayward, 21s, false),
-    (Facing.seaward, 20s, false),
-    (Facing.seaward, 2s, true),
-  ] {
-    twins.face(facing)
-    twins.pass(time, is_held: is_held)
+  moves = Moves {
+    level: "The Deep Cold",
+    holds: [15s, 58s],
+    lefts: [17s],
+    rights: [0s, 15s, 38s, 58s],
   }
 
-  end_day(edit twins)
-  expect twins.crossing.strikes.size == 2 and twins.crossing.party.holes.size == 3
-  shown = show_map(twins, false)
+  var day = Day(moves, quick_window)
+  end_day_at(edit day, 60s)
+  expect day.crossing.strikes.size == 2 and day.crossing.party.holes.size == 3
+  shown = show_map(day, false)
   var looks = List<Text>()
   for _ in 0..20 {
     look = shown.look_of_hole(2)
@@ -245,13 +231,12 @@ test "the tracing shows a hole open, freeze over and open again" {
 
 test "the map shows Luma's turn as a dotted spur, 13 or 14 meters back from the third hole" {
   set_time_limit(120s)
-  var day = Replay(recall)
-  day.tab.set_reduced_motion(true)
+  var day = still_day(recall, slim_window)
   day.play_until(54s)
   expect becomes_true(20s, () => day.tab.is_visible("Try again"))
-  twins = Twins { tab: day.tab, crossing: recall.play_until(65s) }
+  day.crossing = recall.crossing_at(65s)
   for is_tall in [false, true] {
-    shown = show_map(twins, is_tall)
+    shown = show_map(day, is_tall)
     (hole, a_meter) = (shown.place_of_hole(4), (shown.length - 172.0) / 210.0)
 
     // Her way out is one solid line, so the spur is wherever there's a second.

@@ -3,16 +3,11 @@ import ./days { Day, Moves }
 import ./helpers {
   Device, blows, daylight, desktop, level_button, open_game, open_menu, phone, share, tally,
 }
+import ./pixels { clocks_red, scan, steps }
 
 with test_tabs
 
 fn pixel(tab: BrowserTab, x: Int, y: Int) -> TestColor { tab.color_at(css("#sea"), F64(x), F64(y)) }
-
-fn first_across(tab: BrowserTab, from: Int, y: Int, matches: fn(TestColor) -> Bool) -> Int {
-  var x = from
-  while not matches(pixel(tab, x, y)) { x += 1 }
-  x
-}
 
 test "holding Space breaks a hole over the whale" {
   tab = open_game()
@@ -41,9 +36,7 @@ test "the ring is over where the whale will strike, in the shade of the ice that
 }
 
 fn has_red_clock(tab: BrowserTab) -> Bool {
-  List
-    .filled_by(50, i => pixel(tab, 440 + 8 * i, 165))
-    .has(TestColor { r: 184, g: 64, b: 44, a: 255 })
+  scan(tab, :row(165.0), steps(440.0, 840.0, 8.0), color => color == clocks_red).size > 0
 }
 
 // The whale stays near where it is, by turning every two seconds.
@@ -70,11 +63,11 @@ test "a hole's clock turns red in its last seconds" {
 test "Pip's flag stands 36 meters from the edge of the ice" {
   tab = open_game()
   wait(2s)
-  edge = first_across(tab, 580, 209, color => color.r > 240)
-  flag = first_across(tab, 940, 225, color => color.b < 120)
+  edge = scan(tab, :row(209.0), steps(580.0, 940.0, 1.0), color => color.r > 240)[0]
+  flag = scan(tab, :row(225.0), steps(940.0, 1280.0, 1.0), color => color.b < 120)[0]
 
   // The wind adds 60 cm, and the pole is three pixels wide.
-  expect 363 <= flag - edge <= 366
+  expect 363.0 <= flag - edge <= 366.0
 }
 
 test "the party waits in the bay until the first hole is made, and then sets out" {

@@ -1,6 +1,5 @@
 // How the tests open the page and read it. days.tests plays a day on it.
-import test_tabs { BoundingBox, BrowserTab, TestColor, becomes_true, css, open_blank_tab, wait }
-import ./draw/scene { Scene }
+import test_tabs { BoundingBox, BrowserTab, becomes_true, css, open_blank_tab, wait }
 
 // What the page is opened on. Few frames and a small window make a day quick to play.
 pub data Device { width: Int, height: Int, frame_rate: Int = 4, has_touch: Bool = false }
@@ -58,45 +57,6 @@ pub fn on_every_screen(tab: BrowserTab, faults: fn() -> List<Text>) -> List<Text
   tab.resize(sea.width.to_int_clamped(), sea.height.to_int_clamped())
   tab.press("p")
   found
-}
-
-// It says where the ice is on the tab's screen, and how long a meter is.
-pub fn scene_on(tab: BrowserTab) -> Scene {
-  sea = tab.bounding_box(css("#sea"))
-  Scene { width: sea.width, height: sea.height, center: 0.0, time: 0.0, dusk: 0.0 }
-}
-
-pub fn steps(from: F64, to: F64, step: F64) -> List<F64> {
-  List.filled_by(((to - from) / step).ceil().to_int_clamped(0, 2000), i => from + step * F64(i))
-}
-
-pub const pips_yellow = TestColor { r: 255, g: 212, b: 94, a: 255 }
-pub const clocks_red = TestColor { r: 184, g: 64, b: 44, a: 255 }
-
-fn rows_with(tab: BrowserTab, paper: TestColor, x: F64, near_y: F64) -> List<F64> {
-  steps(near_y - 20.0, near_y + 20.0, 1.0).filter(y => tab.color_at(css("#sea"), x, y) == paper)
-}
-
-// As much as shows of a tag above the ice that has this color. It's sought from the middle outward.
-pub fn tag_of(tab: BrowserTab, paper: TestColor) -> BoundingBox {
-  scene = scene_on(tab)
-  surface = scene.surface().floor()
-  (near_x, near_y) = steps(10.0, scene.width - 10.0, 20.0)
-      .sorted_by(x => (x - scene.width / 2.0).abs().to_int_clamped())
-      .flat_map(x => steps(max(surface - 90.0, 20.0), surface - 21.0, 3.0).map(y => (x, y)))
-      .first_where(((x, y)) => tab.color_at(css("#sea"), x, y) == paper)
-    else panic("there's no tag")
-  rough = rows_with(tab, paper, near_x, near_y)
-  middle = ((rough[0] + rough[rough.size - 1]) / 2.0).floor()
-  columns = steps(max(near_x - 110.0, 0.0), min(near_x + 110.0, scene.width), 1.0)
-    .filter(x => tab.color_at(css("#sea"), x, middle) == paper)
-  rows = rows_with(tab, paper, columns[0] + 12.0, near_y)
-  BoundingBox {
-    x: columns[0],
-    y: rows[0],
-    width: columns[columns.size - 1] + 1.0 - columns[0],
-    height: rows[rows.size - 1] + 1.0 - rows[0],
-  }
 }
 
 pub fn tally(tab: BrowserTab) -> Text { tab.texts(css(".tally li")).join(", ") }

@@ -1,6 +1,7 @@
 import test_tabs { BrowserTab, TestColor, css }
 import ../days { Day, renewal, stranding }
-import ../helpers { scene_on, share }
+import ../helpers { share }
+import ../pixels { marks_red, scan, scene_on, steps }
 import ../rules/forecast { Forecast }
 import ../rules/units { meter, second }
 import ./cast { Cast }
@@ -24,13 +25,7 @@ test "on a phone, the right edge shows the hole at 114 meters with 6 seconds" {
   expect edge_tags(scene, holes, 49 * second) == [(62.0, []), (328.0, ["Renew, 6 s →"])]
 }
 
-// The columns, three pixels apart, at which a row of the picture has the marks' red.
-fn red_along(tab: BrowserTab, y: F64) -> List<F64> {
-  width = tab.bounding_box(css("#sea")).width.to_int_clamped()
-  List
-    .filled_by(width / 3, i => F64(3 * i))
-    .filter(x => tab.color_at(css("#sea"), x, y) == TestColor { r: 224, g: 20, b: 60, a: 255 })
-}
+fn is_red(color: TestColor) -> Bool { color == marks_red }
 
 // How many meters the strip's one mark is from the bay's edge.
 fn marked_on_strip(tab: BrowserTab) -> F64 { 210.0 * share(tab, ".strip .at-risk", ".track") }
@@ -48,7 +43,7 @@ test "only the hole at risk is marked, on the sea and the strip, and renewing it
 
   // A meter is ten pixels, the camera is 2 meters ahead of the whale, and the frame is 11 wide.
   middle = 640.0 + 10.0 * (75.6 - in_meters(day.crossing.whale.x) - 2.0)
-  frame = red_along(day.tab, 203.0)
+  frame = scan(day.tab, :row(203.0), steps(0.0, 1280.0, 3.0), is_red)
   expect frame[0].is_near(middle - 50.0, 10.0)
     and frame[frame.size - 1].is_near(middle + 50.0, 10.0)
   day.play_until(52s)
@@ -62,12 +57,14 @@ test "a hole that's out of sight is shown at the screen's edge until it freezes"
   day.tab.resize(390, 700)
   expect day.cards_at(49s) == ["", "Frozen, 28 s left"]
   expect marked_on_strip(day.tab).is_near(114.0 + 4.9, 1.0)
-  tag = red_along(day.tab, 245.0)
+  columns = steps(0.0, 390.0, 3.0)
+  tag = scan(day.tab, :row(245.0), columns, is_red)
   expect tag.size > 20 and tag[0] > 270.0
   expect day.tab.has_text(css(".advice"), "A hole will freeze before Pip gets there.")
 
   expect day.cards_at(55s) == ["", "Frozen, 22 s left"]
-  expect red_along(day.tab, 245.0).is_empty() and day.tab.count(css(".at-risk")) == 0
+  expect scan(day.tab, :row(245.0), columns, is_red).is_empty()
+    and day.tab.count(css(".at-risk")) == 0
   expect not day.tab.has_text(css(".advice"), "will freeze")
 }
 
@@ -82,7 +79,7 @@ test "on the narrowest phones, a tag at the edge is clear of wherever the ring c
 
     // The ring is 21 pixels in radius, and at most 12.5 meters from the middle.
     scene = scene_on(day.tab)
-    tag = red_along(day.tab, scene.ceiling() + 28.0)
+    tag = scan(day.tab, :row(scene.ceiling() + 28.0), steps(0.0, scene.width, 3.0), is_red)
     expect scene.x(12.5) + 21.0 < tag[0] and tag[tag.size - 1] < scene.width - 3.0
   }
 }

@@ -1,6 +1,7 @@
 import test_tabs { BoundingBox, BrowserTab, css, wait }
 import ../days { Day, Moves, open_way }
-import ../helpers { on_every_screen, open_game, phone, scene_on, steps }
+import ../helpers { on_every_screen, open_game, phone }
+import ../pixels { scene_on, steps }
 
 // The whale's dark skin is grayer than any water, and redder than the seabed.
 fn is_whale(tab: BrowserTab, x: F64, y: F64) -> Bool {

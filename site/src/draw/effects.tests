@@ -1,6 +1,7 @@
-import test_tabs { TestColor, css }
+import test_tabs { TestColor }
 import ../days { Day, Moves }
-import ../helpers { phone, steps }
+import ../helpers { phone }
+import ../pixels { scan, steps }
 
 test "the verdict on a blow stays whole as the whale swims on, on the narrowest phone"
     with test_tabs {
@@ -11,6 +12,6 @@ test "the verdict on a blow stays whole as the whale swims on, on the narrowest 
   tab = day.tab
   paper = TestColor { r: 255, g: 217, b: 168, a: 255 }
   expect [0.0, 14.0].map(
-    x => steps(230.0, 300.0, 1.0).any(y => tab.color_at(css("#sea"), x, y) == paper)
+    x => scan(tab, :column(x), steps(230.0, 300.0, 1.0), color => color == paper).size > 0
   ) == [false, true]
 }

@@ -1,8 +1,7 @@
 import test_tabs { BoundingBox, BrowserTab, css, wait }
 import ../days { Day, Moves, renewal }
-import ../helpers {
-  clocks_red, on_every_screen, open_game, phone, pips_yellow, scene_on, steps, tag_of,
-}
+import ../helpers { on_every_screen, open_game, phone }
+import ../pixels { clocks_red, pips_yellow, scan, scene_on, steps, tag_of }
 import ../rules/hole { sea }
 
 // A tag is 20 pixels high, and the row under its top edge has no words in it.
@@ -96,19 +95,16 @@ test "on every screen, the flag's name is clear of the overlay wherever it stand
   }) == []
 }
 
-// The columns at which a row of the picture is Pip's yellow.
-fn yellow_along(tab: BrowserTab, y: F64) -> List<F64> {
-  steps(0.0, 1280.0, 1.0).filter(x => tab.color_at(css("#sea"), x, y) == pips_yellow)
-}
-
 // Where Pip's dashed line starts and ends, in meters from the foot of the flag, which also crosses
 // that row. A meter is ten pixels.
 fn dashes_at(edit day: Day, time: Duration) -> (F64, F64) {
   day.play_until(time - 1s)
   day.tab.resize(1280, 700)
   day.play_until(time)
-  flag = yellow_along(day.tab, 225.0)[0] + 1.0
-  dashes = yellow_along(day.tab, 247.0).filter(x => x < flag - 2.0 or x > flag + 2.0)
+  columns = steps(0.0, 1280.0, 1.0)
+  flag = scan(day.tab, :row(225.0), columns, color => color == pips_yellow)[0] + 1.0
+  dashes = scan(day.tab, :row(247.0), columns, color => color == pips_yellow)
+    .filter(x => x < flag - 2.0 or x > flag + 2.0)
   ((dashes[0] - flag) / 10.0, (dashes[dashes.size - 1] + 1.0 - flag) / 10.0)
 }
 

@@ -1,6 +1,7 @@
-import test_tabs { BoundingBox, BrowserTab, TestColor, css, wait }
+import test_tabs { BoundingBox, BrowserTab, css, wait }
 import ../days { Day, Moves, late_start, open_way, recall, relay, renewal, three_holes }
-import ../helpers { is_within, open_game, phone, pips_yellow, screens, share, wait_for_map }
+import ../helpers { is_within, open_game, phone, screens, share, wait_for_map }
+import ../pixels { marks_red, pips_yellow, scan, steps }
 
 with test_tabs
 
@@ -109,12 +110,8 @@ test "Luma turns round on the strip, her card looks ahead from there, and it cou
     == ["9", "301 m", "7", "207 m"]
 }
 
-const marks_red = TestColor { r: 224, g: 20, b: 60, a: 255 }
-
-// The rows of one column of the picture, between 90 and 340 pixels down, that have such a color.
-fn rows_of(tab: BrowserTab, x: F64, matches: fn(TestColor) -> Bool) -> List<F64> {
-  List.filled_by(250, y => F64(90 + y)).filter(y => matches(tab.color_at(css("#sea"), x, y)))
-}
+// The flags, the clocks and the marks are all in these rows of a phone.
+const upper_rows = steps(90.0, 340.0, 1.0)
 
 fn advice_bottom(tab: BrowserTab) -> F64 {
   box = tab.bounding_box(css(".advice p"))
@@ -136,10 +133,10 @@ test "on a short phone, the warning, Pip's flag, the hole's clock and its mark a
       .filled_by(width / 2, x => F64(width - 1 - x))
       .first_where(x => tab.color_at(css("#sea"), x, 250.0) == marks_red)
     else panic("no mark")
-  flag = rows_of(tab, stem, color => color == pips_yellow)
-  clock = rows_of(tab, stem, color => color.r < 90 and color.b < 120)
+  flag = scan(tab, :column(stem), upper_rows, color => color == pips_yellow)
+  clock = scan(tab, :column(stem), upper_rows, color => color.r < 90 and color.b < 120)
     .filter(y => flag[flag.size - 1] < y < 205.0)
-  mark = rows_of(tab, stem, color => color == marks_red)
+  mark = scan(tab, :column(stem), upper_rows, color => color == marks_red)
   expect advice_bottom(tab) <= flag[0] and flag[flag.size - 1] - flag[0] >= 19.0
   expect clock[clock.size - 1] - clock[0] >= 18.0 and clock[clock.size - 1] < mark[0]
   expect mark[mark.size - 1] < tab.bounding_box(css("footer")).y
@@ -159,7 +156,7 @@ test "on any upright phone, the longest advice is above the flag's name" {
     wait(250ms)
     flag = List
       .filled_by(3, i => F64(width - 20 - 30 * i))
-      .flat_map(x => rows_of(tab, x, color => color == pips_yellow))
+      .flat_map(x => scan(tab, :column(x), upper_rows, color => color == pips_yellow))
     expect (height, flag.min() is some(top) and advice_bottom(tab) <= top) == (height, true)
   }
 }

@@ -1,12 +1,11 @@
 import test_tabs { BrowserTab, TestColor, css, wait }
 import ../days { Day, Moves, open_way }
-import ../helpers { blows, open_game, phone, pips_yellow, small_window, tally, wait_for_map }
+import ../helpers { blows, open_game, phone, small_window, tally, wait_for_map }
+import ../pixels { color_of, cross_color, open_water, pips_yellow }
 
 with test_tabs
 
-const lumas_pink = TestColor { r: 255, g: 158, b: 207, a: 255 }
-const cross_color = TestColor { r: 255, g: 217, b: 168, a: 255 }
-const open_water = TestColor { r: 6, g: 28, b: 53, a: 255 }
+const lumas_pink = color_of(:luma)
 
 // The map of First Light has 210 meters of ice over 980 pixels, after 86 pixels of the bay.
 fn colors_at(tab: BrowserTab, meters: F64) -> List<TestColor> {

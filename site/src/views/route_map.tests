@@ -2,23 +2,11 @@
 import test_tabs { TestColor, becomes_true, css, wait }
 import ../days { Day, Moves, ended, recall }
 import ../helpers { Device, slim_window, small_window }
+import ../pixels { color_of, cross_color, open_water, young_ice }
 import ../rules/follower { Follower }
 import ../rules/hole { bay, sea }
 
 with test_tabs
-
-const open_water = TestColor { r: 6, g: 28, b: 53, a: 255 }
-const young_ice = TestColor { r: 180, g: 211, b: 230, a: 255 }
-const cross_color = TestColor { r: 255, g: 217, b: 168, a: 255 }
-
-table color_of(beluga: Beluga) -> TestColor {
-  :dart   => TestColor { r: 255, g: 143, b: 112, a: 255 }
-  :willow => TestColor { r: 143, g: 227, b: 136, a: 255 }
-  :luma   => TestColor { r: 255, g: 158, b: 207, a: 255 }
-  :bruno  => TestColor { r: 127, g: 184, b: 255, a: 255 }
-  :nan    => TestColor { r: 198, g: 165, b: 255, a: 255 }
-  :pip    => TestColor { r: 255, g: 212, b: 94, a: 255 }
-}
 
 const quick_window = Device { ..small_window, frame_rate: 5 }
 

@@ -1,6 +1,6 @@
 import test_tabs { BrowserTab, TestColor, css }
-import ../days { Day, renewal, stranding }
-import ../helpers { share }
+import ../days { Day, renewal, stranding, ticks_in }
+import ../helpers { phone, share, wait_for_map }
 import ../pixels { marks_red, scan, scene_on, steps }
 import ../rules/forecast { Forecast }
 import ../rules/units { meter, second }
@@ -82,4 +82,39 @@ test "on the narrowest phones, a tag at the edge is clear of wherever the ring c
     tag = scan(day.tab, :row(scene.ceiling() + 28.0), steps(0.0, scene.width, 3.0), is_red)
     expect scene.x(12.5) + 21.0 < tag[0] and tag[tag.size - 1] < scene.width - 3.0
   }
+}
+
+test "the tag at the edge says Renew on a screen that's 360 pixels wide, and not on one of 359"
+    with test_tabs {
+  set_time_limit(120s)
+  (width, middle, words) = each((360, 298.0, "Renew, 6 s →"), (359, 325.0, "6 s →"))
+  var day = Day(stranding, phone(width, 640))
+  day.play_until(49s)
+  (scene, crossing) =
+    (Scene { ..scene_on(day.tab), center: in_meters(day.crossing.whale.x) }, day.crossing)
+  holes = Forecast(crossing).holes_at_risk(crossing).map(hole => crossing.party.holes[hole])
+  expect edge_tags(scene, holes, crossing.now())[1] == (middle, [words])
+
+  // The row under a tag's top edge has no words in it. Only the long tag is 70 pixels wide.
+  tag = scan(day.tab, :row(scene.ceiling() + 20.0), steps(0.0, scene.width, 1.0), is_red)
+  expect ((tag[0] + tag[tag.size - 1]) / 2.0).is_near(middle, 2.0)
+  expect (tag.size > 70) == (width == 360)
+}
+
+test "ending the day takes the mark off a hole that's still open, and Pip's reason stands"
+    with test_tabs {
+  set_time_limit(120s)
+  var day = Day(renewal)
+  tab = day.tab
+  expect day.cards_at(61s)[1] == "Frozen, 15 s left" and tab.count(css(".strip .at-risk")) == 1
+  closings = Forecast(day.crossing)
+    .holes_at_risk(day.crossing)
+    .map(hole => day.crossing.party.holes[hole].closes_at)
+  expect closings == [ticks_in(62.14s)]
+
+  tab.press("p")
+  tab.click("End the day")
+  expect tab.count(css(".strip .at-risk")) == 0 and tab.texts(css(".forecast"))[1] == "Frozen"
+  wait_for_map(tab)
+  expect tab.texts(css(".reason"))[1] == "The next hole froze too soon"
 }

@@ -45,23 +45,20 @@ pub fn draw(pen: Pen, scene: Scene, crossing: Crossing, cast: Cast) {
 pub fn draw_verdict(pen: Pen, scene: Scene, crossing: Crossing) {
   strike = crossing.strikes.last() else return
   age = age_of(scene, strike)
-  if age > 3.0 or strike.thickness == 0 { return }
+  if age > 3.0 { return }
+  text = verdict_on(strike) else return
   (x, y) = (scene.x(in_meters(strike.x)), scene.ceiling() + 9.0 * scene.scale() + 8.0 * age)
   pen.global_alpha = min(3.0 - age, 1.0)
-  if strike.has_broken() {
-    draw_whole_tag(pen, "Broke {strike.thickness} cm", x, y, "#e9fffb", "#08203a")
-  } else {
-    draw_whole_tag(
-      pen,
-      "{strike.thickness} cm is too thick for {strike.blow}",
-      x,
-      y,
-      "#ffd9a8",
-      "#4a2104",
-    )
-  }
-
+  (paper, ink) = if strike.has_broken() { ("#e9fffb", "#08203a") } else { ("#ffd9a8", "#4a2104") }
+  draw_whole_tag(pen, text, x, y, paper, ink)
   pen.global_alpha = 1
+}
+
+// A blow that only renews an open hole has none.
+fn verdict_on(strike: Strike) -> Text? {
+  if strike.thickness == 0 { return none }
+  if strike.has_broken() { return "Broke {strike.thickness} cm" }
+  "{strike.thickness} cm is too thick for {strike.blow}"
 }
 
 fn draw_burst(pen: Pen, scene: Scene, strike: Strike, x: F64, age: F64) {

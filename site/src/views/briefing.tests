@@ -1,5 +1,6 @@
 import test_tabs { BoundingBox, BrowserTab, css, wait }
-import ../helpers { Device, is_within, level_button, open_menu, phone }
+import ../days { Day, Moves }
+import ../helpers { Device, blows, daylight, is_within, level_button, open_menu, phone }
 
 with test_tabs
 
@@ -52,4 +53,16 @@ test "both dialogs explain reopening and the forecast, and speak of the cards ju
   expect tab.is_visible(css(".followers")) == (height > 520)
   tab.press("p")
   expect tab.texts(css(".how")) == [briefing]
+}
+
+test "Start again closes the pause, and brings back the dawn" {
+  var day = Day(Moves { holds: [4s] })
+  day.play_until(8s)
+  tab = day.tab
+  expect blows(tab) == ["1 blow, par 7"]
+  tab.press("p")
+  expect tab.is_visible(css("dialog"))
+  tab.click("Start again")
+  expect not tab.is_visible(css("dialog")) and tab.is_visible("2 waiting")
+  expect daylight(tab) == ["2:00 of light"] and blows(tab) == ["0 blows, par 7"]
 }

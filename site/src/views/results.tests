@@ -6,6 +6,7 @@ import ../pixels { color_of, cross_color, open_water, pips_yellow }
 with test_tabs
 
 const lumas_pink = color_of(:luma)
+const wide_apart = Moves { holds: [4s, 10s, 16s, 22s, 28s] }
 
 // The map of First Light has 210 meters of ice over 980 pixels, after 86 pixels of the bay.
 fn colors_at(tab: BrowserTab, meters: F64) -> List<TestColor> {
@@ -14,7 +15,7 @@ fn colors_at(tab: BrowserTab, meters: F64) -> List<TestColor> {
 
 test "holes 40 meters apart take Luma through and send Pip home, as the map shows" {
   set_time_limit(120s)
-  var day = Day(Moves { holds: [4s, 10s, 16s, 22s, 28s] }, small_window)
+  var day = Day(wide_apart, small_window)
   day.play_until(30s)
   tab = day.tab
   wait_for_map(tab)
@@ -128,4 +129,37 @@ test "the counts and the map fit the narrowest phone" {
 
   // map.tests finds the names clear of each other on a map that's this wide.
   expect tab.bounding_box(css("#map")).width >= 280.0
+}
+
+test "the results say what the next star takes, and offer the next crossing from two stars up" {
+  set_time_limit(120s)
+  (moves, time, won, words) = each(
+    (
+      Moves { ..open_way, holds: open_way.holds + [35s], lefts: [31s] },
+      37s,
+      3,
+      "First Light, in 7 blows. That's within the par of 7.",
+    ),
+    (
+      Moves { ..open_way, holds: open_way.holds + [35s, 39s], lefts: [31s] },
+      41s,
+      2,
+      "First Light, in 8 blows. Do it in 7 for the third star.",
+    ),
+    (wide_apart, 30s, 1, "First Light, in 5 blows. Get everyone through for a second star."),
+  )
+  var day = Day(moves, small_window)
+  day.play_until(time)
+  wait_for_map(day.tab)
+  expect stars(day.tab, "hgroup") == won and day.tab.is_visible(words)
+  expect day.tab.is_visible("On to Skylights") == (won >= 2)
+}
+
+test "the results of a day that's ended with no blow say what the first star takes" {
+  tab = open_game(device: small_window)
+  wait(1s)
+  tab.press("p")
+  tab.click("End the day")
+  wait(2s)
+  expect tab.is_visible("First Light, in 0 blows. Get anyone through for a star.")
 }

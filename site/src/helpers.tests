@@ -85,3 +85,6 @@ pub fn wait_for_map(tab: BrowserTab) {
   tab.resize(1280, 700)
   wait(500ms)
 }
+
+pub const breath_lesson =
+  "Watch their breath. The bar on each beluga's card is the breath that it has left."

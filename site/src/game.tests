@@ -1,6 +1,6 @@
 import test_tabs { BrowserTab, css, wait }
 import ./days { Day, open_way, stranding }
-import ./helpers { daylight, tally, wait_for_map }
+import ./helpers { blows, daylight, open_game, tally, wait_for_map }
 
 with test_tabs
 
@@ -122,4 +122,35 @@ test "Hurry isn't offered while a hole will freeze ahead of Pip, who is then tol
   wait_for_map(day.tab)
   expect day.tab.texts(css(".reason"))
     == ["The next air was 7 m too far", "The next hole froze too soon"]
+}
+
+test "a pause stops the day, and lets go of a key that was held" {
+  set_time_limit(120s)
+  tab = open_game()
+  wait(2.5s)
+  tab.key_down("space")
+  match each("key", "escape", "button", "hidden") {
+    "key" => tab.press("p")
+    "escape" => tab.press("escape")
+    "button" => tab.click("Pause")
+    else => {
+      tab.hide()
+      tab.show()
+    }
+  }
+
+  wait(1s)
+  tab.click("Go on")
+  expect daylight(tab) == ["1:58 of light"] and tab.count(css(".held")) == 0
+}
+
+test "starting again brings back the dawn and the whole ice" {
+  tab = open_game()
+  wait(2s)
+  tab.key_down("space")
+  wait(2s)
+  expect blows(tab) == ["1 blow, par 7"]
+  tab.press("r")
+  expect blows(tab) == ["0 blows, par 7"] and daylight(tab) == ["2:00 of light"]
+  expect tally(tab) == "0 traveling, 2 waiting, 0 returned, 0 through"
 }

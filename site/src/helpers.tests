@@ -88,3 +88,5 @@ pub fn wait_for_map(tab: BrowserTab) {
 
 pub const breath_lesson =
   "Watch their breath. The bar on each beluga's card is the breath that it has left."
+
+pub fn advice_shown(tab: BrowserTab) -> List<Text> { tab.texts(css(".advice p")) }

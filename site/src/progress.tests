@@ -67,3 +67,12 @@ test "the pilot behind the menu earns no star, for its own crossing or the next 
   go_to_menu(tab)
   expect stars_shown(tab) == [0, 0, 0, 0, 0, 0, 0]
 }
+
+test "a saved record that can't be read is taken as no stars" {
+  tab = open_menu()
+  tab.store(:local, "breathing-holes.record", `{"stars":{"First Light":2}}`)
+  expect tab.count(css(".won")) == 2
+  tab.store(:local, "breathing-holes.record", `{"stars":{"First Light":9}}`)
+  tab.reload()
+  expect tab.count(css(".won")) == 0 and tab.is_visible("Play First Light")
+}

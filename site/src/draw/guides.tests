@@ -1,6 +1,6 @@
 import test_tabs { BoundingBox, BrowserTab, css, wait }
 import ../days { Day, Moves, renewal }
-import ../helpers { on_every_screen, open_game, phone }
+import ../helpers { Device, desktop, on_every_screen, open_game, phone }
 import ../pixels { clocks_red, pips_yellow, scan, scene_on, steps, tag_of }
 import ../rules/hole { sea }
 
@@ -154,4 +154,39 @@ test "the dashed line stops 5 meters short of a sea that's just past the flag" w
   var day = Day(moves)
   (start, end) = dashes_at(edit day, 35s)
   expect start.is_near(newest + 5.0, 0.5) and end.is_near(shore - 5.0, 0.5)
+}
+
+fn has_red_clock(tab: BrowserTab) -> Bool {
+  scan(tab, :row(165.0), steps(440.0, 840.0, 8.0), color => color == clocks_red).size > 0
+}
+
+// The whale stays near where it is, by turning every two seconds.
+fn circle(tab: BrowserTab, laps: Int) {
+  for _ in 0..2 * laps {
+    tab.click("Turn")
+    wait(2s)
+  }
+}
+
+test "a hole's clock turns red in its last seconds" with test_tabs {
+  set_time_limit(120s)
+
+  // A blow of 150 on 60 cm, out of anyone's reach, makes a hole that lasts 53 seconds.
+  var day = Day(Moves { holds: [12s] }, Device { ..desktop, frame_rate: 4 })
+  day.play_until(14s)
+  tab = day.tab
+  circle(tab, 11)
+  expect not has_red_clock(tab)
+  circle(tab, 1)
+  expect has_red_clock(tab)
+}
+
+test "Pip's flag stands 36 meters from the edge of the ice" with test_tabs {
+  tab = open_game()
+  wait(2s)
+  edge = scan(tab, :row(209.0), steps(580.0, 940.0, 1.0), color => color.r > 240)[0]
+  flag = scan(tab, :row(225.0), steps(940.0, 1280.0, 1.0), color => color.b < 120)[0]
+
+  // The wind adds 60 cm, and the pole is three pixels wide.
+  expect 363.0 <= flag - edge <= 366.0
 }

@@ -1,6 +1,8 @@
 import test_tabs { BoundingBox, BrowserTab, css, wait }
 import ../days { Day, Moves }
-import ../helpers { Device, blows, daylight, is_within, level_button, open_menu, phone }
+import ../helpers {
+  Device, blows, breath_lesson, daylight, is_within, level_button, open_menu, phone,
+}
 
 with test_tabs
 
@@ -65,4 +67,23 @@ test "Start again closes the pause, and brings back the dawn" {
   tab.click("Start again")
   expect not tab.is_visible(css("dialog")) and tab.is_visible("2 waiting")
   expect daylight(tab) == ["2:00 of light"] and blows(tab) == ["0 blows, par 7"]
+}
+
+test "the briefing introduces the party, and the day waits for it" {
+  tab = open_menu()
+  tab.click(level_button("Skylights"))
+  expect tab.texts(css(".roll b")) == ["Dart", "Luma", "Pip"]
+  expect tab.texts(css(".roll small")) == ["48 m a breath", "54 m a breath", "36 m a breath"]
+  wait(2s)
+  tab.press("enter")
+  expect daylight(tab) == ["2:10 of light"]
+}
+
+test "the briefing and the pause both say what the bar on a card is" {
+  tab = open_menu()
+  tab.click("Play First Light")
+  expect tab.texts(css(".how li")).has(breath_lesson)
+  tab.click("Dive")
+  tab.press("p")
+  expect tab.texts(css(".how li")).has(breath_lesson)
 }

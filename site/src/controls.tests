@@ -4,6 +4,35 @@ import ./helpers { blows, breath_lesson, daylight, open_game, phone, share }
 
 with test_tabs
 
+// `x` and `y` are where a finger lands on it.
+pub table Button | label: Str | shortcut: Str | x: F64 | y: F64 {
+  mute           | "Mute"     | "m"           | 15.0   | 15.0
+  pause          | "Pause"    | "p"           | 15.0   | 15.0
+  turn           | "Turn"     | "left"        | 30.0   | 20.0
+  hurry          | "Hurry"    | "f"           | 30.0   | 20.0
+}
+
+// The finger is a second one, so the first may be down.
+pub type Press = finger | mouse | enter | shortcut
+
+// With `repeats`, a key stays down for long enough to repeat.
+pub fn press_button(tab: BrowserTab, button: Button, press: Press, repeats: Bool = false) {
+  match press {
+    :finger => {
+      tab.finger_down(button.label, button.x, button.y, finger: 2)
+      tab.finger_up(finger: 2)
+    }
+    :mouse => tab.click(button.label)
+    :enter | :shortcut => {
+      key = if press == :enter { "enter" } else { button.shortcut }
+      if press == :enter { tab.focus(button.label) }
+      tab.key_down(key)
+      if repeats { tab.key_repeat(key) }
+      tab.key_up(key)
+    }
+  }
+}
+
 test "a press on the sea or on the button makes the whale rise, wherever it's let go" {
   set_time_limit(120s)
   tab = open_game()
@@ -34,7 +63,7 @@ test "the whale turns back by the button or the arrow key" {
   expect tab.texts(css(".advice .urgent"))
     == ["Pip can't get this far. Turn back and close the gap."]
   far = share(tab, ".strip .whale", ".track")
-  if each(true, false) { tab.click("Turn") } else { tab.press("left") }
+  press_button(tab, :turn, each(Press.mouse, :shortcut))
   wait(4s)
   expect share(tab, ".strip .whale", ".track") < far - 0.08
 }
@@ -44,8 +73,7 @@ test "one thumb can turn the whale while the other holds it rising" {
   tab = open_game()
   wait(8s)
   tab.finger_down("Hold to rise", 30.0, 20.0)
-  tab.finger_down("Turn", 30.0, 20.0, finger: 2)
-  tab.finger_up(finger: 2)
+  press_button(tab, :turn, :finger)
   expect tab.texts(css(".advice .urgent")) == ["Make a hole on Pip's dashed line."]
   expect tab.count(css(".held")) == 1
 }
@@ -62,18 +90,11 @@ test "each press of Turn turns the whale once, however it's pressed and whatever
     else => {}
   }
 
-  for press, way in ["finger", "enter", "mouse", "finger"] {
-    match way {
-      "mouse" => tab.click("Turn")
-      "enter" => tab.press_in("Turn", "enter")
-      else => {
-        tab.finger_down("Turn", 30.0, 20.0, finger: 2)
-        tab.finger_up(finger: 2)
-      }
-    }
+  for count, press in [Press.finger, :enter, :mouse, :finger] {
+    press_button(tab, :turn, press)
 
     // The advice depends on which way the whale is facing.
-    expect tab.has_text(css(".advice"), if press % 2 == 0 { "Make a hole" } else { "Turn back" })
+    expect tab.has_text(css(".advice"), if count % 2 == 0 { "Make a hole" } else { "Turn back" })
   }
 }
 
@@ -86,22 +107,17 @@ fn settled_phone() -> BrowserTab {
   tab
 }
 
-fn tap_with_second_finger(tab: BrowserTab, button: Str) {
-  tab.finger_down(button, 15.0, 15.0, finger: 2)
-  tab.finger_up(finger: 2)
-}
-
 fn is_muted(tab: BrowserTab) -> Bool { tab.attribute("Mute", "aria-pressed") == "true" }
 
 test "a second finger can mute and pause while the first holds the whale rising" {
   tab = settled_phone()
   wait(2s)
   tab.finger_down("Hold to rise", 30.0, 20.0)
-  tap_with_second_finger(tab, "Mute")
+  press_button(tab, :mute, :finger)
   expect is_muted(tab)
-  tap_with_second_finger(tab, "Mute")
+  press_button(tab, :mute, :finger)
   expect not is_muted(tab) and tab.count(css(".held")) == 1
-  tap_with_second_finger(tab, "Pause")
+  press_button(tab, :pause, :finger)
   expect tab.is_visible("Paused")
   tab.finger_up()
   wait(3s)
@@ -110,7 +126,6 @@ test "a second finger can mute and pause while the first holds the whale rising"
 }
 
 type Held = nothing | space | enter | mouse | finger_on_sea | finger_on_button
-type Press = finger | mouse | enter | shortcut
 
 fn hold(tab: BrowserTab, held: Held) {
   match held {
@@ -144,15 +159,6 @@ fn let_go(tab: BrowserTab, held: Held) {
 // A key or a mouse that's held can't press anything else.
 fn presses_beside(held: Held) -> List<Press> { Press.all.filter(press => press.name != held.name) }
 
-fn press_tool(tab: BrowserTab, button: Str, shortcut: Str, press: Press) {
-  match press {
-    :finger => tap_with_second_finger(tab, button)
-    :mouse => tab.click(button)
-    :enter => tab.press_in(button, "enter")
-    :shortcut => tab.press(shortcut)
-  }
-}
-
 fn go_on(tab: BrowserTab) {
   tab.tap("Go on")
   expect not tab.is_visible("Paused")
@@ -165,7 +171,7 @@ test "each press of Mute acts once, however it's pressed and whatever else is he
   hold(tab, held)
   presses = presses_beside(held).flat_map(press => [Press.finger, press])
   for count, press in presses {
-    press_tool(tab, "Mute", "m", press)
+    press_button(tab, :mute, press)
     expect is_muted(tab) == (count % 2 == 0)
   }
 
@@ -178,7 +184,7 @@ test "Pause holds, however it's pressed and whatever is held and then let go" {
   (tab, held) = (settled_phone(), each(Held.all))
   for press in presses_beside(held) {
     hold(tab, held)
-    press_tool(tab, "Pause", "p", press)
+    press_button(tab, :pause, press)
     expect (press, tab.is_visible("Paused")) == (press, true)
     let_go(tab, held)
     expect (press, tab.is_visible("Paused")) == (press, true)
@@ -193,7 +199,7 @@ test "a finger that was on the sea presses nothing in the dialog that comes up u
   for box in tab.bounding_boxes(css("dialog button")) {
     go_on(tab)
     tab.finger_down(css("#sea"), box.x + box.width / 2.0, box.y + box.height / 4.0)
-    press_tool(tab, "Pause", "p", press)
+    press_button(tab, :pause, press)
     tab.finger_up()
     expect tab.is_visible("Paused")
   }

@@ -1,4 +1,5 @@
 import test_tabs { BrowserTab, css, wait }
+import ./controls { Press, press_button }
 import ./days { Day, open_way, stranding }
 import ./helpers { blows, daylight, open_game, tally, wait_for_map }
 
@@ -70,35 +71,19 @@ test "a pause ends a hurry, and ending the day then leaves Pip out of light" {
     == ["Through to open water", "Waiting at a hole The light ran out"]
 }
 
-fn press_hurry(tab: BrowserTab, way: Str) {
-  match way {
-    "mouse" => tab.click("Hurry")
-    "finger" => {
-      tab.finger_down("Hurry", 30.0, 20.0, finger: 2)
-      tab.finger_up(finger: 2)
-    }
-    else => {
-      if way == "enter" { tab.focus("Hurry") }
-      tab.key_down(way)
-      tab.key_repeat(way)
-      tab.key_up(way)
-    }
-  }
-}
-
 test "each press of Hurry acts once, and none does during a hold, which also ends a hurry" {
   set_time_limit(120s)
   tab = open_the_way()
-  for way in ["f", "mouse", "enter", "finger"] {
+  for way in [Press.shortcut, :mouse, :enter, :finger] {
     for is_on in [true, false, true] {
-      press_hurry(tab, way)
+      press_button(tab, :hurry, way, repeats: true)
       expect (way, is_lit(tab)) == (way, is_on)
     }
 
     tab.key_down("space")
     expect (way, is_lit(tab)) == (way, false)
     tab.press("f")
-    press_hurry(tab, "finger")
+    press_button(tab, :hurry, :finger)
     tab.key_up("space")
     expect (way, is_lit(tab), speed(tab)) == (way, false, 1)
   }

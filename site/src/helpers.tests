@@ -38,24 +38,30 @@ pub fn open_game(level: Str = "First Light", device: Device = desktop) -> Browse
 }
 
 // The screens that the game has to fit.
-pub const screens: List<(Int, Int)> = [
+const screens: List<(Int, Int)> = [
   (280, 653), (320, 568), (360, 640), (375, 553), (390, 664), (390, 844), (768, 1024), (568, 320),
   (667, 331), (740, 280), (844, 390), (1280, 700), (1366, 650), (1920, 950),
 ]
 
-// Pauses the day to look at one moment on every screen, and lists what `faults` finds on each.
-pub fn on_every_screen(tab: BrowserTab, faults: fn() -> List<Text>) -> List<Text> {
+// Looks at one moment on every screen, and lists what `faults` finds on each. The sea needs a frame
+// to be repainted, so the day is paused for that. The overlay needs none, and a pause would cover
+// it and end a hurry.
+pub fn on_every_screen(
+  tab: BrowserTab,
+  faults: fn() -> List<Text>,
+  repaints: Bool = true,
+) -> List<Text> {
   sea = tab.bounding_box(css("#sea"))
   var found = List<Text>()
-  tab.press("p")
+  if repaints { tab.press("p") }
   for (width, height) in screens {
     tab.resize(width, height)
-    wait(250ms)
+    if repaints { wait(250ms) }
     found.append(faults().map(fault => "{width} by {height}: {fault}"))
   }
 
   tab.resize(sea.width.to_int_clamped(), sea.height.to_int_clamped())
-  tab.press("p")
+  if repaints { tab.press("p") }
   found
 }
 

@@ -1,20 +1,22 @@
 // That what's laid over the sea fits each screen.
 import test_tabs { BoundingBox, BrowserTab, css, wait }
 import ./days { Day, Moves, open_way, relay, renewal }
-import ./helpers { advice_shown, is_within, level_button, open_game, open_menu, phone, screens }
+import ./helpers {
+  advice_shown, is_within, level_button, on_every_screen, open_game, open_menu, phone,
+}
 import ./pixels { marks_red, pips_yellow, scan, steps }
 
 with test_tabs
 
-// Which of these are cut off by the screen, spill out of their own boxes or overlap another.
-fn cut_off(tab: BrowserTab, parts: [Str]) -> List<Text> {
-  sea = tab.bounding_box(css("#sea"))
+// Which of these stick out of `within`, spill out of their own boxes or overlap another.
+fn cut_off(tab: BrowserTab, parts: [Str], within: Str = "#sea") -> List<Text> {
+  frame = tab.bounding_box(css(within))
   var seen = List<(Text, BoundingBox)>(), faults = List<Text>()
   for part in parts {
     if not tab.is_visible(css(part)) { continue }
     if tab.overflows_horizontally(css(part)) { faults.push("{part} spills") }
     for box in tab.bounding_boxes(css(part)) {
-      if not is_within(box, sea) { faults.push("{part} is off the screen") }
+      if not is_within(box, frame) { faults.push("{part} is outside {within}") }
       for (other, place) in seen {
         if place.overlaps(box) { faults.push("{part} overlaps {other}") }
       }
@@ -32,9 +34,7 @@ test "the menu and the game fit a small phone" {
   expect not tab.overflows_horizontally(css(".menu"))
   tab.click(level_button("The Deep Cold"))
   tab.click("Dive")
-  for box in tab.bounding_boxes(css(".hud button, .hud li")) {
-    expect box.x >= 0.0 and box.x + box.width <= 340.0 and box.y + box.height <= 640.0
-  }
+  expect cut_off(tab, [".hud button", ".hud li"]) == []
 }
 
 test "all six cards show their forecasts, with nothing cut off or overlapping, on any screen" {
@@ -45,20 +45,10 @@ test "all six cards show their forecasts, with nothing cut off or overlapping, o
   for (width, height) in [(390, 700), (340, 640), (700, 560), (821, 700), (1161, 700)] {
     tab.resize(width, height)
     expect tab.texts(css(".forecast")).count(text => text.ends_with(" s left")) == 6
-    parts = tab.bounding_boxes(css(".followers li, .tally, .pad"))
-    for i, part in parts {
-      expect is_within(part, tab.bounding_box(css("#sea")))
-        and not parts[..i].any(other => other.overlaps(part))
-    }
-
+    expect (width, cut_off(tab, [".followers li", ".tally", ".pad"])) == (width, [])
     for seat in 1..=6 {
       card = ".followers li:nth-child({seat})"
-      expect (width, tab.overflows_horizontally(css(card))) == (width, false)
-      lines = tab.bounding_boxes(css("{card} > *"))
-      for i, line in lines {
-        expect is_within(line, tab.bounding_box(css(card)))
-          and not lines[..i].any(other => other.overlaps(line))
-      }
+      expect (width, cut_off(tab, ["{card} > *"], within: card)) == (width, [])
     }
   }
 }
@@ -79,32 +69,26 @@ test "on a short phone held sideways, Hold to rise doesn't cover the count of th
   expect tab.is_visible("0 through") and cut_off(tab, [".tally li", ".hud button"]) == []
 }
 
-// The overlay is laid out with no frame, so the day stands still meanwhile.
-fn expect_whole_on_every_screen(tab: BrowserTab) {
-  var faults = List<Text>()
-  for (width, height) in screens {
-    tab.resize(width, height)
-    found = cut_off(tab, [
-      "h1", "#daylight", "#blows", ".strip", ".advice p", ".followers li",
-      ".tally li", ".hud button",
-    ])
-      + cut_off(tab, [
-        ".strip span", ".followers b", ".followers small", ".forecast span", ".breath",
-      ])
-    faults.append(found.map(fault => "{width} by {height}: {fault}"))
-    if height > 520 { expect_full_cards(tab) }
-  }
-
-  expect faults == []
+fn faults_of_overlay(tab: BrowserTab) -> List<Text> {
+  cut_off(tab, [
+    "h1", "#daylight", "#blows", ".strip", ".advice p", ".followers li", ".tally li", ".hud button",
+  ])
+    + cut_off(tab, [".strip span", ".followers b", ".followers small", ".forecast span", ".breath"])
+    + shrunk_on_cards(tab)
 }
 
 // A line is a quarter higher than its text, which is at least 12 pixels for a name, and otherwise
 // 10.2.
-fn expect_full_cards(tab: BrowserTab) {
+fn shrunk_on_cards(tab: BrowserTab) -> List<Text> {
+  if tab.bounding_box(css("#sea")).height <= 520.0 { return [] }
   cards = tab.count(css(".followers li"))
+  var faults = List<Text>()
   for (part, least) in [("b", 15.0), ("small", 12.7), (".forecast", 12.7), (".breath", 4.0)] {
-    expect tab.bounding_boxes(css(".followers {part}")).count(box => box.height >= least) == cards
+    full = tab.bounding_boxes(css(".followers {part}")).count(box => box.height >= least)
+    if full != cards { faults.push("a card's {part} is missing or too small") }
   }
+
+  faults
 }
 
 test "every screen has room for the widest cards, the longest advice and Hurry" {
@@ -120,7 +104,7 @@ test "every screen has room for the widest cards, the longest advice and Hurry" 
   day.play_until(time)
   day.tab.press("f")
   expect day.tab.has_text(css(".hud"), words)
-  expect_whole_on_every_screen(day.tab)
+  expect on_every_screen(day.tab, () => faults_of_overlay(day.tab), repaints: false) == []
 }
 
 test "every screen has room for the longest title, and a hundred blows" {
@@ -132,7 +116,7 @@ test "every screen has room for the longest title, and a hundred blows" {
   tab = day.tab
   expect tab.has_text(css("h1"), "The Ice of 2027-03-01")
     and tab.has_text(css("#blows"), "100 blows")
-  expect_whole_on_every_screen(tab)
+  expect on_every_screen(tab, () => faults_of_overlay(tab), repaints: false) == []
 }
 
 // The flags, the clocks and the marks are all in these rows of a phone.

@@ -4,7 +4,7 @@ import widgets/tooltips { Tooltips }
 import ./game
 import ./keys
 import ./views/briefing { Briefing, Paused }
-import ./views/hud { Hud }
+import ./views/hud { Hud, footer_height }
 import ./views/menu { Menu }
 import ./views/results { Results }
 
@@ -14,7 +14,7 @@ view Page() {
       id="sea"
       role="img"
       aria-label="A bowhead whale and a party of belugas under the sea ice"
-      on.mount={if element.get_context("2d") is some(pen) { await game.run(pen) }}
+      on.mount={if element.get_context("2d") is some(pen) { await game.run(pen, footer_height) }}
       on.pointerdown={game.hold_with(event)}
       on.pointermove={}
       on.pointerup={game.release(:pointer(event.id))}

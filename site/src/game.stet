@@ -1,6 +1,5 @@
 // The crossing that's being played, and the loop that moves and paints it.
 import browser
-import page
 import ./draw/cast { Cast }
 import ./draw/pen { Pen, fit }
 import ./draw/picture
@@ -121,7 +120,8 @@ task linger {
   enter(:finished)
 }
 
-pub fn run(pen: Pen) {
+// The whale is drawn above a footer, which `footer_height` measures on a screen of a given height.
+pub fn run(pen: Pen, footer_height: fn(F64) -> F64) {
   var last_frame = await Window.next_frame()
   loop {
     now = await Window.next_frame()
@@ -132,8 +132,7 @@ pub fn run(pen: Pen) {
     moved = if @phase is :briefing | :paused { 0.0 } else { speed * seconds }
     pass(moved)
     size = fit(pen)
-    footer = size.1 - (page.rect(".hud footer")?.y else size.1)
-    scene = @cast.stage(@crossing, @ahead, moved, size, footer: footer)
+    scene = @cast.stage(@crossing, @ahead, moved, size, footer_height(size.1))
     picture.draw(pen, scene, @crossing, @forecast, @cast, @phase is :playing | :paused)
   }
 }

@@ -1,4 +1,3 @@
-// That what's laid over the sea fits each screen.
 import test_tabs { BoundingBox, BrowserTab, css, wait }
 import ./days { Day, Moves, open_way, relay, renewal }
 import ./helpers {
@@ -7,6 +6,34 @@ import ./helpers {
 import ./pixels { marks_red, pips_yellow, scan, steps }
 
 with test_tabs
+
+fn names_for(width: Int, height: Int) -> Text {
+  Layout { shape, cards, is_narrow, is_low } = Layout(F64(width), F64(height))
+  "{shape.name}, {cards.name}{if is_narrow { ", narrow" } else { "" }}{if is_low { ", low" } else { "" }}"
+}
+
+// The phones that the game has to fit, and then each side of every threshold.
+test names_for {
+  280, 653  => "upright, three_tall, narrow"
+  320, 568  => "upright, three_flat, narrow"
+  360, 640  => "upright, small"
+  375, 553  => "upright, small"
+  390, 844  => "upright, small"
+  568, 320  => "tight_sideways, hidden, low"
+  667, 331  => "tight_sideways, hidden, low"
+  740, 280  => "sideways, hidden, low"
+  844, 390  => "sideways, hidden, low"
+  319, 640  => "upright, three_tall, narrow"
+  359, 640  => "upright, three_flat, narrow"
+  375, 520  => "upright, hidden, low"
+  739, 520  => "tight_sideways, hidden, low"
+  739, 521  => "boxy, small"
+  820, 819  => "boxy, small"
+  820, 820  => "upright, small"
+  821, 1180 => "roomy, slim"
+  1160, 700 => "roomy, slim"
+  1161, 700 => "roomy, wide"
+}
 
 // Which of these stick out of `within`, spill out of their own boxes or overlap another.
 fn cut_off(tab: BrowserTab, parts: [Str], within: Str = "#sea") -> List<Text> {

@@ -22,10 +22,15 @@ pub const open_water = TestColor { r: 6, g: 28, b: 53, a: 255 }
 pub const young_ice = TestColor { r: 180, g: 211, b: 230, a: 255 }
 pub const cross_color = TestColor { r: 255, g: 217, b: 168, a: 255 }
 
+// The start of a day, with nothing laid over the sea.
+pub fn bare_scene(width: F64, height: F64) -> Scene {
+  Scene { width, height, center: 0.0, time: 0.0, dusk: 0.0, footer: 0.0 }
+}
+
 // It says where the ice is on the tab's screen, and how long a meter is.
 pub fn scene_on(tab: BrowserTab) -> Scene {
   sea = tab.bounding_box(css("#sea"))
-  Scene { width: sea.width, height: sea.height, center: 0.0, time: 0.0, dusk: 0.0 }
+  bare_scene(sea.width, sea.height)
 }
 
 pub fn steps(from: F64, to: F64, step: F64) -> List<F64> {

@@ -29,7 +29,7 @@ fn edge_tags(scene: Scene, holes: [Hole], now: Int) -> List<(F64, List<Text>)> {
   right = holes.filter(hole => scene.x(scene.place_of_hole(hole)) > scene.width - margin)
 
   // A tag's middle is `inset` from the edge. On a narrow screen, the ring would cover a long one.
-  (inset, verb) = if scene.width < 360.0 { (34.0, "") } else { (62.0, "Renew, ") }
+  (inset, verb) = if scene.layout().is_narrow { (34.0, "") } else { (62.0, "Renew, ") }
   [
     (inset, left.map(hole => "← {verb}{hole.seconds_left(now)} s")),
     (scene.width - inset, right.map(hole => "{verb}{hole.seconds_left(now)} s →")),

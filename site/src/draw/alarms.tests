@@ -1,14 +1,14 @@
 import test_tabs { BrowserTab, TestColor, css }
 import ../days { Day, renewal, stranding, ticks_in }
 import ../helpers { phone, share, wait_for_map }
-import ../pixels { marks_red, scan, scene_on, steps }
+import ../pixels { bare_scene, marks_red, scan, scene_on, steps }
 import ../rules/forecast { Forecast }
 import ../rules/units { meter, second }
 import ./cast { Cast }
 
 test "each hole that's out of sight has a tag at its own edge, with its seconds rounded up" {
   // The screen shows from 62 to 138 meters.
-  scene = Scene { width: 390.0, height: 700.0, center: 100.0, time: 0.0, dusk: 0.0 }
+  scene = Scene { ..bare_scene(390.0, 700.0), center: 100.0 }
   holes = [(140, 1), (20, 50), (100, 100), (137, 151), (63, 600)].map(
     ((meters, closes_at)) => Hole { origin: meters * meter, drift: 0, closes_at }
   )
@@ -20,7 +20,7 @@ test "each hole that's out of sight has a tag at its own edge, with its seconds 
 test "on a phone, the right edge shows the hole at 114 meters with 6 seconds" {
   crossing = stranding.crossing_at(49s)
   var cast = Cast(crossing)
-  scene = cast.stage(crossing, 0.0, 10.0, (390.0, 700.0))
+  scene = cast.stage(crossing, 0.0, 10.0, (390.0, 700.0), 0.0)
   holes = Forecast(crossing).holes_at_risk(crossing).map(hole => crossing.party.holes[hole])
   expect edge_tags(scene, holes, 49 * second) == [(62.0, []), (328.0, ["Renew, 6 s →"])]
 }

@@ -60,7 +60,10 @@ const tail_swing = 18.0
 // It dives flatter near the ice and climbs flatter near the footer, so its tail stays between them.
 fn bowhead_pitch(scene: Scene, pose: Pose) -> F64 {
   (y, swing) = (scene.y(pose.depth), tail_swing * scene.scale())
-  pose.pitch.clamp(-max(y - scene.ceiling(), 0.0) / swing, max(scene.floor() - y, 0.0) / swing)
+  pose.pitch.clamp(
+    -max(y - scene.ceiling(), 0.0) / swing,
+    max(scene.lowest_crown() - y, 0.0) / swing,
+  )
 }
 
 pub fn draw_bowhead(pen: Pen, scene: Scene, pose: Pose) {

@@ -1,7 +1,7 @@
 import test_tabs { BoundingBox, BrowserTab, css, wait }
 import ../days { Day, Moves, open_way }
 import ../helpers { on_every_screen, open_game, phone }
-import ../pixels { scene_on, steps }
+import ../pixels { bare_scene, scene_on, steps }
 
 // The whale's dark skin is grayer than any water, and redder than the seabed.
 fn is_whale(tab: BrowserTab, x: F64, y: F64) -> Bool {
@@ -101,15 +101,12 @@ test "in any pose, the whale's outline is above a footer that leaves it room" (
   footer: Percent,
   beat: Percent,
 ) {
-  open = Scene {
-    width: 280.0 + 17.0 * F64(width),
-    height: 280.0 + 8.0 * F64(height),
-    center: 0.0,
-    time: 0.0,
-    dusk: 0.0,
+  open = bare_scene(280.0 + 17.0 * F64(width), 280.0 + 8.0 * F64(height))
+  scene = Scene {
+    ..open,
+    footer: (open.lowest_crown() - open.ceiling() - 30.0) * F64(footer) / 100.0,
   }
 
-  scene = Scene { ..open, footer: (open.floor() - open.ceiling() - 30.0) * F64(footer) / 100.0 }
   for depth in -3..=30 {
     for tenths in -4..=16 {
       pose = Pose { x: 0.0, depth: F64(depth), pitch: F64(tenths) / 10.0, beat: F64(beat) / 16.0 }

@@ -16,7 +16,7 @@ pub fn Cast.stage(
   ahead: F64,
   seconds: F64,
   size: (F64, F64),
-  footer: F64 = 0.0,
+  footer: F64,
 ) -> Scene {
   @whale.follow(pose.of_whale(crossing, ahead), seconds)
   @lead = lerp(@lead, 2.0 * @whale.heading, easing(1.5, seconds))

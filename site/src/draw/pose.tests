@@ -1,10 +1,11 @@
 import ../days { recall, windy_recall }
+import ../pixels { bare_scene }
 import ../rules/beluga { Turn }
 import ../rules/units { meter, second }
 
 fn pose_at(crossing: Crossing, seat: Int, ahead: F64) -> Pose {
   time = F64(crossing.now()) + ahead
-  scene = Scene { width: 390.0, height: 700.0, center: 0.0, time, dusk: 0.0 }
+  scene = Scene { ..bare_scene(390.0, 700.0), time }
   of_follower(scene, crossing, crossing.party.followers[seat], seat)
 }
 
@@ -41,6 +42,6 @@ test "a beluga that turns in the tick that it sets out stays at its berth" {
   turn = Turn { x: 60 * meter, time: 100, to: 2, to_x: 30 * meter, arrives_at: 100 + 5 * second }
   swim = Swim { from: 3, to: 3, from_x: turn.x, to_x: turn.x, left_at: 100, arrives_at: 101, turn }
   time = each(100.0, 100.5, 101.0)
-  pose = swimming(Scene { width: 390.0, height: 700.0, center: 0.0, time, dusk: 0.0 }, swim, 0)
+  pose = swimming(Scene { ..bare_scene(390.0, 700.0), time }, swim, 0)
   expect (pose.x, pose.depth) == (60.0 + berth(3, 0), resting_depth(3, 0))
 }

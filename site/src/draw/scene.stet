@@ -1,8 +1,10 @@
 // Where things are on the screen in one frame. Places are in meters, and the screen is in CSS
 // pixels.
+import ../layout { Layout, shape_of }
 import ../rules/hole { Hole }
 import ../rules/ice { Slab }
 import ../rules/units { in_meters, second }
+import ../rules/whale { deepest }
 import ./color { Color, rgb }
 
 // The ice is drawn this thick everywhere, so that only its light gives it away.
@@ -11,35 +13,36 @@ pub const drawn_thickness = 3.0
 // A level whale takes up this many meters below the crown of its head.
 const whale_height = 8.0
 
+const deepest_dive = in_meters(deepest)
+
 // `time` is in ticks, and has a fraction. `dusk` runs from 0 at dawn to 1 at nightfall. `footer` is
 // how much of the screen's height the cards and the buttons take up.
-pub data Scene { width: F64, height: F64, center: F64, time: F64, dusk: F64, footer: F64 = 0.0 }
+pub data Scene { width: F64, height: F64, center: F64, time: F64, dusk: F64, footer: F64 }
+
+pub fn Scene.layout(self) -> Layout { Layout(@width, @height) }
 
 // Pixels to a meter.
 pub fn Scene.scale(self) -> F64 { min(@width / 76.0, @height / 70.0) }
 
-// hud.css puts the header and the advice in the top 152 pixels of an upright screen, or 117 of a
-// wide one. A low one has just the header there, in 51. The rest is for the flags and the clocks.
-fn Scene.headroom(self) -> F64 {
-  if @height >= @width { 210.0 } else if @height <= 520.0 { 110.0 } else { 186.0 }
-}
-
 pub fn Scene.horizon(self) -> F64 { @surface() * 0.75 }
 
 // However small the window is, half of it is water.
-pub fn Scene.surface(self) -> F64 { @headroom().clamp(@height * 0.3, @height * 0.5) }
+pub fn Scene.surface(self) -> F64 {
+  shape_of(@width, @height).headroom.clamp(@height * 0.3, @height * 0.5)
+}
 
 pub fn Scene.ceiling(self) -> F64 { @surface() + drawn_thickness * @scale() }
 
 pub fn Scene.x(self, meters: F64) -> F64 { @width / 2.0 + (meters - @center) * @scale() }
 
 // The lowest that a level whale's crown can be, with all of it above the footer.
-pub fn Scene.floor(self) -> F64 { @height - @footer - whale_height * @scale() }
+pub fn Scene.lowest_crown(self) -> F64 { @height - @footer - whale_height * @scale() }
 
 // Depths are stretched or squeezed to fit the water. Even in a tiny window, deeper is lower.
 pub fn Scene.y(self, depth: F64) -> F64 {
   if depth < 0.0 { return @ceiling() + depth * @scale() }
-  @ceiling() + depth * max((min(@height * 0.76, @floor()) - @ceiling()) / 30.0, 1.0)
+  bottom = min(@height * 0.76, @lowest_crown())
+  @ceiling() + depth * max((bottom - @ceiling()) / deepest_dive, 1.0)
 }
 
 pub fn Scene.seconds(self) -> F64 { @time / F64(second) }

@@ -9,11 +9,6 @@ li { margin: 0; }
 .how { gap: 0.6rem; color: #cfe4f3; }
 .how b { color: #fff; }
 
-/* hud.css hides the cards on these screens. */
-@media (max-height: 520px) {
-  .about-cards { display: none; }
-}
-
 /* The buttons stay in view, so that giving one the focus doesn't scroll the dialog. */
 footer {
   position: sticky;

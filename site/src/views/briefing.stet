@@ -5,6 +5,7 @@ import ../draw/color { tag_color }
 import ../game
 import ../keys
 import ../rules/units { meter }
+import ./hud
 
 pub view Briefing() {
   live level = game.crossing.level
@@ -44,6 +45,8 @@ pub view Paused() {
 }
 
 view HowToPlay() {
+  live has_cards = hud.window_layout.cards != :hidden
+
   <ul class="how">
     <li>
       <b>"Hold to rise,"</b>
@@ -67,14 +70,16 @@ view HowToPlay() {
     <li>
       <b>"Look ahead."</b>
       " The forecast is how each beluga's day will end if no more blows land."
-      <span class="about-cards">" It's on their cards."</span>
+      if @has_cards { <span>" It's on their cards."</span> }
       " A hole framed in red will freeze too soon. Once all will get through, Hurry with "
       <KeyCaps keys="f"/>
       "."
     </li>
-    <li class="about-cards">
-      <b>"Watch their breath."</b>
-      " The bar on each beluga's card is the breath that it has left."
-    </li>
+    if @has_cards {
+      <li>
+        <b>"Watch their breath."</b>
+        " The bar on each beluga's card is the breath that it has left."
+      </li>
+    }
   </ul>
 }

@@ -49,7 +49,7 @@ h1 { margin: 0; font-size: 1.35rem; line-height: 1.2; }
 
 .advice .urgent { background: #ffd9a8; color: #4a2104; }
 
-/* game.stet measures this, and the whale is drawn above it. */
+/* `footer_height` measures this, and the whale is drawn above it. */
 footer {
   position: relative;
   display: grid;
@@ -119,68 +119,75 @@ footer {
 .hurry[aria-pressed="true"] { background: #fff; color: #08203a; box-shadow: 0 0 28px #7becff; }
 .hurry[aria-pressed="true"]::after { content: "×4" / ""; font-weight: 700; }
 
-@media (max-width: 1160px) {
-  .followers li { flex-basis: 5.6rem; }
-  .forecast { min-height: 2.5em; }
-  .forecast span { display: block; }
-}
+/* The rules above are for a roomy screen with wide cards. layout.stet says what any other screen
+   is, and the rules below go by its names. Where two of them apply, the later one wins. */
 
-/* The ice is drawn low enough for this to fit in the sky. See `headroom` in scene.stet. */
-@media (max-width: 820px) and (orientation: portrait) {
-  .hud { gap: 0.25rem; padding: 0.7rem; }
-  header { grid-template-columns: 1fr auto; }
-  .overview { grid-area: 2 / 1 / 3 / 3; padding-top: 0; }
-  h1 { font-size: 1.1rem; }
-  .advice p { margin-top: 0; padding-block: 0.25rem; font-size: 0.9rem; }
-}
+/* THE SHAPE. A screen has just one. */
+
+/* The strip goes under the title and the tools. */
+.hud.shape-upright { gap: 0.25rem; padding: 0.7rem; }
+.shape-upright header { grid-template-columns: 1fr auto; }
+.shape-upright .overview { grid-area: 2 / 1 / 3 / 3; padding-top: 0; }
+.shape-upright h1 { font-size: 1.1rem; }
+.shape-upright .advice p { margin-top: 0; padding-block: 0.25rem; font-size: 0.9rem; }
 
 /* There's no room for six cards between the buttons. Hurry would float over the whale, so a place
    is kept for it in their row. */
-@media (max-width: 820px) and (orientation: portrait), (max-width: 820px) and (min-height: 521px) {
-  footer { grid-template: "party party party" "turn hurry rise" / 4fr 5fr 7fr; column-gap: 0.3rem; }
-  .pad { gap: 0.3rem; min-width: 0; padding-inline: 0; }
-  .hurry { position: static; grid-area: hurry; height: auto; align-self: stretch; }
-  .followers { gap: 0.2rem; }
-  .followers li { padding-inline: 0.3rem; font-size: 0.75rem; }
-}
-
-/* The daylight and the blows go under the tools, and the cards stand three to a row. */
-@media (max-width: 359px) {
-  .hud { padding-top: 0; }
-  header { align-items: center; gap: 0; }
-  h1 { font-size: 1rem; }
-  .day { display: contents; }
-  .day p { grid-area: 2 / 1 / 3 / 3; margin: 0 0 0.15rem; }
-  .overview { grid-row: 3; }
-  .advice p { padding-inline: 0.6rem; }
-  .followers { flex-wrap: wrap; }
-  .followers li { flex-basis: 32%; }
-  .pad :global(svg) { display: none; }
-}
-
-/* These phones are short as well, so a card's words go on two lines and not four. */
-@media (min-width: 320px) and (max-width: 359px) {
-  .followers li { grid-template-columns: 1fr auto; align-items: baseline; padding-block: 0.2rem 0.35rem; }
-  .forecast, .breath { grid-column: span 2; }
-  .forecast { min-height: 1.25em; }
-  .forecast span { display: inline; }
-}
-
-@media (max-height: 520px) {
-  .hud { gap: 0; padding: 0.4rem 0.8rem; }
-  h1 { font-size: 1rem; }
-  .advice p { padding-block: 0.15rem; font-size: 0.8rem; }
-  .followers { display: none; }
-  .pad { height: 3rem; }
-}
+.shape-upright footer,
+.shape-boxy footer { grid-template: "party party party" "turn hurry rise" / 4fr 5fr 7fr; column-gap: 0.3rem; }
+.shape-upright .pad,
+.shape-boxy .pad { gap: 0.3rem; min-width: 0; padding-inline: 0; }
+.shape-upright .hurry,
+.shape-boxy .hurry { position: static; grid-area: hurry; height: auto; align-self: stretch; }
 
 /* The advice goes between the buttons, and the footer is high enough to hold the longest. */
-@media (max-height: 520px) and (orientation: landscape) {
-  .advice { position: absolute; inset: auto 10.6rem 1.75rem 7.6rem; }
-}
+.shape-sideways .advice { position: absolute; inset: auto 10.6rem 1.75rem 7.6rem; }
 
-@media (max-height: 520px) and (orientation: landscape) and (max-width: 739px) {
-  footer { column-gap: 0.5rem; min-height: 3.8rem; }
-  .pad { padding-inline: 0.8rem; }
-  .advice { inset-inline: 6.5rem 9.6rem; }
-}
+.shape-tight_sideways .advice { position: absolute; inset: auto 9.6rem 1.75rem 6.5rem; }
+.shape-tight_sideways footer { column-gap: 0.5rem; min-height: 3.8rem; }
+.shape-tight_sideways .pad { padding-inline: 0.8rem; }
+
+/* THE CARDS. A screen has just one kind. */
+
+.cards-slim .followers li { flex-basis: 5.6rem; }
+
+.cards-small .followers { gap: 0.2rem; }
+.cards-small .followers li { flex-basis: 5.6rem; padding-inline: 0.3rem; font-size: 0.75rem; }
+
+.cards-three_flat .followers,
+.cards-three_tall .followers { flex-wrap: wrap; gap: 0.2rem; }
+.cards-three_flat .followers li,
+.cards-three_tall .followers li { flex-basis: 32%; padding-inline: 0.3rem; font-size: 0.75rem; }
+
+/* These three break the forecast over two lines. */
+.cards-slim .forecast,
+.cards-small .forecast,
+.cards-three_tall .forecast { min-height: 2.5em; }
+.cards-slim .forecast span,
+.cards-small .forecast span,
+.cards-three_tall .forecast span { display: block; }
+
+/* These phones are short as well, so a card's words go on two lines and not four. */
+.cards-three_flat .followers li { grid-template-columns: 1fr auto; align-items: baseline; padding-block: 0.2rem 0.35rem; }
+.cards-three_flat .forecast,
+.cards-three_flat .breath { grid-column: span 2; }
+
+.cards-hidden .followers { display: none; }
+
+/* A NARROW SCREEN. The daylight and the blows go under the tools, and the buttons have no icons. */
+
+.hud.is-narrow { padding-top: 0; }
+.is-narrow header { align-items: center; gap: 0; }
+.is-narrow h1 { font-size: 1rem; }
+.is-narrow .day { display: contents; }
+.is-narrow .day p { grid-area: 2 / 1 / 3 / 3; margin: 0 0 0.15rem; }
+.is-narrow .overview { grid-row: 3; }
+.is-narrow .advice p { padding-inline: 0.6rem; }
+.is-narrow .pad :global(svg) { display: none; }
+
+/* A LOW SCREEN. */
+
+.hud.is-low { gap: 0; padding: 0.4rem 0.8rem; }
+.is-low h1 { font-size: 1rem; }
+.is-low .advice p { padding-block: 0.15rem; font-size: 0.8rem; }
+.is-low .pad { height: 3rem; }

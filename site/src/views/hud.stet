@@ -1,7 +1,10 @@
 // What's laid over the sea during a crossing.
 import icons { Icon }
+import page
+import viewport
 import ../draw/color { tag_color }
 import ../game
+import ../layout { Layout }
 import ../rules/advice { advice_for }
 import ../rules/follower { Fate, Follower }
 import ../sound
@@ -9,11 +12,24 @@ import ./strip { Strip }
 import ./tally { Tally }
 import ./words { clock, foretell }
 
+pub live window_layout = Layout(F64(viewport.width), F64(viewport.height))
+
+// How much of a screen's height the cards and the buttons take up, as they're drawn just now.
+pub fn footer_height(screen_height: F64) -> F64 {
+  footer = page.rect(".hud footer") else return 0.0
+  screen_height - footer.y
+}
+
 pub view Hud() {
   live advice = advice_for(game.crossing, game.forecast)
 
   // As on the sea, a finger that lifts mustn't click a dialog that has come up under it.
-  <div class="hud" on.touchend.prevent={}>
+  <div
+    class="hud shape-{@window_layout.shape.name} cards-{@window_layout.cards.name}"
+    class.is-narrow={@window_layout.is_narrow}
+    class.is-low={@window_layout.is_low}
+    on.touchend.prevent={}
+  >
     <header>
       <div class="day">
         <h1>{game.crossing.level.title}</h1>

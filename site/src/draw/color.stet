@@ -41,3 +41,6 @@ pub table tag_color(beluga: Beluga) -> Literal {
   :nan    => "#c6a5ff"
   :pip    => "#ffd45e"
 }
+
+// Dark words and outlines on the guides.
+pub const ink = "#08203a"

@@ -3,8 +3,8 @@
 import test_tabs { TestColor, css }
 import ../days { Day, Moves }
 import ../helpers { Device, desktop, small_window }
+import ../rules/flag { nearest_flag }
 import ../rules/ice { breaks }
-import ../rules/outlook { limits }
 import ../rules/units { in_seconds }
 
 fn level_of(channel: F64) -> Int { channel.round().to_int_clamped() }
@@ -102,7 +102,7 @@ test "the ring is over the piece of ice that's then struck, in any wind" with te
 }
 
 fn is_under_flag(crossing: Crossing, x: Int) -> Bool {
-  limits(crossing).first() is some(limit) and (limit.to - x).abs() < meter / 3
+  nearest_flag(crossing) is some(flag) and (flag.x - x).abs() < meter / 3
 }
 
 // Looks at the ice every half meter across the screen.

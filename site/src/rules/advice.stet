@@ -1,13 +1,13 @@
 // The one sentence that the player most needs just now.
 import ./crossing { Crossing }
 import ./forecast { Forecast }
-import ./outlook { limits }
+import ./flag { nearest_flag }
 import ./units { meter, second }
 
 // How long the result of a blow is talked about.
 const lingering = 3 * second
 
-// How far the whale can stray past a limit before it's told.
+// How far the whale can stray past a flag before it's told.
 const overshoot = 2 * meter
 
 pub data Advice { text: Text, is_warning: Bool = false }
@@ -42,21 +42,21 @@ fn warning_for(crossing: Crossing, forecast: Forecast) -> Text? {
     return "A hole will freeze before {risk.beluga.title} gets there. Go and renew it."
   }
 
-  limit = try limits(crossing).first()
-  if crossing.whale.x <= limit.to + overshoot { return none }
+  flag = try nearest_flag(crossing)
+  if crossing.whale.x <= flag.x + overshoot { return none }
   if crossing.whale.facing == :bayward {
-    return "Make a hole on {limit.beluga.title}'s dashed line."
+    return "Make a hole on {flag.beluga.title}'s dashed line."
   }
 
-  "{limit.beluga.title} can't get this far. Turn back and close the gap."
+  "{flag.beluga.title} can't get this far. Turn back and close the gap."
 }
 
 fn hint_for(crossing: Crossing, forecast: Forecast) -> Text? {
   failing = try forecast.first_to_fail(crossing)
-  limit = limits(crossing).first() else return "{failing.title} won't get through as things stand."
+  flag = nearest_flag(crossing) else return "{failing.title} won't get through as things stand."
   if crossing.whale.stroke == :surfaced { return "Let go to dive again." }
   match crossing.strikes.size {
-    0 => "Hold to rise before the ring passes {limit.beluga.title}'s limit."
+    0 => "Hold to rise before the ring passes {flag.beluga.title}'s limit."
     1 => "Deeper starts hit harder. Ice that's brighter than the ring will break."
     else => none
   }

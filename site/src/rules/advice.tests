@@ -2,6 +2,7 @@ import random
 import ../days { Moves, advised, late_start, open_way, pass, renewal, sample, stranding, with_ice }
 import ./beluga { Beluga }
 import ./crossing { Level }
+import ./flag { flags_of }
 import ./hole { bay }
 import ./levels { levels }
 
@@ -44,7 +45,7 @@ test "a follower is said to be turning back only while a new hole could still ch
   expect advice_after(edit crossing, 24)
     == "Pip is turning back. A new hole nearby would change that."
   expect advice_after(edit crossing, 7) == "Pip has given up, and is swimming home."
-  expect limits(crossing).is_empty()
+  expect flags_of(crossing).is_empty()
 }
 
 test "a follower on its last swim home is still said to have given up after a blow nearby" {
@@ -125,7 +126,7 @@ test "a hole at risk comes just after ice that held, and before a whale that has
 }
 
 test "with no flag left, the advice warns of a hole until it freezes" {
-  expect limits(stranding.crossing_at(49s)).is_empty()
+  expect flags_of(stranding.crossing_at(49s)).is_empty()
   expect advised(stranding.crossing_at(49s)) == renew_for_pip
   expect advised(stranding.crossing_at(55s)) != renew_for_pip
 }

@@ -94,9 +94,9 @@ pub fn Follower.x_at(self, holes: [Hole], now: Int) -> Int {
   if @place is :traveling(swim) { swim.x_at(now) } else { holes[@hole()].x_at(now) }
 }
 
-// The hole from which its flag is measured. It has no flag once it has given up, or while its chain
-// reaches the sea.
-pub fn Follower.flag_hole(self, holes: [Hole], now: Int) -> Int? {
+// The hole at which its chain gives out, and from which its flag is measured. It has no flag once
+// it has given up, or while its chain reaches the sea.
+pub fn Follower.chain_end(self, holes: [Hole], now: Int) -> Int? {
   if @has_given_up() { return none }
   end = @beluga.end_of_chain(holes, @hole(), now)
   if end == sea { none } else { end }

@@ -212,8 +212,8 @@ pub fn Party.open_hole(edit self, x: Int, drift: Drift, life: Int) {
 
 // Its flag has moved on, or has gone since its chain now reaches the sea.
 fn is_way_mended(follower: Follower, before: [Hole], after: [Hole], now: Int) -> Bool {
-  old_end = follower.flag_hole(before, now) else return false
-  new_end = follower.flag_hole(after, now) else return true
+  old_end = follower.chain_end(before, now) else return false
+  new_end = follower.chain_end(after, now) else return true
   after[new_end].x_at(now) > before[old_end].x_at(now)
 }
 

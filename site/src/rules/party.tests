@@ -97,9 +97,9 @@ test "a flag that moves by drift alone brings nobody on, even if a blow falls af
   party.open_hole(152 * meter, -meter / second / 2, 90 * second)
   party.pass(45)
   expect party.followers[0].is_heading_home()
-  expect party.followers[0].flag_hole(party.holes, party.now) == 4
+  expect party.followers[0].chain_end(party.holes, party.now) == 4
   party.pass(2)
-  expect party.followers[0].flag_hole(party.holes, party.now) == 5
+  expect party.followers[0].chain_end(party.holes, party.now) == 5
   party.open_at(250, 60)
   party.pass(10)
   expect party.statuses() == [:returned]

@@ -1,6 +1,6 @@
 // A whale that plays by itself, behind the menu. The tests use it to show that a level can be won.
 import ./crossing { Crossing }
-import ./outlook { limits }
+import ./flag { nearest_flag }
 import ./units { meter }
 import ./whale { Facing, Whale, blow_from, deepest }
 
@@ -24,12 +24,12 @@ pub fn controls(crossing: Crossing) -> Controls {
     return Controls { is_held: whale.stroke != :surfaced, facing: whale.facing }
   }
 
-  limit = limits(crossing).first() else return Controls { facing: :seaward }
+  flag = nearest_flag(crossing) else return Controls { facing: :seaward }
   aim = whale.path_up().last()?.x else whale.x
-  if aim > limit.to - caution { return Controls { facing: :bayward } }
-  if aim < limit.from + 3 * caution { return Controls { facing: :seaward } }
+  if aim > flag.x - caution { return Controls { facing: :bayward } }
+  if aim < flag.from + 3 * caution { return Controls { facing: :seaward } }
   if would_freeze_first(crossing, aim) { return Controls { facing: whale.facing } }
-  Controls { is_held: is_time_to_rise(crossing, aim, limit.to - caution), facing: whale.facing }
+  Controls { is_held: is_time_to_rise(crossing, aim, flag.x - caution), facing: whale.facing }
 }
 
 // The pilot circles, rather than make a hole that would be wasted on a straggler.

@@ -6,30 +6,30 @@ import ./units { meter, meters_a_second, second }
 const pair = Level { ..sample, belugas: [:luma, :pip] }
 
 fn in_whole_meters(crossing: Crossing) -> List<(Beluga, Int, Int)> {
-  limits(crossing).map(limit => (limit.beluga, limit.from / meter, limit.to / meter))
+  flags_of(crossing).map(flag => (flag.beluga, flag.from / meter, flag.x / meter))
 }
 
-test "at dawn each limit is a follower's reach from the bay, less what the wind takes" {
+test "at dawn each flag is a follower's reach from the bay, less what the wind takes" {
   expect in_whole_meters(with_ice(pair, "22222222222")) == [(:pip, 0, 36), (:luma, 0, 54)]
   expect in_whole_meters(with_ice(pair, "22222222222", meters_a_second))
     == [(:pip, 0, 30), (:luma, 0, 48)]
 }
 
-test "a follower who can reach the sea has no limit" {
+test "a follower who can reach the sea has no flag" {
   expect in_whole_meters(with_ice(pair, "222222")) == [(:pip, 0, 36)]
 }
 
-test "Pip sets out for a new hole just when it's made within the limit" {
+test "Pip sets out for a new hole just when it's made within the flag" {
   var crossing = with_ice(pair, "2222222222222222", wind: each(-1, 0, 1) * meters_a_second)
   for _ in 0..each(150..350) { crossing.advance(false) }
   while crossing.strikes.is_empty() { crossing.advance(true) }
   bay_x = crossing.party.holes[0].x_at(crossing.now())
-  reach = limits(Crossing(crossing.level))[0].to
+  reach = flags_of(Crossing(crossing.level))[0].x
   is_within = crossing.strikes[0].x - bay_x <= reach
 
   crossing.advance(false)
   expect (crossing.party.followers[1].status() == :traveling) == is_within
-  expect (limits(crossing)[0].from > bay_x + meter) == is_within
+  expect (flags_of(crossing)[0].from > bay_x + meter) == is_within
 }
 
 // When the last blow broke through, and how many meters from where the bay's edge was at dawn.
@@ -50,7 +50,7 @@ test "a hole before Luma's flag brings her on, though it's 77 meters from the on
   moves = Moves { holds: [3s, 7s, 11s, 15s, 34s], lefts: [27s] }
   before = moves.crossing_at(35.72s)
   expect advised(before) == "Luma is turning back. A new hole nearby would change that."
-  expect in_whole_meters(before).any(((beluga, _, to)) => beluga == :luma and to == 146)
+  expect in_whole_meters(before).any(((beluga, _, x)) => beluga == :luma and x == 146)
 
   struck = moves.crossing_at(35.74s)
   expect last_blow(struck) == (ticks_in(35.74s), 116)
@@ -97,7 +97,7 @@ fn line_among(others: [(Int, Int, Int)]) -> (Int, Int) {
     closes_at,
   })
 
-  (start, end) = Limit { beluga: :pip, from: 100 * meter, to: 136 * meter }.line(holes, 0)
+  (start, end) = Flag { beluga: :pip, from: 100 * meter, x: 136 * meter }.dashed_line(holes, 0)
   (start / meter, end / meter)
 }
 

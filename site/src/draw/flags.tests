@@ -2,6 +2,7 @@ import test_tabs { BoundingBox, BrowserTab, css, wait }
 import ../days { Day, Moves, renewal }
 import ../helpers { Device, desktop, on_every_screen, open_game, phone }
 import ../pixels { clocks_red, pips_yellow, scan, scene_on, steps, tag_of }
+import ../rules/forecast { Forecast }
 import ../rules/hole { sea }
 
 // A tag is 20 pixels high, and the row under its top edge has no words in it.
@@ -110,7 +111,7 @@ fn dashes_at(edit day: Day, time: Duration) -> (F64, F64) {
 
 // How many meters a hole is from Pip's flag.
 fn from_flag(crossing: Crossing, hole: Int) -> F64 {
-  in_meters(crossing.party.holes[hole].x_at(crossing.now()) - limits(crossing)[0].to)
+  in_meters(crossing.party.holes[hole].x_at(crossing.now()) - flags_of(crossing)[0].x)
 }
 
 // The third blow makes the far hole, and the fourth makes one that falls just short of joining it.

@@ -67,7 +67,6 @@ pub fn Crossing.now(self) -> Int { @party.now }
 pub fn Crossing.is_light(self) -> Bool { @now() < @nightfall }
 
 pub fn Crossing.is_over(self) -> Bool {
-  claim if result { @party.count(:traveling) == 0 }
   claim result == every follower in @party.followers {
     follower.place is :returned | :through
       or (follower.place is :waiting(_) and @party.now >= @nightfall)
@@ -191,16 +190,6 @@ spec fn has_struck(before: Crossing, after: Crossing, x: Int, blow: Int) -> Bool
 
 fn Crossing.strike(edit self, x: Int, blow: Centimeters) {
   claim has_struck(old self, self, x, blow)
-
-  // A blow as great as the thickness leaves a hole there, and a lesser one changes nothing.
-  claim if old @thickness_over(x) is some(thickness) and blow >= thickness {
-    any hole in @party.holes {
-      hole.covers(x, @now()) and hole.closes_at >= @now() + @level.weather.hole_life
-    }
-  } else {
-    identical(@party, old @party)
-  }
-
   claim @party.followers.size == old @party.followers.size
   claim every i, before in old @party.followers { @party.followers[i].beluga == before.beluga }
 

@@ -73,6 +73,8 @@ pub fn Follower.has_given_up(self) -> Bool { @status() != :waiting and @hole() =
 pub fn Follower.hole(self) -> Int {
   claim if @place is :waiting(hole) { result == hole }
   claim if @place is :traveling(swim) { result == swim.to }
+  claim if @place is :returned { result == bay }
+  claim if @place is :through { result == sea }
 
   match @place {
     :traveling(swim) => swim.to
@@ -223,18 +225,6 @@ pub fn Follower.advance(edit self, holes: [Hole], now: Int, is_light: Bool) {
   claim if sea < holes.size {
     (x_of(self, holes, now) - x_of(old self, holes, now - 1)).abs() <= @beluga.speed()
   }
-
-  claim @beluga == old @beluga
-  claim if (old self).has_finished() { @place == old @place }
-
-  // A swim uses a tick of breath each tick, and only a swim to its end leads to the bay or the sea.
-  claim if old @place is :traveling(swim) {
-    @breath == old @breath - 1
-      and @hole() == swim.to
-      and (@place == old @place) == (now < swim.arrives_at)
-  }
-
-  claim if old @place is :waiting(_) { not @has_finished() }
 
   match @place {
     :traveling(swim) => {

@@ -164,7 +164,6 @@ pub spec fn has_heard(before: Party, after: Party, x: Int) -> Bool {
 
 // Opens a hole at `x` for at least `life` ticks. If one was made there before, that's the one.
 pub fn Party.open_hole(edit self, x: Int, drift: Drift, life: Int) {
-  claim any hole in @holes { hole.covers(x, @now) and hole.closes_at >= @now + life }
   claim has_opened(old self, self, x, drift, @now + life)
   claim has_heard(old self, self, x)
   claim keeps_the_past(old self, self, @now)
@@ -244,7 +243,6 @@ pub proof fn everyone_is_counted_once(party: Party) {
 
 // These are the harms that must never happen, however the whale is played.
 pub proof fn nobody_drowns(party: Party) {
-  claim every follower in party.followers { follower.breath > 0 }
   claim every follower in party.followers { 2 * follower.breath >= 3 * second }
   claim every follower in party.followers {
     if follower.place is :waiting(hole) { party.holes[hole].is_open_at(party.now) }

@@ -3,7 +3,7 @@ import browser
 import ../rules/beluga { Beluga, Swim }
 import ../rules/crossing { Crossing }
 import ../rules/follower { Follower }
-import ../rules/hole { bay, sea }
+import ../rules/hole { bay, is_bay_or_sea, sea }
 import ../rules/ice { light_through }
 import ../rules/units { in_meters }
 import ./color { ice_shade, rgb, tag_color }
@@ -115,7 +115,7 @@ fn draw_holes(pen: Pen, sheet: Sheet, crossing: Crossing, time: Int) {
   pen.stroke_style = "#fff"
   pen.line_width = 2
   for index, hole in crossing.party.holes {
-    if index == bay or index == sea or hole.opened_at > time { continue }
+    if is_bay_or_sea(index) or hole.opened_at > time { continue }
     (x, y) = sheet.point_of(hole.origin)
     pen.fill_style = if crossing.party.was_open(index, time) { water } else { "#b4d3e6" }
     fill_disc(pen, x, y, 6.0)
@@ -165,7 +165,7 @@ fn dot_place(sheet: Sheet, crossing: Crossing, swim: Swim, seat: Int, time: Int)
   sheet.on_swim(crossing, course.planned(swim), seat, course.progress(swim, F64(time)))
 }
 
-fn is_at_hole(follower: Follower) -> Bool { follower.hole() != bay and follower.hole() != sea }
+fn is_at_hole(follower: Follower) -> Bool { not is_bay_or_sea(follower.hole()) }
 
 // Where each follower's name goes. Those at holes stand in a row along one edge, where they hide
 // nothing, each as near to its hole as the others allow.

@@ -1,7 +1,7 @@
 // The pack ice in cross section, lit from above, with the holes that have been made in it.
 import browser
 import ../rules/crossing { Crossing }
-import ../rules/hole { Hole, radius }
+import ../rules/hole { Hole, made_holes, radius }
 import ../rules/ice { Slab, light_through, slab_width }
 import ../rules/units { in_meters, in_seconds, meter }
 import ../rules/whale { blow_from, deepest }
@@ -18,9 +18,8 @@ pub fn opening(scene: Scene, hole: Hole) -> F64 {
   min(0.72 * max(in_seconds(hole.closes_at) - scene.seconds(), 0.0).sqrt(), in_meters(radius))
 }
 
-// The holes that the whale has made, leaving out the bay and the sea.
 pub fn holes_in_view(scene: Scene, crossing: Crossing) -> List<Hole> {
-  crossing.party.holes[2..].filter(hole => scene.shows(scene.place_of_hole(hole)))
+  made_holes(crossing.party.holes).filter(hole => scene.shows(scene.place_of_hole(hole)))
 }
 
 // How much daylight comes down at this place, from 0 to 1.
@@ -28,7 +27,7 @@ pub fn light_at(scene: Scene, crossing: Crossing, place: F64) -> F64 {
   x = (place * F64(meter)).to_int_clamped()
   slab = crossing.ice.slab_over(x, crossing.now()) else return 0.92
   var light = slab.light()
-  for hole in crossing.party.holes[2..] {
+  for hole in made_holes(crossing.party.holes) {
     nearness = opening(scene, hole) - (scene.place_of_hole(hole) - place).abs()
     light = max(light, min(nearness * 0.5 + 0.5, 1.1))
   }

@@ -3,7 +3,7 @@ import math { pi }
 import ../rules/beluga { Swim }
 import ../rules/crossing { Crossing }
 import ../rules/follower { Follower }
-import ../rules/hole { bay, sea }
+import ../rules/hole { bay, is_bay_or_sea, sea }
 import ../rules/units { in_meters }
 import ../rules/whale { cruise_speed }
 import ./color { lerp }
@@ -64,7 +64,7 @@ pub fn of_follower(scene: Scene, crossing: Crossing, follower: Follower, seat: I
   hole = follower.hole()
   bob = (scene.seconds() * 2.2 + F64(seat) * 1.9).sin()
   x = scene.place_of_hole(crossing.party.holes[hole]) + berth(hole, seat)
-  if hole == bay or hole == sea {
+  if is_bay_or_sea(hole) {
     return Pose {
       x,
       depth: resting_depth(hole, seat) + 0.3 * bob,
@@ -116,5 +116,5 @@ fn berth(hole: Int, seat: Int) -> F64 {
 }
 
 fn resting_depth(hole: Int, seat: Int) -> F64 {
-  if hole == bay or hole == sea { -2.7 + 2.2 * F64(seat % 2) } else { -3.8 + 0.6 * F64(seat / 2) }
+  if is_bay_or_sea(hole) { -2.7 + 2.2 * F64(seat % 2) } else { -3.8 + 0.6 * F64(seat / 2) }
 }

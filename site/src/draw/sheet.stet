@@ -1,7 +1,7 @@
 // Where things go on the final map. It's a map of the ice, so a hole stays put on it as both drift.
 import ../rules/beluga { Swim }
 import ../rules/crossing { Crossing }
-import ../rules/hole { bay, sea }
+import ../rules/hole { bay, is_bay_or_sea }
 import ../rules/units { in_meters }
 import ./color { lerp }
 import ./pen { Point }
@@ -40,7 +40,7 @@ pub fn Sheet.point_of(self, origin: Int) -> Point {
 // Followers share a hole, but each has its own berth in the bay and the sea.
 pub fn Sheet.stop(self, crossing: Crossing, hole: Int, seat: Int) -> (F64, F64) {
   (along, across) = @spot(crossing.party.holes[hole].origin)
-  if hole != bay and hole != sea { return (along, across) }
+  if not is_bay_or_sea(hole) { return (along, across) }
   (along + (if hole == bay { -22.0 } else { 22.0 }), @lane(crossing, seat) * 2.2)
 }
 

@@ -56,12 +56,16 @@ pub fn Follower.fate(self) -> Fate {
   :stopped(@setback else return :out_of_light)
 }
 
+// Its 15 seconds have run out, so it takes any way home. That lasts until it takes heart or sets
+// out seaward.
+fn Follower.wants_to_go_home(self) -> Bool { @patience == 0 }
+
 // This is true through the rests on its way back too, unless it takes heart before its last swim.
 pub fn Follower.is_heading_home(self) -> Bool {
   match @place {
-    :traveling(swim) => swim.to == bay or @patience == 0
+    :traveling(swim) => swim.to == bay or @wants_to_go_home()
     // One that has its breath back and is still there has no way home.
-    :waiting(_) => @patience == 0 and @breath < @beluga.lungs
+    :waiting(_) => @wants_to_go_home() and @breath < @beluga.lungs
     :returned | :through => false
   }
 }
@@ -259,7 +263,7 @@ fn Follower.arrive(edit self, swim: Swim) {
 }
 
 fn Follower.decide(edit self, holes: [Hole], from: Int, now: Int) {
-  if @patience == 0 and first_swim_home(@beluga, holes, from, now) is some(swim) {
+  if @wants_to_go_home() and first_swim_home(@beluga, holes, from, now) is some(swim) {
     @place = :traveling(swim)
   } else if @beluga.longest_swim(:onward, holes, from, now) is some(swim) {
     @place = :traveling(swim)
@@ -309,9 +313,11 @@ pub fn Follower.take_heart(edit self, holes: [Hole], now: Int) {
 
   @patience = full_patience
   :traveling(swim) = @place else return
-  if swim.turn is not none or @has_given_up() or holes[swim.to].x_at(swim.left_at) >= swim.from_x {
-    return
-  }
+
+  // It only turns round on its way back, and then just once, and never on its last swim home.
+  is_going_seaward = holes[swim.to].x_at(swim.left_at) >= swim.from_x
+  has_turned = swim.turn is not none
+  if is_going_seaward or has_turned or @has_given_up() { return }
 
   proof paces_evenly(
     swim.to_x - swim.from_x,

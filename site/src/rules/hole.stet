@@ -9,6 +9,11 @@ pub const bay = 0
 pub const sea = 1
 const never_closes = 1_000_000 * second
 
+pub fn is_bay_or_sea(hole: Int) -> Bool { hole == bay or hole == sea }
+
+// The rest, which the whale has made.
+pub fn made_holes(holes: [Hole]) -> [Hole] { holes[sea + 1..] }
+
 const first_skin = 10
 
 // `origin` is where the hole's piece of ice was at dawn.

@@ -2,7 +2,7 @@
 import ../draw/color { tag_color }
 import ../game
 import ../rules/follower { Follower }
-import ../rules/hole { bay, sea }
+import ../rules/hole { bay, is_bay_or_sea, sea }
 
 pub view Strip() {
   live at_risk = game.forecast.holes_at_risk(game.crossing)
@@ -10,11 +10,12 @@ pub view Strip() {
   <div class="strip" role="img" aria-label="The party's progress from the bay to the open sea">
     <span>"Bay"</span>
     <div class="track">
-      for i, hole in game.crossing.party.holes[2..] key i {
+      for i, hole in game.crossing.party.holes key i {
+        if is_bay_or_sea(i) { continue }
         <i
           class="hole"
           class.frozen={not hole.is_open_at(game.crossing.now())}
-          class.at-risk={@at_risk.has(i + 2)}
+          class.at-risk={@at_risk.has(i)}
           style.left="{percent(hole.x_at(game.crossing.now()))}%"
         ></i>
       }

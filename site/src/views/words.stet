@@ -1,4 +1,4 @@
-// Figures and lists, as they're said on the page.
+// The daylight clock and the forecasts, as they're said on the page.
 import ../rules/follower { Fate }
 import ../rules/units { second }
 

@@ -11,7 +11,10 @@ const tablet_width = 1160.0
 // The highest screen that has no room for the cards.
 const low_height = 520.0
 
-// Where the header, the advice and the buttons go. `headroom` is how far down the ice has to be to
+// Where the header, the advice and the buttons go. A boxy window is as narrow as a phone, but is
+// neither upright nor low.
+//
+// `headroom` is how far down the ice has to be to
 // leave room for the flags and the clocks under them. hud.css fits the header and the advice in the
 // top 152 pixels of an upright screen, or 117 of a wider one. Sideways, the header alone takes 51.
 pub table Shape  | headroom: F64 {
